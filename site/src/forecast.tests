@@ -1,0 +1,40 @@
+// These are q, -a₀ and -b₁, from table 20.1 of Abramowitz and Stegun's handbook.
+const published: [(F32, F32, F32); _] = [(1.0, 0.45514, 0.11025), (2.0, 1.51396, 1.39068)]
+
+test "the edges of a region are where the published tables put them" {
+  for (squeeze, most_leak, least_leak) in published {
+    expect Drive { squeeze, leak: most_leak - 0.01 }.margin() > 0
+    expect Drive { squeeze, leak: most_leak + 0.01 }.grip() < 0
+    expect Drive { squeeze, leak: least_leak + 0.01 }.margin() > 0
+    expect Drive { squeeze, leak: least_leak - 0.01 }.calm() < 0
+  }
+
+  expect Drive { squeeze: 0.907, leak: 0 }.calm() > 0
+  expect Drive { squeeze: 0.909, leak: 0 }.calm() < 0
+}
+
+test "one rhythm throws out the light, holds the middling and drops the heavy" {
+  rhythm = Rhythm.tuned(70, 170)
+  expect fate(:amber, rhythm) == :swings_out
+  expect fate(:teal, rhythm) == :held
+  expect fate(:orchid, rhythm) == :drifts_out
+}
+
+test "charge tells apart two kinds of the same mass" {
+  expect Kind.amber.mass == Kind.cobalt.mass
+  expect fate(:amber, Rhythm.tuned(90, 170)) == :held
+  expect fate(:cobalt, Rhythm.tuned(90, 170)) == :drifts_out
+}
+
+test "at any strength a kind swings out, is held and drifts out, in that order of beats" {
+  (kind, strength) = (each(Kind.all), F32(each(0..=10)) / 10)
+  var fates = List<Fate>()
+  for step in 0..=200 {
+    next = fate(kind, Rhythm(F32(step) / 200, strength))
+    if fates.last() != next { fates.push(next) }
+  }
+
+  // The strongest rhythms still hold a speck at the chart's right edge.
+  expect fates == [:swings_out, :held, :drifts_out]
+    or (strength > 0.65 and fates == [:swings_out, :held])
+}
