@@ -1,18 +1,24 @@
 // Predicts whether a rhythm holds a lone speck, from its charge and mass and without following it.
 //
-// Along each axis of the trap a speck obeys Mathieu's equation, x'' + (a ∓ 2q cos 2t) x = 0, where
-// t grows by π with each beat. Here q is called the squeeze and -a the leak. The chart's shader
-// calls these same functions for each pixel.
+// Along each axis of the trap a speck obeys Mathieu's equation, in which t grows by π with each
+// beat:
+//
+//     x'' = (leak ± 2 squeeze cos 2t) x - drag x'
+//
+// Textbooks call the squeeze q, and the leak -a.
 import ./kinds { Kind }
 import ./rhythm { Rhythm }
 
 // This stands for the trap's size, and is chosen so that the beats are slow enough to watch.
-const coupling: F32 = 720.0
+const coupling: F32 = 660.0
 
 // The steady field that keeps the specks in one plane also pushes them outward within it.
 const leak_volts: F32 = 60.0
 
-pub data Drive { squeeze: F32, leak: F32 }
+// A gas cools the specks. It takes the same share of their speed in each beat, whatever the rhythm.
+const gas_drag: F32 = 0.3
+
+pub data Drive { squeeze: F32, leak: F32, drag: F32 = gas_drag }
 
 pub table Fate | label: Str {
   held         | "held"
@@ -30,17 +36,23 @@ pub fn Drive.new(rhythm: Rhythm, charge_over_mass: F32) -> Drive {
 
 pub fn Drive.on(kind: Kind, rhythm: Rhythm) -> Drive { Drive(rhythm, charge_per_mass(kind)) }
 
-// This is negative if each squeeze throws the speck farther than the last. It's zero on the curve
-// that tables of Mathieu's equation call b₁, by the first terms of its continued fraction.
+// This is negative if each squeeze throws the speck farther than the last. It's zero where a swing
+// repeats every two beats, by the first terms of a continued fraction. With no drag, that's the
+// curve that tables of Mathieu's equation call b₁.
 pub fn Drive.calm(self) -> F32 {
-  1 - (@squeeze + @squeeze * @squeeze / (9 + @leak)) / (1 + @leak)
+  square = @squeeze * @squeeze
+  loss = @drag * (1 + 3 * square / (9 + @leak).powi(2))
+  1 - (max(square - loss * loss, 0).sqrt() + square / (9 + @leak)) / (1 + @leak)
 }
 
-// This is negative if the squeezes are too brief to make up for the leak. It's zero on the curve
-// a₀, and only means something where the speck is calm or nearly so.
+// This is negative if the squeezes are too brief to make up for the leak. It's zero where a swing
+// repeats every beat, which is the curve a₀.
 pub fn Drive.grip(self) -> F32 {
   square = @squeeze * @squeeze
-  1 - @leak * (4 + @leak - square / (16 + @leak)) / (2 * square)
+
+  // The fraction fails far beyond where the speck swings out, so it's kept from reaching zero.
+  inertia = max(4 + @leak - square / (16 + @leak), 1)
+  1 - @leak * (inertia + 4 * @drag * @drag / inertia) / (2 * square)
 }
 
 // How far inside its region of the chart a speck is. It's negative outside.

@@ -3,27 +3,27 @@ const published: [(F32, F32, F32); _] = [(1.0, 0.45514, 0.11025), (2.0, 1.51396,
 
 test "the edges of a region are where the published tables put them" {
   for (squeeze, most_leak, least_leak) in published {
-    expect Drive { squeeze, leak: most_leak - 0.01 }.margin() > 0
-    expect Drive { squeeze, leak: most_leak + 0.01 }.grip() < 0
-    expect Drive { squeeze, leak: least_leak + 0.01 }.margin() > 0
-    expect Drive { squeeze, leak: least_leak - 0.01 }.calm() < 0
+    expect Drive { squeeze, leak: most_leak - 0.01, drag: 0 }.margin() > 0
+    expect Drive { squeeze, leak: most_leak + 0.01, drag: 0 }.grip() < 0
+    expect Drive { squeeze, leak: least_leak + 0.01, drag: 0 }.margin() > 0
+    expect Drive { squeeze, leak: least_leak - 0.01, drag: 0 }.calm() < 0
   }
 
-  expect Drive { squeeze: 0.907, leak: 0 }.calm() > 0
-  expect Drive { squeeze: 0.909, leak: 0 }.calm() < 0
+  expect Drive { squeeze: 0.907, leak: 0, drag: 0 }.calm() > 0
+  expect Drive { squeeze: 0.909, leak: 0, drag: 0 }.calm() < 0
 }
 
 test "one rhythm throws out the light, holds the middling and drops the heavy" {
-  rhythm = Rhythm.tuned(70, 170)
+  rhythm = Rhythm.tuned(66, 170)
   expect fate(:amber, rhythm) == :swings_out
-  expect fate(:teal, rhythm) == :held
-  expect fate(:orchid, rhythm) == :drifts_out
+  expect fate(:jade, rhythm) == :held
+  expect fate(:cobalt, rhythm) == :drifts_out
 }
 
 test "charge tells apart two kinds of the same mass" {
   expect Kind.amber.mass == Kind.cobalt.mass
-  expect fate(:amber, Rhythm.tuned(90, 170)) == :held
-  expect fate(:cobalt, Rhythm.tuned(90, 170)) == :drifts_out
+  expect fate(:amber, Rhythm.tuned(80, 170)) == :held
+  expect fate(:cobalt, Rhythm.tuned(80, 170)) == :drifts_out
 }
 
 test "at any strength a kind swings out, is held and drifts out, in that order of beats" {
@@ -36,5 +36,5 @@ test "at any strength a kind swings out, is held and drifts out, in that order o
 
   // The strongest rhythms still hold a speck at the chart's right edge.
   expect fates == [:swings_out, :held, :drifts_out]
-    or (strength > 0.65 and fates == [:swings_out, :held])
+    or (strength > 0.55 and fates == [:swings_out, :held])
 }

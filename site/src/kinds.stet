@@ -1,10 +1,10 @@
-// The kinds of speck, from the lightest for its charge to the heaviest.
+// The kinds of speck. Each is about 1.4 times as heavy for its charge as the one before it, which
+// is as close as two kinds can be and still be parted by the cloudful.
 
 pub table Kind | label: Str | mass: Int | charge: Int | color: u32 {
   ruby         | "Ruby"     | 12        | 1           | 0xff4d6d
-  amber        | "Amber"    | 30        | 2           | 0xffab33
-  lime         | "Lime"     | 19        | 1           | 0xb4ee45
-  teal         | "Teal"     | 48        | 2           | 0x2be0cb
-  cobalt       | "Cobalt"   | 30        | 1           | 0x528cff
-  orchid       | "Orchid"   | 76        | 2           | 0xdb70ff
+  amber        | "Amber"    | 34        | 2           | 0xffb533
+  jade         | "Jade"     | 24        | 1           | 0x35e8a0
+  cobalt       | "Cobalt"   | 34        | 1           | 0x459bff
+  orchid       | "Orchid"   | 96        | 2           | 0xd06bff
 }

@@ -5,35 +5,35 @@ fn poured(kinds: [Kind]) -> Ledger {
 }
 
 test "the balance follows specks from the trap to the poles and a jar" {
-  var ledger = poured([:ruby, :amber, :teal])
+  var ledger = poured([:ruby, :amber, :orchid])
   ledger.strand(1)
-  ledger.transfer(:trap, :jar(:teal))
-  ledger.pour(:lime)
-  expect ledger.balance(:mass) == Balance { trap: 19, poles: 30, jars: 60, poured: 109 }
+  ledger.transfer(:trap, :jar(:orchid))
+  ledger.pour(:jade)
+  expect ledger.balance(:mass) == Balance { trap: 24, poles: 34, jars: 108, poured: 166 }
   expect ledger.balance(:charge) == Balance { trap: 1, poles: 2, jars: 3, poured: 6 }
 }
 
 test "purity is the share of a jar's specks that belong there, rounded down" {
-  var ledger = poured([:teal, :teal, :ruby])
-  expect ledger.purity(:teal) is none
-  ledger.transfer(:trap, :jar(:teal))
-  expect ledger.purity(:teal) == 66
-  ledger.transfer(:jar(:teal), :jar(:lime))
-  expect ledger.purity(:lime) == 0
+  var ledger = poured([:orchid, :orchid, :ruby])
+  expect ledger.purity(:orchid) is none
+  ledger.transfer(:trap, :jar(:orchid))
+  expect ledger.purity(:orchid) == 66
+  ledger.transfer(:jar(:orchid), :jar(:jade))
+  expect ledger.purity(:jade) == 0
 }
 
 test "a kind is sorted once its jar has all of it and nothing else" {
-  var ledger = poured([:teal, :teal, :ruby])
+  var ledger = poured([:orchid, :orchid, :ruby])
   ledger.strand(1)
   ledger.strand(2)
-  ledger.transfer(:trap, :jar(:teal))
-  expect ledger.purity(:teal) == 100 and not ledger.is_sorted(:teal)
+  ledger.transfer(:trap, :jar(:orchid))
+  expect ledger.purity(:orchid) == 100 and not ledger.is_sorted(:orchid)
 
   ledger.transfer(:poles, :trap)
   ledger.strand(2)
-  ledger.transfer(:trap, :jar(:teal))
-  expect ledger.is_sorted(:teal)
+  ledger.transfer(:trap, :jar(:orchid))
+  expect ledger.is_sorted(:orchid)
 
-  ledger.transfer(:poles, :jar(:teal))
-  expect not ledger.is_sorted(:teal)
+  ledger.transfer(:poles, :jar(:orchid))
+  expect not ledger.is_sorted(:orchid)
 }

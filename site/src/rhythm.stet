@@ -2,8 +2,8 @@
 
 const slowest_beat: F32 = 30.0
 const fastest_beat: F32 = 360.0
-const least_volts: F32 = 100.0
-const most_volts: F32 = 1000.0
+const least_volts: F32 = 120.0
+const most_volts: F32 = 1500.0
 
 // A place on the chart. Both numbers run from 0 to 1, and both scales are logarithmic.
 pub type Rhythm { pub readonly pace: F32, pub readonly strength: F32 }

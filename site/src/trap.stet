@@ -1,0 +1,84 @@
+// The motion of the specks that are aloft. Nothing here asks what a speck's fate should be: it's
+// pushed by the poles and by the other specks, and is lost only by touching a pole.
+import math { pi, tau }
+import shading { Vec2, vec2 }
+import ./forecast { Drive }
+import ./kinds { Kind }
+import ./poles
+import ./rhythm { Rhythm }
+
+// Time moves in equal parts of a beat, so that the motion is as accurate at any rhythm.
+pub const ticks_per_beat = 32
+
+// A tick's length in the time of Mathieu's equation, which velocities use too.
+const tick_length: F32 = pi / 32
+
+// How hard a unit of charge pushes at a distance of 1, compared with the leak. The world is flat,
+// so the push falls with the distance and not with its square.
+const repulsion: F32 = 0.001
+
+// This keeps the push finite between two specks that overlap.
+const softening: F32 = 0.0002
+
+// A speck that slips this far out between two poles is drawn onto the nearer one.
+const rim: F32 = 1.15
+
+pub data Speck { id: Size, kind: Kind, at: Vec2, velocity: Vec2 = Vec2.zero() }
+
+pub type Trap { pub readonly specks: List<Speck> = [], pub readonly ticks: Size = 0 }
+
+pub fn Trap.new() -> Trap { Trap {} }
+
+pub fn Trap.release(edit self, id: Size, kind: Kind, at: Vec2) {
+  @specks.push(Speck { id, kind, at })
+}
+
+pub fn Trap.take_all(edit self) -> List<Speck> { replace(edit @specks, []) }
+
+// The charge of the upper left and lower right poles, from -1 to 1. The others have its opposite.
+pub fn polarity(beats: F32) -> F32 { (beats * tau).cos() }
+
+// Moves every speck on by one tick. Those that hit a pole are taken out and returned.
+pub fn Trap.tick(edit self, rhythm: Rhythm) -> List<Speck> {
+  swing = polarity(F32(@ticks % ticks_per_beat) / F32(ticks_per_beat))
+  drives = Kind.all.map(kind => Drive.on(kind, rhythm))
+  pushes = crowding(@specks)
+  for i, edit speck in @specks { speck.move(drives[Int(speck.kind)], swing, pushes[i]) }
+  @ticks += 1
+
+  lost = @specks.filter(speck => poles.touches(speck.at))
+  if not lost.is_empty() { @specks.retain(speck => not poles.touches(speck.at)) }
+  lost
+}
+
+fn Speck.move(edit self, drive: Drive, swing: F32, push: Vec2) {
+  if @at.length() > rim {
+    @velocity = @velocity.mix((poles.nearest_center(@at) - @at).normalize_or_zero(), 0.4)
+  } else {
+    // Positive poles squeeze the specks along their diagonal, and negative ones stretch them.
+    squeeze = vec2(@at.y, @at.x) * (-2 * drive.squeeze * swing)
+    kick = (squeeze + (@at + push) * drive.leak) * tick_length
+    slowing = drive.drag * tick_length / 2
+    @velocity = (@velocity * (1 - slowing) + kick) / (1 + slowing)
+  }
+
+  @at += @velocity * tick_length
+}
+
+// The push that each speck gets from all the others. This loop is most of the program's work.
+fn crowding(specks: [Speck]) -> List<Vec2> {
+  xs = specks.map(speck => F64(speck.at.x))
+  ys = specks.map(speck => F64(speck.at.y))
+  charges = specks.map(speck => F64(speck.kind.charge))
+  List.filled_by(specks.size, i => {
+    var push_x = 0.0, push_y = 0.0
+    for j in 0..specks.size {
+      (dx, dy) = (xs[i] - xs[j], ys[i] - ys[j])
+      strength = charges[j] / (dx * dx + dy * dy + F64(softening))
+      push_x += dx * strength
+      push_y += dy * strength
+    }
+
+    vec2(F32(push_x), F32(push_y)) * repulsion
+  })
+}

@@ -1,0 +1,57 @@
+import shading { direction, random }
+
+fn filled(kinds: [Kind], count: Size, rhythm: Rhythm) -> Trap {
+  var trap = Trap()
+  for id in 0..count {
+    trap.release(id, kinds[id % kinds.size], direction(F32(id) * 2.4) * (0.12 * random(id)))
+    _ = trap.tick(rhythm)
+  }
+
+  trap
+}
+
+fn run(edit trap: Trap, rhythm: Rhythm, beats: Size) -> List<Speck> {
+  var lost = List<Speck>()
+  for _ in 0..beats * ticks_per_beat { lost.append(trap.tick(rhythm)) }
+  lost
+}
+
+test "all over the chart, a lone speck stays aloft just where the forecast says that it will" {
+  (kind, row) = (each(Kind.all), each(0..=8))
+  for column in 0..=60 {
+    rhythm = Rhythm(F32(column) / 60, F32(row) / 8)
+
+    // On the very edge of its region, a speck takes too long to make up its mind.
+    if Drive.on(kind, rhythm).margin().abs() < 0.02 { continue }
+    var trap = Trap()
+    trap.release(0, kind, vec2(0.03, 0.01))
+    is_held = forecast.fate(kind, rhythm) == :held
+    for _ in 0..(if is_held { 100 } else { 5000 }) {
+      if not run(edit trap, rhythm, 1).is_empty() { break }
+    }
+
+    expect trap.specks.is_empty() != is_held
+  }
+}
+
+test "a speck that drifts out ends on a pole, even if it heads straight for a gap" {
+  var trap = Trap()
+  trap.release(7, :ruby, direction(F32(each(0..16)) * tau / 16) * 0.5)
+  lost = run(edit trap, Rhythm(0.7, 0), 100)
+  expect lost.map(speck => speck.id) == [7] and trap.specks.is_empty()
+  expect poles.touches(lost[0].at) and lost[0].at.length() < 1.5
+}
+
+test "a held mixture cools into shells, with the lightest for its charge inside" {
+  rhythm = Rhythm.tuned(190, 650)
+  var trap = filled([:amber, :cobalt], 60, rhythm)
+  expect run(edit trap, rhythm, 60).is_empty() and trap.specks.size == 60
+  for inner in trap.specks.filter(speck => speck.kind == :amber) {
+    expect trap.specks.all(outer => outer.kind == :amber or outer.at.length() > inner.at.length())
+  }
+
+  // A cold speck is back in its place after each beat.
+  before = trap.specks
+  _ = run(edit trap, rhythm, 1)
+  for i, speck in trap.specks { expect (speck.at - before[i].at).length() < 0.003 }
+}
