@@ -1,0 +1,150 @@
+// The whole bench, and what the student can do at it. The ledger says where each speck is, and this
+// module keeps the specks that are seen in step with it.
+import math { tau }
+import shading { direction, random, saturate }
+import ./kinds { Kind }
+import ./ledger { Ledger, Place }
+import ./mixtures { Mixture }
+import ./poles
+import ./rhythm { Rhythm }
+import ./spots { Journey, Resting, Spot }
+import ./trap { Speck, Trap, ticks_per_beat }
+
+const specks_poured_a_second: F32 = 55
+const seconds_to_tilt: F32 = 0.6
+
+// How much of a journey lies between one speck of a procession and the next.
+const spacing: F32 = 0.01
+
+// Specks are let go this near the trap's center, where the field is too weak to fling them.
+const release_radius: F32 = 0.14
+
+// `tilt` goes from 0 for an upright flask to 1 for one that pours. The two debts are the parts of
+// a speck and of a tick that earlier steps left over.
+pub type Lab {
+  pub readonly mixture: Mixture,
+  pub rhythm: Rhythm,
+  pub readonly flask: List<Kind>,
+  pub readonly ledger: Ledger = Ledger(),
+  pub readonly trap: Trap = Trap(),
+  pub readonly journeys: List<Journey> = [],
+  pub readonly resting: List<Resting> = [],
+  pub readonly is_pouring: Bool = false,
+  pub readonly tilt: F32 = 0,
+  pour_debt: F32 = 0,
+  pub readonly tick_debt: F32 = 0,
+}
+
+pub fn Lab.new(mixture: Mixture) -> Lab {
+  Lab { mixture, rhythm: mixture.first_rhythm(), flask: mixture.specks() }
+}
+
+// ## The task
+
+pub fn Lab.is_sorted(self, kind: Kind) -> Bool { not @flask.has(kind) and @ledger.is_sorted(kind) }
+
+pub fn Lab.is_finished(self) -> Bool {
+  not @is_busy() and @mixture.kinds().all(kind => @is_sorted(kind))
+}
+
+// ## What the student does
+
+pub fn Lab.set_pouring(edit self, is_pouring: Bool) {
+  @is_pouring = is_pouring and not @flask.is_empty()
+}
+
+pub fn Lab.is_busy(self) -> Bool { @is_pouring or not @journeys.is_empty() }
+
+// A place can be emptied if it has specks, and none are still on their way to it.
+pub fn Lab.can_empty(self, place: Place) -> Bool {
+  @ledger.count(place) > 0 and not @journeys.any(journey => journey.to.place() == place)
+}
+
+// Empties the trap into a jar, on top of whatever is there.
+pub fn Lab.fill_jar(edit self, jar: Kind) {
+  if not @can_empty(:trap) { return }
+  first_slot = @ledger.count(:jar(jar))
+  @ledger.transfer(:trap, :jar(jar))
+
+  // The shells peel away from the outside.
+  for turn, speck in @trap.take_all().sorted_by(speck => -speck.at.length()) {
+    @send(speck.id, :trap(speck.at), :jar(jar, first_slot + turn), turn)
+  }
+}
+
+pub fn Lab.shake_poles(edit self) { @return_to_trap(:poles) }
+
+pub fn Lab.tip_back(edit self, jar: Kind) { @return_to_trap(:jar(jar)) }
+
+fn Lab.return_to_trap(edit self, from: Place) {
+  if not @can_empty(from) { return }
+  @ledger.transfer(from, :trap)
+  leaving = @resting.filter(speck => speck.spot.place() == from)
+  @resting.retain(speck => speck.spot.place() != from)
+  for turn, speck in leaving.reversed() {
+    @send(speck.id, speck.spot, release_spot(speck.id), turn)
+  }
+}
+
+fn Lab.send(edit self, id: Size, from: Spot, to: Spot, turn: Size) {
+  @journeys.push(Journey {
+    id,
+    kind: @ledger.entries[id].kind,
+    from,
+    to,
+    progress: -spacing * F32(turn),
+  })
+}
+
+fn release_spot(id: Size) -> Spot {
+  :trap(direction(random(2 * id) * tau) * (release_radius * random(2 * id + 1).sqrt()))
+}
+
+// ## What time does
+
+pub fn Lab.step(edit self, seconds: F32) {
+  for edit speck in @resting { speck.age += seconds }
+  @pour(seconds)
+  @carry(seconds)
+  @tick_debt += seconds * @rhythm.beats_a_minute() / 60 * F32(ticks_per_beat)
+  while @tick_debt >= 1 {
+    @tick_debt -= 1
+    for speck in @trap.tick(@rhythm) { @strand(speck) }
+  }
+}
+
+fn Lab.pour(edit self, seconds: F32) {
+  @tilt = saturate(@tilt + (if @is_pouring { seconds } else { -seconds }) / seconds_to_tilt)
+  if @tilt < 1 { return }
+  @pour_debt += seconds * specks_poured_a_second
+  while @pour_debt >= 1 {
+    @pour_debt -= 1
+    kind = @flask.pop() else break
+    @ledger.pour(kind)
+    id = @ledger.entries.size - 1
+    @send(id, :flask(@flask.size), release_spot(id), 0)
+  }
+
+  if @flask.is_empty() { @is_pouring = false }
+}
+
+fn Lab.carry(edit self, seconds: F32) {
+  for edit journey in @journeys {
+    journey.progress += seconds / journey.seconds()
+    if journey.progress < 1 { continue }
+    if journey.to is :trap(at) {
+      @trap.release(journey.id, journey.kind, at)
+    } else {
+      @resting.push(Resting { id: journey.id, kind: journey.kind, spot: journey.to })
+    }
+  }
+
+  @journeys.retain(journey => journey.progress < 1)
+}
+
+// Specks stick at different depths, so that a crust of them can be seen.
+fn Lab.strand(edit self, speck: Speck) {
+  @ledger.strand(speck.id)
+  at = poles.face_near(speck.at, random(speck.id).powi(2) * 0.1)
+  @resting.push(Resting { id: speck.id, kind: speck.kind, spot: :pole(at) })
+}

@@ -1,0 +1,82 @@
+import ./ledger { Entry }
+
+pub fn run(edit lab: Lab, seconds: Size) {
+  for _ in 0..seconds * 20 { lab.step(0.05) }
+}
+
+pub fn poured(mixture: Mixture) -> Lab {
+  var lab = Lab(mixture)
+  lab.set_pouring(true)
+  run(edit lab, 9)
+  lab
+}
+
+test "a mixture's first rhythm holds all of it" {
+  mixture = each(Mixture.all)
+  lab = poured(mixture)
+  expect lab.flask.is_empty() and not lab.is_busy()
+  for portion in mixture.portions() {
+    expect lab.trap.specks.count(speck => speck.kind == portion.kind) == portion.count
+  }
+}
+
+test "nothing is sorted before it has been poured" {
+  expect not Lab(:three_gems).is_sorted(:ruby) and not Lab(:three_gems).is_finished()
+}
+
+test "two kinds are sorted by holding one, bottling it and shaking the other loose" {
+  var lab = poured(:same_weight)
+  lab.rhythm = Rhythm.tuned(140, 300)
+  run(edit lab, 15)
+  expect lab.ledger.count_of(:cobalt, :poles) == 140
+  lab.fill_jar(:amber)
+  expect lab.is_sorted(:amber) and not lab.is_finished()
+
+  lab.rhythm = Mixture.same_weight.first_rhythm()
+  lab.shake_poles()
+  run(edit lab, 4)
+  lab.fill_jar(:cobalt)
+  run(edit lab, 4)
+  expect lab.is_finished()
+}
+
+test "a jar that was filled too soon is impure, and can be tipped back" {
+  var lab = poured(:same_weight)
+  lab.fill_jar(:amber)
+  expect lab.ledger.purity(:amber) == 33
+  run(edit lab, 5)
+  lab.tip_back(:amber)
+  run(edit lab, 5)
+  expect lab.ledger.purity(:amber) is none and lab.trap.specks.size == 210
+}
+
+type Move = pour(Bool) | tune(u8, u8) | shake | fill(Kind) | tip_back(Kind)
+
+// A ledger's entries, made afresh from the specks that would be drawn.
+fn census(lab: Lab) -> List<(Size, Kind, Place?)> {
+  aloft = lab.trap.specks.map(speck => (speck.id, speck.kind, some(Place.trap)))
+  carried = lab.journeys.map(speck => (speck.id, speck.kind, speck.to.place()))
+  resting = lab.resting.map(speck => (speck.id, speck.kind, speck.spot.place()))
+  (aloft + carried + resting).sorted_by(speck => speck.0)
+}
+
+test "whatever is done and however hastily, the specks on the bench are those in the ledger" (
+  moves: [(Move, u8); 12],
+) {
+  var lab = Lab { ..Lab(:rainbow), flask: Mixture.rainbow.specks()[..25] }
+  lab.set_pouring(true)
+  for (move, pause) in moves {
+    for _ in 0..pause % 32 { lab.step(0.05) }
+    match move {
+      :pour(is_pouring) => lab.set_pouring(is_pouring)
+      :tune(pace, strength) => lab.rhythm = Rhythm(F32(pace) / 255, F32(strength) / 255)
+      :shake => lab.shake_poles()
+      :fill(jar) => lab.fill_jar(jar)
+      :tip_back(jar) => lab.tip_back(jar)
+    }
+
+    seen = census(lab)
+    expect seen.size == lab.ledger.entries.size and seen.size + lab.flask.size == 25
+    for id, entry in lab.ledger.entries { expect seen[id] == (id, entry.kind, some(entry.place)) }
+  }
+}
