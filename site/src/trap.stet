@@ -23,14 +23,15 @@ const softening: F32 = 0.0002
 // A speck that slips this far out between two poles is drawn onto the nearer one.
 const rim: F32 = 1.15
 
-pub data Speck { id: Size, kind: Kind, at: Vec2, velocity: Vec2 = Vec2.zero() }
+// `trail` is where the speck was before each tick of the last beat, with the latest first.
+pub data Speck { id: Size, kind: Kind, at: Vec2, velocity: Vec2 = Vec2.zero(), trail: List<Vec2> }
 
 pub type Trap { pub readonly specks: List<Speck> = [], pub readonly ticks: Size = 0 }
 
 pub fn Trap.new() -> Trap { Trap {} }
 
 pub fn Trap.release(edit self, id: Size, kind: Kind, at: Vec2) {
-  @specks.push(Speck { id, kind, at })
+  @specks.push(Speck { id, kind, at, trail: List.filled(ticks_per_beat, at) })
 }
 
 pub fn Trap.take_all(edit self) -> List<Speck> { replace(edit @specks, []) }
@@ -62,7 +63,16 @@ fn Speck.move(edit self, drive: Drive, swing: F32, push: Vec2) {
     @velocity = (@velocity * (1 - slowing) + kick) / (1 + slowing)
   }
 
+  _ = @trail.pop()
+  @trail.insert(0, @at)
   @at += @velocity * tick_length
+}
+
+// Where the speck was some ticks ago, which needn't be a whole number of them.
+pub fn Speck.was_at(self, ticks_ago: F32) -> Vec2 {
+  whole = ticks_ago.to_int_clamped(0, ticks_per_beat - 1)
+  later = if whole == 0 { @at } else { @trail[whole - 1] }
+  later.mix(@trail[whole], ticks_ago - F32(whole))
 }
 
 // The push that each speck gets from all the others. This loop is most of the program's work.

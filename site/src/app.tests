@@ -1,0 +1,76 @@
+import shading { Vec2, direction, vec2, vec3 }
+import test_tabs { BrowserTab, TestColor, css, open_blank_tab, open_tab, wait }
+import ./kinds { Kind }
+
+with test_tabs
+
+// At this size, the trap's radius is 150 pixels.
+const window_width = 960
+const window_height = 600
+
+// The GPU here is slow, so it only draws when a test looks.
+fn open_bench() -> BrowserTab {
+  tab = open_blank_tab()
+  tab.add_gpu()
+  tab.resize(window_width, window_height)
+  tab.set_frame_rate(10)
+  tab.visit("/")
+  tab.set_gpu_drawing(false)
+  wait(100ms)
+  tab
+}
+
+fn look(tab: BrowserTab) {
+  tab.set_gpu_drawing(true)
+  wait(200ms)
+}
+
+fn color_at(tab: BrowserTab, at: Vec2) -> TestColor {
+  tab.color_at(css("canvas"), F64(at.x + 1.65) * 150, F64(at.y + 2.05) * 150)
+}
+
+// The kind that a place has the color of, if it's bright and colorful at all.
+fn kind_at(tab: BrowserTab, at: Vec2) -> Kind? {
+  TestColor { r, g, b, .. } = color_at(tab, at)
+  (most, least) = (max(r, max(g, b)), min(r, min(g, b)))
+  if most < 90 or most - least < 45 { return none }
+  Kind.all.max_by(
+    kind => hue(r, g, b).dot(hue(kind.color >> 16, (kind.color >> 8) & 255, kind.color & 255))
+  )
+}
+
+fn hue(red: Int, green: Int, blue: Int) -> shading.Vec3 {
+  (vec3(F32(red), F32(green), F32(blue)) - F32(red + green + blue) / 3).normalize_or_zero()
+}
+
+// The kinds that are met along a line, each once and in order.
+fn kinds_along(tab: BrowserTab, from: Vec2, to: Vec2) -> List<Kind> {
+  var met = List<Kind>()
+  for step in 0..=30 {
+    if kind_at(tab, from.mix(to, F32(step) / 30)) is some(kind) and not met.has(kind) {
+      met.push(kind)
+    }
+  }
+
+  met
+}
+
+test "the first mixture pours itself, and settles in shells between four poles" {
+  set_time_limit(120s)
+  tab = open_bench()
+  wait(6s)
+  look(tab)
+  expect kinds_along(tab, vec2(0, 0), vec2(-0.75, 0)) == [:ruby, :jade, :orchid]
+  expect kinds_along(tab, vec2(-0.85, 0), vec2(-1.2, 0)) == []
+
+  // Poles that face each other have the same charge, and so the same color on their signs.
+  signs = [0.785, 2.356, 3.927, 5.498].map(angle => color_at(tab, direction(F32(angle)) * 1.175))
+  expect signs.all(sign => sign.r + sign.g + sign.b > 300)
+  warmths = signs.map(sign => sign.r - sign.b)
+  expect (warmths[0] - warmths[2]).abs() < 8 and (warmths[1] - warmths[3]).abs() < 8
+  expect (warmths[0] - warmths[1]).abs() > 15
+}
+
+test "a browser with no GPU is told so" {
+  expect open_tab("/").is_visible("This page needs a browser that has WebGPU.")
+}

@@ -1,0 +1,33 @@
+// Draws one frame of the bench, from back to front.
+import browser
+import graphics { Frame, RenderPass }
+import shading { Quad, Rgb, Vec2, black, noise, rgb, tanh, transparent, vec2 }
+import ../lab { Lab }
+import ../layout { Layout }
+import ./chamber { Chamber }
+import ./paint { glow }
+import ./specks { Specks }
+
+pub fn draw(canvas: HTMLCanvasElement, lab: Lab, layout: Layout) {
+  var frame = Frame(canvas)
+  camera = layout.camera(F32(frame.width) / F32(frame.height))
+  pixel_size = camera.size.y / F32(frame.height)
+  light = frame.render_to_texture(frame.width, frame.height, transparent, (edit pass) => {
+    pass.camera = camera
+    pass.fill(pixel => wall(pixel.position_2d()))
+    Chamber(lab, pixel_size).draw(edit pass)
+    Specks(lab).draw(edit pass, pixel_size)
+  })
+
+  // Where many halos add up, the light rolls off gently toward white.
+  frame.render_to_screen(
+    black,
+    (edit pass) => pass.fill(pixel => pixel.sample(light, pixel.uv).rgb().map(tanh)),
+  )
+}
+
+// Its grain keeps the dark gradient from showing bands.
+fn wall(at: Vec2) -> Rgb {
+  lamplight = glow((at - vec2(0.6, -0.3)).length(), 3.6)
+  (rgb(0.003, 0.004, 0.01) + rgb(0.008, 0.011, 0.026) * lamplight) * (0.94 + 0.12 * noise(at * 140))
+}

@@ -1,0 +1,91 @@
+// The specks, as beads of light with halos and tails.
+import gpu
+import graphics { RenderPass }
+import shading { Quad, Rgb, Rgba, Vec2, smoothstep, white }
+import ../kinds { Kind }
+import ../lab { Lab }
+import ../trap { Speck }
+import ./paint { color_of, cover, distance_to_line, glow }
+
+const tail_pieces = 10
+const halo_radius: F32 = 0.13
+
+// `shine` runs from 0 for a speck at rest to 1 for one that's aloft.
+data Bead { at: Vec2, radius: F32, color: Rgb, shine: F32 }
+data Streak { from: Vec2, to: Vec2, radius: F32, color: Rgb }
+
+pub type Specks { beads: List<Bead> = [], streaks: List<Streak> = [] }
+
+pub fn Specks.new(lab: Lab) -> Specks {
+  var specks = Specks {}
+  for speck in lab.trap.specks { specks.add_aloft(speck, 1 - lab.tick_debt) }
+  specks
+}
+
+// A heavier speck looks larger.
+fn radius_of(kind: Kind) -> F32 { 0.0074 * F32(kind.mass).pow(0.22) }
+
+// `lag` is how far the frame's moment is behind the latest tick, which keeps a slow beat smooth.
+fn Specks.add_aloft(edit self, speck: Speck, lag: F32) {
+  bead = Bead {
+    at: speck.was_at(lag),
+    radius: radius_of(speck.kind),
+    color: color_of(speck.kind),
+    shine: 1,
+  }
+
+  @beads.push(bead)
+  @add_tail(bead, age => speck.was_at(lag + age * 10))
+}
+
+// `path` gives the tail's points, from the bead at 0 to the tip at 1.
+fn Specks.add_tail(edit self, bead: Bead, path: fn(F32) -> Vec2) {
+  var from = path(0)
+  for piece in 1..=tail_pieces {
+    age = F32(piece) / F32(tail_pieces)
+    to = path(age)
+    color = bead.color * (0.5 * (1.1 - age).powi(2))
+    @streaks.push(Streak { from, to, radius: bead.radius * (0.7 - 0.5 * age), color })
+    from = to
+  }
+}
+
+pub fn Specks.draw(self, edit pass: RenderPass, pixel_size: F32) {
+  // Keeping the brighter color hides the joints where a tail's pieces overlap.
+  pass.draw_quads(
+    gpu.Buffer.of(@streaks),
+    :max,
+    streak => Quad.stroke(streak.from, streak.to, streak.radius + pixel_size),
+    (pixel, streak) => streak.color_at(pixel.position_2d(), pixel_size),
+  )
+  beads = gpu.Buffer.of(@beads)
+  pass.draw_quads(
+    beads,
+    :add,
+    bead => Quad.square(bead.at, halo_radius),
+    (pixel, bead) => bead.halo_at(pixel.position_2d()),
+  )
+  pass.draw_quads(
+    beads,
+    :alpha,
+    bead => Quad.square(bead.at, bead.radius + pixel_size),
+    (pixel, bead) => bead.color_at(pixel.position_2d(), pixel_size),
+  )
+}
+
+fn Streak.color_at(self, at: Vec2, pixel_size: F32) -> Rgba {
+  @color.opaque() * cover(distance_to_line(at, @from, @to) - @radius, pixel_size)
+}
+
+fn Bead.halo_at(self, at: Vec2) -> Rgba {
+  distance = (at - @at).length()
+  near = glow(distance, @radius * 1.7) * 0.28 * @shine
+  far = smoothstep(halo_radius, 0, distance).powi(2) * (0.006 + 0.008 * @shine)
+  @color.with_alpha(near + far)
+}
+
+fn Bead.color_at(self, at: Vec2, pixel_size: F32) -> Rgba {
+  glint = glow((at - @at + @radius * 0.2).length(), @radius * 0.45)
+  color = @color * (0.65 + 0.5 * @shine + glint) + white * (glint * (0.15 + 0.4 * @shine))
+  color.with_alpha(cover((at - @at).length() - @radius, pixel_size))
+}

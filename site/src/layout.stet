@@ -1,0 +1,28 @@
+// Where things stand on the bench. The shaders and the page's labels both go by this, so they line
+// up. The origin is the trap's center, and y runs down.
+import shading { Camera2d, Quad, Vec2, vec2 }
+
+pub data Area { left: F32, top: F32, width: F32, height: F32 }
+
+pub fn area(left: F32, top: F32, width: F32, height: F32) -> Area {
+  Area { left, top, width, height }
+}
+
+pub fn Area.size(self) -> Vec2 { vec2(@width, @height) }
+
+pub fn Area.center(self) -> Vec2 { vec2(@left, @top) + @size() / 2 }
+
+// The inside of the round chamber that the poles stand in.
+pub const chamber_radius: F32 = 1.28
+
+// `stage` is the part of the world that has to be in view.
+pub data Layout { stage: Area, title: Area }
+
+pub const wide = Layout { stage: area(-1.65, -2.05, 6.4, 4), title: area(-1.53, -1.96, 1.5, 0.5) }
+
+// Shows the whole stage in the middle of a picture, whose width over its height is `aspect`.
+pub fn Layout.camera(self, aspect: F32) -> Camera2d {
+  height = max(@stage.height, @stage.width / aspect)
+  size = vec2(height * aspect, height)
+  Camera2d { top_left: @stage.center() - size / 2, size }
+}

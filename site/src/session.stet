@@ -1,0 +1,16 @@
+// What the page remembers. None of it is on the GPU, so the work so far outlasts the loss of one.
+import ./lab { Lab }
+import ./layout
+
+pub var bench = opening_lab()
+pub live arrangement = layout.wide
+
+// The first mixture pours itself, so that there's something to watch at once.
+fn opening_lab() -> Lab {
+  var opening = Lab(:three_gems)
+  opening.set_pouring(true)
+  for _ in 0..90 { opening.step(1.0 / 30.0) }
+  opening
+}
+
+pub fn advance(seconds: F32) { @bench.step(seconds) }
