@@ -29,11 +29,11 @@ fn color_at(tab: BrowserTab, at: Vec2) -> TestColor {
   tab.color_at(css("canvas"), F64(at.x + 1.65) * 150, F64(at.y + 2.05) * 150)
 }
 
-// The kind that a place has the color of, if it's bright and colorful at all.
+// The kind that a place has the color of, if any. Where two colors blend, it's too gray to count.
 fn kind_at(tab: BrowserTab, at: Vec2) -> Kind? {
   TestColor { r, g, b, .. } = color_at(tab, at)
   (most, least) = (max(r, max(g, b)), min(r, min(g, b)))
-  if most < 90 or most - least < 45 { return none }
+  if most - least < 85 { return none }
   Kind.all.max_by(
     kind => hue(r, g, b).dot(hue(kind.color >> 16, (kind.color >> 8) & 255, kind.color & 255))
   )
@@ -73,4 +73,18 @@ test "the first mixture pours itself, and settles in shells between four poles" 
 
 test "a browser with no GPU is told so" {
   expect open_tab("/").is_visible("This page needs a browser that has WebGPU.")
+}
+
+test "the flask empties in a stream through the funnel" {
+  set_time_limit(120s)
+  tab = open_bench()
+  look(tab)
+  (heap_left, heap_right) = (vec2(0.35, -1.56), vec2(0.65, -1.56))
+  expect kinds_along(tab, heap_left, heap_right).size == 3
+  expect kinds_along(tab, vec2(0, -1.5), vec2(0, -1.1)).size >= 2
+  tab.set_gpu_drawing(false)
+  wait(4s)
+  look(tab)
+  expect kinds_along(tab, heap_left, heap_right) == []
+  expect kinds_along(tab, vec2(0, -1.25), vec2(0, -0.9)) == []
 }

@@ -114,8 +114,10 @@ pub fn Lab.step(edit self, seconds: F32) {
 }
 
 fn Lab.pour(edit self, seconds: F32) {
-  @tilt = saturate(@tilt + (if @is_pouring { seconds } else { -seconds }) / seconds_to_tilt)
-  if @tilt < 1 { return }
+  // The flask stays tipped until the last speck is clear of its neck.
+  is_tipped = @is_pouring or @journeys.any(journey => journey.from is :flask(_))
+  @tilt = saturate(@tilt + (if is_tipped { seconds } else { -seconds }) / seconds_to_tilt)
+  if not @is_pouring or @tilt < 1 { return }
   @pour_debt += seconds * specks_poured_a_second
   while @pour_debt >= 1 {
     @pour_debt -= 1

@@ -1,6 +1,7 @@
 // Where things stand on the bench. The shaders and the page's labels both go by this, so they line
 // up. The origin is the trap's center, and y runs down.
 import shading { Camera2d, Quad, Vec2, vec2 }
+import ./kinds { Kind }
 
 pub data Area { left: F32, top: F32, width: F32, height: F32 }
 
@@ -15,10 +16,21 @@ pub fn Area.center(self) -> Vec2 { vec2(@left, @top) + @size() / 2 }
 // The inside of the round chamber that the poles stand in.
 pub const chamber_radius: F32 = 1.28
 
-// `stage` is the part of the world that has to be in view.
-pub data Layout { stage: Area, title: Area }
+// `stage` is the part of the world that has to be in view. The pipe leaves the trap to the right,
+// turns down at `elbow.x`, and then runs over the jars at `elbow.y`.
+pub data Layout { stage: Area, elbow: Vec2, jars: Area }
 
-pub const wide = Layout { stage: area(-1.65, -2.05, 6.4, 4), title: area(-1.53, -1.96, 1.5, 0.5) }
+pub const wide = Layout {
+  stage: area(-1.65, -2.05, 6.4, 4),
+  elbow: vec2(1.56, 0.3),
+  jars: area(1.7, 0.43, 2.92, 0.52),
+}
+
+// The middle of the bottom of a jar, which is one of `kinds` in a row.
+pub fn Layout.jar_base(self, jar: Kind, kinds: [Kind]) -> Vec2 {
+  position = kinds.find(jar) else panic("the mixture has no jar for this kind")
+  vec2(@jars.left + @jars.width * (F32(position) + 0.5) / F32(kinds.size), @jars.top + @jars.height)
+}
 
 // Shows the whole stage in the middle of a picture, whose width over its height is `aspect`.
 pub fn Layout.camera(self, aspect: F32) -> Camera2d {

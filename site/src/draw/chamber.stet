@@ -10,7 +10,7 @@ import ../lab { Lab }
 import ../layout { chamber_radius }
 import ../poles
 import ../trap { ticks_per_beat }
-import ./paint { brass, color_of, cover, distance_to_line, glow }
+import ./paint { brass, color_of, cover, distance_to_line, glow, metal }
 
 const frame_width: F32 = 0.1
 
@@ -19,7 +19,6 @@ const reach: F32 = chamber_radius + frame_width + 0.2
 
 const positive = rgb(1, 0.36, 0.12)
 const negative = rgb(0.12, 0.5, 1.25)
-const toward_lamp = vec3(-0.42, -0.62, 0.66)
 
 // `swing` is the polarity as it's shown, and `cloud_light` is what the specks shed on the poles.
 pub type Chamber { swing: F32, brightness: F32, cloud_light: Rgb, pixel_size: F32 }
@@ -108,10 +107,4 @@ fn Chamber.frame(self, at: Vec2) -> Rgb {
     metal(brass, (at - rivet) * 45),
     cover(from_rivet, @pixel_size),
   )
-}
-
-// Polished metal, whose surface leans by `slope` from facing the viewer.
-fn metal(color: Rgb, slope: Vec2) -> Rgb {
-  facing = saturate(Vec3.of(slope, sqrt(saturate(1 - slope.length_squared()))).dot(toward_lamp))
-  color * (0.1 + facing * facing * 0.9 + facing.powi(24) * 1.8)
 }

@@ -4,7 +4,9 @@ import graphics { Frame, RenderPass }
 import shading { Quad, Rgb, Vec2, black, noise, rgb, tanh, transparent, vec2 }
 import ../lab { Lab }
 import ../layout { Layout }
+import ../scenery { Scenery }
 import ./chamber { Chamber }
+import ./glassware { Glassware }
 import ./paint { glow }
 import ./specks { Specks }
 
@@ -12,11 +14,13 @@ pub fn draw(canvas: HTMLCanvasElement, lab: Lab, layout: Layout) {
   var frame = Frame(canvas)
   camera = layout.camera(F32(frame.width) / F32(frame.height))
   pixel_size = camera.size.y / F32(frame.height)
+  scenery = Scenery(lab, layout)
   light = frame.render_to_texture(frame.width, frame.height, transparent, (edit pass) => {
     pass.camera = camera
     pass.fill(pixel => wall(pixel.position_2d()))
     Chamber(lab, pixel_size).draw(edit pass)
-    Specks(lab).draw(edit pass, pixel_size)
+    Specks(lab, scenery).draw(edit pass, pixel_size)
+    Glassware(lab, scenery).draw(edit pass, pixel_size)
   })
 
   // Where many halos add up, the light rolls off gently toward white.

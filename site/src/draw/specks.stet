@@ -4,36 +4,61 @@ import graphics { RenderPass }
 import shading { Quad, Rgb, Rgba, Vec2, smoothstep, white }
 import ../kinds { Kind }
 import ../lab { Lab }
+import ../scenery { Scenery, along }
+import ../spots { Journey, Resting }
 import ../trap { Speck }
 import ./paint { color_of, cover, distance_to_line, glow }
 
 const tail_pieces = 10
 const halo_radius: F32 = 0.13
+const flash_radius: F32 = 0.15
+const flash_seconds: F32 = 0.6
 
 // `shine` runs from 0 for a speck at rest to 1 for one that's aloft.
 data Bead { at: Vec2, radius: F32, color: Rgb, shine: F32 }
 data Streak { from: Vec2, to: Vec2, radius: F32, color: Rgb }
 
-pub type Specks { beads: List<Bead> = [], streaks: List<Streak> = [] }
+// The ring of light where a speck has just hit a pole. `age` runs from 0 to 1.
+data Flash { at: Vec2, color: Rgb, age: F32 }
 
-pub fn Specks.new(lab: Lab) -> Specks {
+pub type Specks { beads: List<Bead> = [], streaks: List<Streak> = [], flashes: List<Flash> = [] }
+
+pub fn Specks.new(lab: Lab, scenery: Scenery) -> Specks {
   var specks = Specks {}
+  for slot, kind in lab.flask {
+    specks.beads.push(Bead(kind, scenery.locate(:flask(slot)), 0))
+  }
+
+  for speck in lab.resting { specks.add_resting(speck, scenery.locate(speck.spot)) }
+  for journey in lab.journeys { specks.add_carried(journey, scenery.route(journey)) }
   for speck in lab.trap.specks { specks.add_aloft(speck, 1 - lab.tick_debt) }
   specks
 }
 
 // A heavier speck looks larger.
-fn radius_of(kind: Kind) -> F32 { 0.0074 * F32(kind.mass).pow(0.22) }
+fn Bead.new(kind: Kind, at: Vec2, shine: F32) -> Bead {
+  Bead { at, radius: 0.0074 * F32(kind.mass).pow(0.22), color: color_of(kind), shine }
+}
+
+fn Specks.add_resting(edit self, speck: Resting, at: Vec2) {
+  @beads.push(Bead(speck.kind, at, (-speck.age).exp()))
+  if speck.spot is :pole(_) and speck.age < flash_seconds {
+    @flashes.push(Flash { at, color: color_of(speck.kind), age: speck.age / flash_seconds })
+  }
+}
+
+fn Specks.add_carried(edit self, journey: Journey, route: [Vec2]) {
+  is_lit = journey.progress > 0 or journey.from is :trap(_)
+  bead = Bead(journey.kind, along(route, journey.progress), if is_lit { 1 } else { 0 })
+  @beads.push(bead)
+  if journey.progress > 0 {
+    @add_tail(bead, age => along(route, journey.progress - age * 0.06))
+  }
+}
 
 // `lag` is how far the frame's moment is behind the latest tick, which keeps a slow beat smooth.
 fn Specks.add_aloft(edit self, speck: Speck, lag: F32) {
-  bead = Bead {
-    at: speck.was_at(lag),
-    radius: radius_of(speck.kind),
-    color: color_of(speck.kind),
-    shine: 1,
-  }
-
+  bead = Bead(speck.kind, speck.was_at(lag), 1)
   @beads.push(bead)
   @add_tail(bead, age => speck.was_at(lag + age * 10))
 }
@@ -58,6 +83,13 @@ pub fn Specks.draw(self, edit pass: RenderPass, pixel_size: F32) {
     streak => Quad.stroke(streak.from, streak.to, streak.radius + pixel_size),
     (pixel, streak) => streak.color_at(pixel.position_2d(), pixel_size),
   )
+  pass.draw_quads(
+    gpu.Buffer.of(@flashes),
+    :add,
+    flash => Quad.square(flash.at, flash_radius),
+    (pixel, flash) => flash.color_at(pixel.position_2d()),
+  )
+
   beads = gpu.Buffer.of(@beads)
   pass.draw_quads(
     beads,
@@ -71,6 +103,12 @@ pub fn Specks.draw(self, edit pass: RenderPass, pixel_size: F32) {
     bead => Quad.square(bead.at, bead.radius + pixel_size),
     (pixel, bead) => bead.color_at(pixel.position_2d(), pixel_size),
   )
+}
+
+fn Flash.color_at(self, at: Vec2) -> Rgba {
+  distance = (at - @at).length() / flash_radius
+  ring = glow(distance - @age.sqrt() * 0.85, 0.05) * 0.5
+  @color.mix(white, 0.15).with_alpha((ring + glow(distance, 0.25) * 2) * (1 - @age).powi(3))
 }
 
 fn Streak.color_at(self, at: Vec2, pixel_size: F32) -> Rgba {
