@@ -5,3 +5,31 @@ html, body { margin: 0; background: #0a0d19; }
 main { position: relative; display: grid; place-items: center; min-height: 100dvh; color: #dfe4f5; background: none; }
 canvas { position: absolute; inset: 0; width: 100%; height: 100%; }
 main > .alert { position: relative; }
+
+/* Everything on the stage is sized in ems, so that it scales with the picture. */
+.stage { position: relative; container-type: inline-size; width: min(100vw, 160dvh); }
+.placed { position: absolute; font-size: 1.07cqw; line-height: 1.3; font-variant-numeric: tabular-nums; }
+.placed small { font-size: 0.86em; color: #9aa5c7; }
+
+h1 { margin: 0; font: italic 400 3em/1 Georgia, "Times New Roman", serif; color: #f0cf94; }
+h1 span { display: block; margin-top: 0.25em; font-size: 0.46em; letter-spacing: 0.04em; color: #b9c2e0; }
+
+.ruby { --kind: #ff6d87; }
+.amber { --kind: #ffb533; }
+.jade { --kind: #35e8a0; }
+.cobalt { --kind: #62abff; }
+.orchid { --kind: #d786ff; }
+.kind-name { color: var(--kind); font-weight: 600; }
+
+.chart { position: absolute; inset: 0; cursor: crosshair; touch-action: none; user-select: none; }
+.chart > * { position: absolute; margin: 0; white-space: nowrap; pointer-events: none; }
+.chart .reading { left: 1em; top: 0.7em; }
+.chart .reading b { font-size: 1.5em; font-weight: 500; }
+.chart .legend { right: 1em; bottom: 0.7em; width: 10em; padding: 0; list-style: none; }
+.chart .legend li { margin: 0; }
+.chart .legend .kind-name { display: inline-block; width: 4em; }
+.chart .legend .lost { color: #8490b5; }
+.chart .beat-tick { top: 101.5%; translate: -50%; }
+.chart .volt-tick { right: 101.2%; translate: 0 50%; }
+.chart .beat-axis { top: 101.5%; right: 0; }
+.chart .volt-axis { top: 0; right: 101.2%; }

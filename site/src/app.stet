@@ -3,6 +3,8 @@ import browser
 import gpu
 import graphics
 import ./draw/scene
+import ./panels/chart_labels { Chart }
+import ./panels/stage { Placed, Stage }
 import ./session
 
 // A hidden tab gets no frames, so the time that one frame can cover is limited.
@@ -46,6 +48,17 @@ view Page() {
     ></canvas>
     if @has_gpu == false {
       <p class="alert">"This page needs a browser that has WebGPU."</p>
+    } else {
+      <Panels/>
     }
   </main>
+}
+
+view Panels() {
+  <Stage>
+    <Placed area={session.arrangement.title}>
+      <h1>"Dancing " <span>"between the poles"</span></h1>
+    </Placed>
+    <Placed area={session.arrangement.chart}><Chart/></Placed>
+  </Stage>
 }

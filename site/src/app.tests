@@ -44,10 +44,10 @@ fn hue(red: Int, green: Int, blue: Int) -> shading.Vec3 {
 }
 
 // The kinds that are met along a line, each once and in order.
-fn kinds_along(tab: BrowserTab, from: Vec2, to: Vec2) -> List<Kind> {
+fn kinds_along(tab: BrowserTab, from: Vec2, to: Vec2, steps: Int = 30) -> List<Kind> {
   var met = List<Kind>()
-  for step in 0..=30 {
-    if kind_at(tab, from.mix(to, F32(step) / 30)) is some(kind) and not met.has(kind) {
+  for step in 0..=steps {
+    if kind_at(tab, from.mix(to, F32(step) / F32(steps))) is some(kind) and not met.has(kind) {
       met.push(kind)
     }
   }
@@ -87,4 +87,47 @@ test "the flask empties in a stream through the funnel" {
   look(tab)
   expect kinds_along(tab, heap_left, heap_right) == []
   expect kinds_along(tab, vec2(0, -1.25), vec2(0, -0.9)) == []
+}
+
+// Fractions of the chart's width and height, from its lower left corner.
+fn on_chart(pace: F32, strength: F32) -> Vec2 { vec2(1.86 + 2.76 * pace, -0.04 - 1.62 * strength) }
+
+fn drag_to(tab: BrowserTab, pace: F64, strength: F64) {
+  tab.point_at(css(".chart"), 380, 25)
+  tab.pointer_down()
+  tab.point_at(css(".chart"), 414 * pace, 243 * (1 - strength))
+  tab.pointer_up()
+}
+
+fn is_white(color: TestColor) -> Bool { min(color.r, min(color.g, color.b)) > 210 }
+
+test "a drag on the chart sets the rhythm, and the kinds that it doesn't hold land on the poles" {
+  set_time_limit(120s)
+  tab = open_bench()
+  expect tab.texts(css(".legend li")) == ["Ruby held", "Jade held", "Orchid held"]
+  drag_to(tab, 0.5, 1.0 / 3.0)
+
+  // With the button up, the pointer changes nothing.
+  tab.point_at(css(".chart"), 10, 10)
+  expect tab.texts(css(".reading b")) == ["104", "278"]
+  expect tab.texts(css(".legend li")) == ["Ruby swings out", "Jade held", "Orchid drifts out"]
+
+  wait(8s)
+  look(tab)
+  expect is_white(color_at(tab, on_chart(0.5, 0.333)))
+  expect kinds_along(tab, on_chart(0.05, 0.1), on_chart(0.6, 0.1), steps: 120)
+    == [:orchid, :jade, :ruby]
+  expect kinds_along(tab, vec2(-0.4, -0.1), vec2(0.4, 0.1)) == [:jade]
+  crust = kinds_along(tab, vec2(0.62, 0.84), vec2(0.84, 0.62))
+    + kinds_along(tab, vec2(-0.62, 0.84), vec2(-0.84, 0.62))
+  expect crust.has(:ruby) and crust.has(:orchid)
+}
+
+test "the arrow keys move the rhythm too" {
+  set_time_limit(120s)
+  tab = open_bench()
+  expect tab.texts(css(".reading b")) == ["290", "1150"]
+  tab.press_in(css(".chart"), "left")
+  tab.press_in(css(".chart"), "up")
+  expect tab.texts(css(".reading b")) == ["283", "1179"]
 }

@@ -20,8 +20,12 @@ const gas_drag: F32 = 0.3
 
 pub data Drive { squeeze: F32, leak: F32, drag: F32 = gas_drag }
 
+// Specks push each other apart, so with less grip than this a crowd of them overflows.
+pub const firm_grip: F32 = 0.35
+
 pub table Fate | label: Str {
   held         | "held"
+  loosely_held | "loosely held"
   swings_out   | "swings out"
   drifts_out   | "drifts out"
 }
@@ -60,5 +64,9 @@ pub fn Drive.margin(self) -> F32 { min(@calm(), @grip()) }
 
 pub fn fate(kind: Kind, rhythm: Rhythm) -> Fate {
   drive = Drive.on(kind, rhythm)
-  if drive.calm() <= 0 { :swings_out } else if drive.grip() <= 0 { :drifts_out } else { :held }
+  if drive.calm() <= 0 { return :swings_out }
+  if drive.grip() <= 0 { return :drifts_out }
+  if drive.grip() < firm_grip { :loosely_held } else { :held }
 }
+
+pub fn holds(kind: Kind, rhythm: Rhythm) -> Bool { fate(kind, rhythm) is :held | :loosely_held }

@@ -16,13 +16,13 @@ test "the edges of a region are where the published tables put them" {
 test "one rhythm throws out the light, holds the middling and drops the heavy" {
   rhythm = Rhythm.tuned(66, 170)
   expect fate(:amber, rhythm) == :swings_out
-  expect fate(:jade, rhythm) == :held
+  expect fate(:jade, rhythm) == :loosely_held
   expect fate(:cobalt, rhythm) == :drifts_out
 }
 
 test "charge tells apart two kinds of the same mass" {
   expect Kind.amber.mass == Kind.cobalt.mass
-  expect fate(:amber, Rhythm.tuned(80, 170)) == :held
+  expect fate(:amber, Rhythm.tuned(80, 170)) == :loosely_held
   expect fate(:cobalt, Rhythm.tuned(80, 170)) == :drifts_out
 }
 
@@ -30,7 +30,8 @@ test "at any strength a kind swings out, is held and drifts out, in that order o
   (kind, strength) = (each(Kind.all), F32(each(0..=10)) / 10)
   var fates = List<Fate>()
   for step in 0..=200 {
-    next = fate(kind, Rhythm(F32(step) / 200, strength))
+    rhythm = Rhythm(F32(step) / 200, strength)
+    next = if holds(kind, rhythm) { Fate.held } else { fate(kind, rhythm) }
     if fates.last() != next { fates.push(next) }
   }
 

@@ -18,10 +18,12 @@ pub const chamber_radius: F32 = 1.28
 
 // `stage` is the part of the world that has to be in view. The pipe leaves the trap to the right,
 // turns down at `elbow.x`, and then runs over the jars at `elbow.y`.
-pub data Layout { stage: Area, elbow: Vec2, jars: Area }
+pub data Layout { stage: Area, title: Area, chart: Area, elbow: Vec2, jars: Area }
 
 pub const wide = Layout {
   stage: area(-1.65, -2.05, 6.4, 4),
+  title: area(-1.55, -1.96, 1.3, 0.5),
+  chart: area(1.86, -1.66, 2.76, 1.62),
   elbow: vec2(1.56, 0.3),
   jars: area(1.7, 0.43, 2.92, 0.52),
 }

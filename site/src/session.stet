@@ -1,6 +1,7 @@
 // What the page remembers. None of it is on the GPU, so the work so far outlasts the loss of one.
 import ./lab { Lab }
 import ./layout
+import ./rhythm { Rhythm }
 
 pub var bench = opening_lab()
 pub live arrangement = layout.wide
@@ -14,3 +15,5 @@ fn opening_lab() -> Lab {
 }
 
 pub fn advance(seconds: F32) { @bench.step(seconds) }
+
+pub fn tune(rhythm: Rhythm) { @bench.rhythm = rhythm }

@@ -25,7 +25,7 @@ test "all over the chart, a lone speck stays aloft just where the forecast says 
     if Drive.on(kind, rhythm).margin().abs() < 0.02 { continue }
     var trap = Trap()
     trap.release(0, kind, vec2(0.03, 0.01))
-    is_held = forecast.fate(kind, rhythm) == :held
+    is_held = forecast.holds(kind, rhythm)
     for _ in 0..(if is_held { 100 } else { 5000 }) {
       if not run(edit trap, rhythm, 1).is_empty() { break }
     }

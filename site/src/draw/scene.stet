@@ -6,6 +6,7 @@ import ../lab { Lab }
 import ../layout { Layout }
 import ../scenery { Scenery }
 import ./chamber { Chamber }
+import ./chart
 import ./glassware { Glassware }
 import ./paint { glow }
 import ./specks { Specks }
@@ -18,6 +19,7 @@ pub fn draw(canvas: HTMLCanvasElement, lab: Lab, layout: Layout) {
   light = frame.render_to_texture(frame.width, frame.height, transparent, (edit pass) => {
     pass.camera = camera
     pass.fill(pixel => wall(pixel.position_2d()))
+    chart.draw(edit pass, layout.chart, scenery.kinds, lab.rhythm, pixel_size)
     Chamber(lab, pixel_size).draw(edit pass)
     Specks(lab, scenery).draw(edit pass, pixel_size)
     Glassware(lab, scenery).draw(edit pass, pixel_size)
