@@ -13,9 +13,6 @@ pub fn Area.size(self) -> Vec2 { vec2(@width, @height) }
 
 pub fn Area.center(self) -> Vec2 { vec2(@left, @top) + @size() / 2 }
 
-// The inside of the round chamber that the poles stand in.
-pub const chamber_radius: F32 = 1.28
-
 // `stage` is the part of the world that has to be in view. The pipe leaves the trap to the right,
 // turns down at `elbow.x`, and then runs over the jars at `elbow.y`.
 pub data Layout { stage: Area, title: Area, chart: Area, elbow: Vec2, jars: Area }

@@ -65,7 +65,7 @@ fn Speck.move(edit self, drive: Drive, swing: F32, push: Vec2) {
 
   _ = @trail.pop()
   @trail.insert(0, @at)
-  @at += @velocity * tick_length
+  @at = poles.within_wall(@at + @velocity * tick_length)
 }
 
 // Where the speck was some ticks ago, which needn't be a whole number of them.

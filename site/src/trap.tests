@@ -34,12 +34,12 @@ test "all over the chart, a lone speck stays aloft just where the forecast says 
   }
 }
 
-test "a speck that drifts out ends on a pole, even if it heads straight for a gap" {
+test "a speck that is thrown out ends on a pole, even if it heads straight for a gap" {
   var trap = Trap()
   trap.release(7, :ruby, direction(F32(each(0..16)) * tau / 16) * 0.5)
-  lost = run(edit trap, Rhythm(0.7, 0), 100)
+  lost = run(edit trap, each(Rhythm(0.7, 0), Rhythm(0, 0.2), Rhythm(0, 1)), 100)
   expect lost.map(speck => speck.id) == [7] and trap.specks.is_empty()
-  expect poles.touches(lost[0].at) and lost[0].at.length() < 1.5
+  expect poles.touches(lost[0].at) and lost[0].at.length() < poles.chamber_radius
 }
 
 test "a held mixture cools into shells, with the lightest for its charge inside" {

@@ -7,8 +7,7 @@ import shading {
   saturate, sign, smoothstep, sqrt, vec2, vec3,
 }
 import ../lab { Lab }
-import ../layout { chamber_radius }
-import ../poles
+import ../poles { chamber_radius }
 import ../trap { ticks_per_beat }
 import ./paint { brass, color_of, cover, distance_to_line, glow, metal }
 

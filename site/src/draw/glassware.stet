@@ -3,7 +3,8 @@ import gpu
 import graphics { RenderPass }
 import shading { Quad, Rgb, Rgba, Vec2, abs, direction, noise, rgb, saturate, smoothstep, vec2 }
 import ../lab { Lab }
-import ../layout { Area, chamber_radius }
+import ../layout { Area }
+import ../poles { chamber_radius }
 import ../scenery { Scenery, flask_center, flask_length, flask_radius }
 import ./paint { brass, color_of, cover, distance_to_box, distance_to_line, glow, metal, over }
 
