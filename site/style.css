@@ -33,3 +33,23 @@ h1 span { display: block; margin-top: 0.25em; font-size: 0.46em; letter-spacing:
 .chart .volt-tick { right: 101.2%; translate: 0 50%; }
 .chart .beat-axis { top: 101.5%; right: 0; }
 .chart .volt-axis { top: 0; right: 101.2%; }
+
+.placed button { min-height: 0; min-width: 0; height: 2.2em; padding: 0 0.85em; gap: 0.45em; border-radius: 0.5em; font-size: 1em; white-space: nowrap; }
+.placed button:not(.primary, [role]) { border: 1px solid #39425f; background: #1a2038; color: inherit; }
+.placed button:not(.primary, [role], :disabled):hover { background: #2a3354; }
+.placed button svg { width: 1.15em; height: 1.15em; }
+.placed button.icon { width: 2.2em; padding: 0; }
+.buttons { display: flex; justify-content: center; gap: 0.45em; }
+
+.jars { display: flex; text-align: center; }
+.jar { flex: 1 1 0; min-width: 0; }
+.jar p { margin: 0; }
+.jar .kind-name { font-size: 1.1em; }
+.jar span + span::before { content: "· "; }
+.jar .buttons { margin-top: 0.4em; }
+.jar button.primary { border-color: var(--kind); background: var(--kind); color: #0a0d19; box-shadow: 0 0 1.2em -0.2em var(--kind); }
+
+.accounts, .accounts :is(div, table, thead, tr) { border: 0; background: none; box-shadow: none; font-size: 1em; }
+.accounts table { table-layout: fixed; width: 100%; }
+.accounts :is(th, td) { height: auto; padding: 0.12em 0.4em; border: 0; background: none; font-size: 0.95em; line-height: 1.3; color: inherit; }
+.accounts thead th { border-bottom: 1px solid #2a3150; box-shadow: none; font-size: 0.86em; font-weight: 400; color: #9aa5c7; }

@@ -2,7 +2,10 @@
 import browser
 import gpu
 import graphics
+import widgets/tooltips
 import ./draw/scene
+import ./panels/accounts { Accounts }
+import ./panels/controls { JarLabels, TrapActions }
 import ./panels/chart_labels { Chart }
 import ./panels/stage { Placed, Stage }
 import ./session
@@ -51,6 +54,7 @@ view Page() {
     } else {
       <Panels/>
     }
+    <tooltips.Tooltips/>
   </main>
 }
 
@@ -60,5 +64,8 @@ view Panels() {
       <h1>"Dancing " <span>"between the poles"</span></h1>
     </Placed>
     <Placed area={session.arrangement.chart}><Chart/></Placed>
+    <Placed area={session.arrangement.actions}><TrapActions/></Placed>
+    <Placed area={session.arrangement.jar_labels}><JarLabels/></Placed>
+    <Placed area={session.arrangement.accounts}><Accounts/></Placed>
   </Stage>
 }

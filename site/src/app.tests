@@ -25,6 +25,12 @@ fn look(tab: BrowserTab) {
   wait(200ms)
 }
 
+fn look_after(tab: BrowserTab, time: Duration) {
+  tab.set_gpu_drawing(false)
+  wait(time)
+  look(tab)
+}
+
 fn color_at(tab: BrowserTab, at: Vec2) -> TestColor {
   tab.color_at(css("canvas"), F64(at.x + 1.65) * 150, F64(at.y + 2.05) * 150)
 }
@@ -58,8 +64,7 @@ fn kinds_along(tab: BrowserTab, from: Vec2, to: Vec2, steps: Int = 30) -> List<K
 test "the first mixture pours itself, and settles in shells between four poles" {
   set_time_limit(120s)
   tab = open_bench()
-  wait(6s)
-  look(tab)
+  look_after(tab, 6s)
   expect kinds_along(tab, vec2(0, 0), vec2(-0.75, 0)) == [:ruby, :jade, :orchid]
   expect kinds_along(tab, vec2(-0.85, 0), vec2(-1.2, 0)) == []
 
@@ -82,9 +87,7 @@ test "the flask empties in a stream through the funnel" {
   (heap_left, heap_right) = (vec2(0.35, -1.56), vec2(0.65, -1.56))
   expect kinds_along(tab, heap_left, heap_right).size == 3
   expect kinds_along(tab, vec2(0, -1.5), vec2(0, -1.1)).size >= 2
-  tab.set_gpu_drawing(false)
-  wait(4s)
-  look(tab)
+  look_after(tab, 4s)
   expect kinds_along(tab, heap_left, heap_right) == []
   expect kinds_along(tab, vec2(0, -1.25), vec2(0, -0.9)) == []
 }
@@ -112,8 +115,7 @@ test "a drag on the chart sets the rhythm, and the kinds that it doesn't hold la
   expect tab.texts(css(".reading b")) == ["104", "278"]
   expect tab.texts(css(".legend li")) == ["Ruby swings out", "Jade held", "Orchid drifts out"]
 
-  wait(8s)
-  look(tab)
+  look_after(tab, 8s)
   expect is_white(color_at(tab, on_chart(0.5, 0.333)))
   expect kinds_along(tab, on_chart(0.05, 0.1), on_chart(0.6, 0.1), steps: 120)
     == [:orchid, :jade, :ruby]
@@ -130,4 +132,50 @@ test "the arrow keys move the rhythm too" {
   tab.press_in(css(".chart"), "left")
   tab.press_in(css(".chart"), "up")
   expect tab.texts(css(".reading b")) == ["283", "1179"]
+}
+
+fn accounts(tab: BrowserTab) -> Text { tab.texts(css(".accounts tbody :is(th, td)")).join(" ") }
+
+// The kinds that lie at the bottom of one of three jars.
+fn kinds_in_jar(tab: BrowserTab, position: F32) -> List<Kind> {
+  kinds_along(tab, vec2(1.96 + position, 0.89), vec2(2.28 + position, 0.89))
+}
+
+test "a kind that's alone in the trap goes down the pipe into its jar" {
+  set_time_limit(120s)
+  tab = open_bench()
+  wait(3s)
+  expect accounts(tab) == "Mass 9,480 0 0 9,480 Charge 280 0 0 280"
+  expect tab.is_disabled("Shake the poles") and tab.is_disabled("Pour")
+  drag_to(tab, 0.5, 1.0 / 3.0)
+  wait(6s)
+  tab.click("Fill the Jade jar")
+  expect accounts(tab) == "Mass 0 7,320 2,160 9,480 Charge 0 190 90 280"
+  expect tab.texts(css(".jar .contents")) == ["empty", "90/90 100% pure", "empty"]
+
+  look_after(tab, 1s)
+  expect kinds_along(tab, vec2(2.3, 0.3), vec2(2.9, 0.3)) == [:jade]
+  look_after(tab, 3s)
+  expect kinds_in_jar(tab, 0) == [] and kinds_in_jar(tab, 1) == [:jade]
+
+  // A finished jar's glass glows, above its specks too.
+  expect kind_at(tab, vec2(3.32, 0.62)) == :jade
+
+  tab.click("Shake the poles")
+  expect accounts(tab) == "Mass 7,320 0 2,160 9,480 Charge 190 0 90 280"
+}
+
+test "a jar of the whole mixture shows its purity, and can be tipped back" {
+  set_time_limit(120s)
+  tab = open_bench()
+  expect tab.is_disabled("Fill the Ruby jar")
+  expect tab.texts(css(".jar small"))
+    == ["mass 12 charge +1", "mass 24 charge +1", "mass 96 charge +2"]
+  wait(3s)
+  tab.click("Fill the Ruby jar")
+  expect tab.texts(css(".jar .contents")) == ["50/50 23% pure", "empty", "empty"]
+  look_after(tab, 5s)
+  expect kinds_in_jar(tab, 0).has(:orchid) and kind_at(tab, vec2(2.32, 0.62)) is none
+  tab.click("Tip the Ruby jar back")
+  expect accounts(tab) == "Mass 9,480 0 0 9,480 Charge 280 0 0 280"
 }

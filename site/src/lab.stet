@@ -47,6 +47,11 @@ pub fn Lab.is_finished(self) -> Bool {
   not @is_busy() and @mixture.kinds().all(kind => @is_sorted(kind))
 }
 
+// The kinds that have a speck in the trap.
+pub fn Lab.trapped_kinds(self) -> List<Kind> {
+  @mixture.kinds().filter(kind => @ledger.count_of(kind, :trap) > 0)
+}
+
 // ## What the student does
 
 pub fn Lab.set_pouring(edit self, is_pouring: Bool) {

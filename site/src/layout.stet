@@ -15,14 +15,26 @@ pub fn Area.center(self) -> Vec2 { vec2(@left, @top) + @size() / 2 }
 
 // `stage` is the part of the world that has to be in view. The pipe leaves the trap to the right,
 // turns down at `elbow.x`, and then runs over the jars at `elbow.y`.
-pub data Layout { stage: Area, title: Area, chart: Area, elbow: Vec2, jars: Area }
+pub data Layout {
+  stage: Area,
+  title: Area,
+  chart: Area,
+  elbow: Vec2,
+  jars: Area,
+  jar_labels: Area,
+  accounts: Area,
+  actions: Area,
+}
 
 pub const wide = Layout {
   stage: area(-1.65, -2.05, 6.4, 4),
   title: area(-1.55, -1.96, 1.3, 0.5),
   chart: area(1.86, -1.66, 2.76, 1.62),
   elbow: vec2(1.56, 0.3),
-  jars: area(1.7, 0.43, 2.92, 0.52),
+  jars: area(1.62, 0.41, 3, 0.52),
+  jar_labels: area(1.62, 1, 3, 0.48),
+  accounts: area(1.86, 1.55, 2.52, 0.36),
+  actions: area(-1.4, 1.46, 2.8, 0.18),
 }
 
 // The middle of the bottom of a jar, which is one of `kinds` in a row.

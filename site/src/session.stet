@@ -1,4 +1,5 @@
 // What the page remembers. None of it is on the GPU, so the work so far outlasts the loss of one.
+import ./kinds { Kind }
 import ./lab { Lab }
 import ./layout
 import ./rhythm { Rhythm }
@@ -17,3 +18,11 @@ fn opening_lab() -> Lab {
 pub fn advance(seconds: F32) { @bench.step(seconds) }
 
 pub fn tune(rhythm: Rhythm) { @bench.rhythm = rhythm }
+
+pub fn toggle_pouring() { @bench.set_pouring(not @bench.is_pouring) }
+
+pub fn shake_poles() { @bench.shake_poles() }
+
+pub fn fill_jar(jar: Kind) { @bench.fill_jar(jar) }
+
+pub fn tip_back(jar: Kind) { @bench.tip_back(jar) }

@@ -1,0 +1,68 @@
+// The buttons that move specks about, and the labels under the jars.
+import icons { Icon }
+import ../mixtures { Portion }
+import ../session
+
+live mixture = session.bench.mixture
+
+pub view TrapActions() {
+  <div class="buttons">
+    <button
+      class.primary={session.bench.ledger.entries.is_empty()}
+      disabled={session.bench.flask.is_empty()}
+      on.click={session.toggle_pouring()}
+    >
+      <Icon name={icons.flask_round}/>
+      if session.bench.is_pouring { "Stop pouring" } else { "Pour" }
+    </button>
+    <button disabled={not session.bench.can_empty(:poles)} on.click={session.shake_poles()}>
+      <Icon name={icons.sparkles}/>"Shake the poles"
+    </button>
+  </div>
+}
+
+pub view JarLabels() {
+  <div class="jars">
+    for portion in @mixture.portions() key portion.kind { <JarLabel portion={portion}/> }
+  </div>
+}
+
+view JarLabel(portion: Portion) {
+  live purity = session.bench.ledger.purity(portion.kind)
+  live collected = session.bench.ledger.count_of(portion.kind, :jar(portion.kind))
+  live can_fill = session.bench.can_empty(:trap)
+  live is_alone = session.bench.trapped_kinds() == [portion.kind]
+
+  kind = portion.kind
+
+  <div class="jar {kind.name}">
+    <p class="kind-name">{kind.label}</p>
+    <p><small><span>"mass {kind.mass}"</span>" "<span>"charge +{kind.charge}"</span></small></p>
+    <p class="contents">
+      if @purity is some(percent) {
+        <span>"{@collected}/{portion.count}"</span>" "<span>"{percent}% pure"</span>
+      } else {
+        "empty"
+      }
+    </p>
+    <div class="buttons">
+      <button
+        class.primary={@can_fill and @is_alone}
+        aria-label="Fill the {kind.label} jar"
+        disabled={not @can_fill}
+        on.click={session.fill_jar(kind)}
+      >
+        "Fill"
+      </button>
+      <button
+        class="icon"
+        aria-label="Tip the {kind.label} jar back"
+        data-tip="Tip it back into the trap"
+        disabled={not session.bench.can_empty(:jar(kind))}
+        on.click={session.tip_back(kind)}
+      >
+        <Icon name={icons.undo_2}/>
+      </button>
+    </div>
+  </div>
+}
