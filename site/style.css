@@ -53,3 +53,9 @@ h1 span { display: block; margin-top: 0.25em; font-size: 0.46em; letter-spacing:
 .accounts table { table-layout: fixed; width: 100%; }
 .accounts :is(th, td) { height: auto; padding: 0.12em 0.4em; border: 0; background: none; font-size: 0.95em; line-height: 1.3; color: inherit; }
 .accounts thead th { border-bottom: 1px solid #2a3150; box-shadow: none; font-size: 0.86em; font-weight: 400; color: #9aa5c7; }
+
+.advice { margin: 0.65em 0 0; font: italic 1.25em/1.3 Georgia, "Times New Roman", serif; text-align: center; text-wrap: balance; color: #f0cf94; }
+
+.toolbar .mixture { margin-right: auto; }
+.swatches { display: flex; gap: 0.2em; margin-left: auto; padding-left: 1em; }
+.swatches i { width: 0.6em; height: 0.6em; border-radius: 50%; background: var(--kind); }

@@ -8,6 +8,7 @@ import ./panels/accounts { Accounts }
 import ./panels/controls { JarLabels, TrapActions }
 import ./panels/chart_labels { Chart }
 import ./panels/stage { Placed, Stage }
+import ./panels/toolbar { Toolbar }
 import ./session
 
 // A hidden tab gets no frames, so the time that one frame can cover is limited.
@@ -63,6 +64,7 @@ view Panels() {
     <Placed area={session.arrangement.title}>
       <h1>"Dancing " <span>"between the poles"</span></h1>
     </Placed>
+    <Placed area={session.arrangement.toolbar}><Toolbar/></Placed>
     <Placed area={session.arrangement.chart}><Chart/></Placed>
     <Placed area={session.arrangement.actions}><TrapActions/></Placed>
     <Placed area={session.arrangement.jar_labels}><JarLabels/></Placed>

@@ -107,13 +107,13 @@ fn is_white(color: TestColor) -> Bool { min(color.r, min(color.g, color.b)) > 21
 test "a drag on the chart sets the rhythm, and the kinds that it doesn't hold land on the poles" {
   set_time_limit(120s)
   tab = open_bench()
-  expect tab.texts(css(".legend li")) == ["Ruby held", "Jade held", "Orchid held"]
+  expect tab.texts(css(".legend li")) == ["Orchid held", "Jade held", "Ruby held"]
   drag_to(tab, 0.5, 1.0 / 3.0)
 
   // With the button up, the pointer changes nothing.
   tab.point_at(css(".chart"), 10, 10)
   expect tab.texts(css(".reading b")) == ["104", "278"]
-  expect tab.texts(css(".legend li")) == ["Ruby swings out", "Jade held", "Orchid drifts out"]
+  expect tab.texts(css(".legend li")) == ["Orchid drifts out", "Jade held", "Ruby swings out"]
 
   look_after(tab, 8s)
   expect is_white(color_at(tab, on_chart(0.5, 0.333)))
@@ -170,12 +170,29 @@ test "a jar of the whole mixture shows its purity, and can be tipped back" {
   tab = open_bench()
   expect tab.is_disabled("Fill the Ruby jar")
   expect tab.texts(css(".jar small"))
-    == ["mass 12 charge +1", "mass 24 charge +1", "mass 96 charge +2"]
+    == ["mass 96 charge +2", "mass 24 charge +1", "mass 12 charge +1"]
   wait(3s)
   tab.click("Fill the Ruby jar")
-  expect tab.texts(css(".jar .contents")) == ["50/50 23% pure", "empty", "empty"]
+  expect tab.texts(css(".jar .contents")) == ["empty", "empty", "50/50 23% pure"]
   look_after(tab, 5s)
-  expect kinds_in_jar(tab, 0).has(:orchid) and kind_at(tab, vec2(2.32, 0.62)) is none
+  expect kinds_in_jar(tab, 2).has(:orchid) and kind_at(tab, vec2(4.32, 0.62)) is none
   tab.click("Tip the Ruby jar back")
   expect accounts(tab) == "Mass 9,480 0 0 9,480 Charge 280 0 0 280"
+}
+
+test "another mixture waits in the flask, and can be poured a little at a time" {
+  set_time_limit(120s)
+  tab = open_bench()
+  tab.click("Start a mixture")
+  tab.click("The same weight")
+  expect tab.texts(css(".jar .kind-name")) == ["Cobalt", "Amber"]
+  expect accounts(tab) == "Mass 0 0 0 0 Charge 0 0 0 0"
+  expect tab.is_visible("Pour in the mixture. Each kind belongs in its own jar.")
+
+  tab.click("Pour")
+  wait(1s)
+  tab.click("Stop pouring")
+  part = accounts(tab)
+  wait(1s)
+  expect accounts(tab) == part and not part.starts_with("Mass 0") and not tab.is_disabled("Pour")
 }

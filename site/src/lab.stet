@@ -47,9 +47,12 @@ pub fn Lab.is_finished(self) -> Bool {
   not @is_busy() and @mixture.kinds().all(kind => @is_sorted(kind))
 }
 
-// The kinds that have a speck in the trap.
-pub fn Lab.trapped_kinds(self) -> List<Kind> {
-  @mixture.kinds().filter(kind => @ledger.count_of(kind, :trap) > 0)
+pub fn Lab.kinds_in(self, place: Place) -> List<Kind> {
+  @mixture.kinds().filter(kind => @ledger.count_of(kind, place) > 0)
+}
+
+pub fn Lab.impure_jar(self) -> Kind? {
+  @mixture.kinds().first_where(jar => @ledger.purity(jar) is some(percent) and percent < 100)
 }
 
 // ## What the student does

@@ -18,6 +18,7 @@ pub fn Area.center(self) -> Vec2 { vec2(@left, @top) + @size() / 2 }
 pub data Layout {
   stage: Area,
   title: Area,
+  toolbar: Area,
   chart: Area,
   elbow: Vec2,
   jars: Area,
@@ -29,12 +30,13 @@ pub data Layout {
 pub const wide = Layout {
   stage: area(-1.65, -2.05, 6.4, 4),
   title: area(-1.55, -1.96, 1.3, 0.5),
+  toolbar: area(1.86, -1.92, 2.76, 0.18),
   chart: area(1.86, -1.66, 2.76, 1.62),
   elbow: vec2(1.56, 0.3),
   jars: area(1.62, 0.41, 3, 0.52),
   jar_labels: area(1.62, 1, 3, 0.48),
-  accounts: area(1.86, 1.55, 2.52, 0.36),
-  actions: area(-1.4, 1.46, 2.8, 0.18),
+  accounts: area(1.86, 1.56, 2.52, 0.36),
+  actions: area(-1.4, 1.47, 2.8, 0.44),
 }
 
 // The middle of the bottom of a jar, which is one of `kinds` in a row.

@@ -14,13 +14,15 @@ pub table Mixture | title: Str          | beat: F32 | volts: F32 {
 
 pub data Portion { kind: Kind, count: Size }
 
+// The heaviest for its charge comes first, so that the jars stand in the order of the chart's
+// regions.
 pub fn Mixture.portions(self) -> List<Portion> {
   counts: List<(Kind, Size)> = match self {
-    :three_gems => [(:ruby, 50), (:jade, 90), (:orchid, 70)]
-    :same_weight => [(:amber, 70), (:cobalt, 140)]
-    :pinch_of_amber => [(:amber, 7), (:jade, 100), (:cobalt, 150)]
-    :close_neighbors => [(:jade, 70), (:cobalt, 80), (:orchid, 70)]
-    :rainbow => [(:ruby, 37), (:amber, 40), (:jade, 66), (:cobalt, 72), (:orchid, 60)]
+    :three_gems => [(:orchid, 70), (:jade, 90), (:ruby, 50)]
+    :same_weight => [(:cobalt, 140), (:amber, 70)]
+    :pinch_of_amber => [(:cobalt, 150), (:jade, 100), (:amber, 7)]
+    :close_neighbors => [(:orchid, 70), (:cobalt, 80), (:jade, 70)]
+    :rainbow => [(:orchid, 60), (:cobalt, 72), (:jade, 66), (:amber, 40), (:ruby, 37)]
   }
 
   counts.map(((kind, count)) => Portion { kind, count })
@@ -29,6 +31,8 @@ pub fn Mixture.portions(self) -> List<Portion> {
 pub fn Mixture.kinds(self) -> List<Kind> { @portions().map(portion => portion.kind) }
 
 pub fn Mixture.first_rhythm(self) -> Rhythm { Rhythm.tuned(@beat, @volts) }
+
+pub fn Mixture.next(self) -> Mixture { Mixture.all[(Int(self) + 1) % Mixture.all.size] }
 
 // Every speck of the mixture, well stirred.
 pub fn Mixture.specks(self) -> List<Kind> {

@@ -2,6 +2,7 @@
 import ./kinds { Kind }
 import ./lab { Lab }
 import ./layout
+import ./mixtures { Mixture }
 import ./rhythm { Rhythm }
 
 pub var bench = opening_lab()
@@ -16,6 +17,8 @@ fn opening_lab() -> Lab {
 }
 
 pub fn advance(seconds: F32) { @bench.step(seconds) }
+
+pub fn start(mixture: Mixture) { @bench = Lab(mixture) }
 
 pub fn tune(rhythm: Rhythm) { @bench.rhythm = rhythm }
 

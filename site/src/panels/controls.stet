@@ -1,9 +1,11 @@
 // The buttons that move specks about, and the labels under the jars.
 import icons { Icon }
+import ../advice { advise }
 import ../mixtures { Portion }
 import ../session
 
 live mixture = session.bench.mixture
+live next_step = advise(session.bench)
 
 pub view TrapActions() {
   <div class="buttons">
@@ -18,7 +20,13 @@ pub view TrapActions() {
     <button disabled={not session.bench.can_empty(:poles)} on.click={session.shake_poles()}>
       <Icon name={icons.sparkles}/>"Shake the poles"
     </button>
+    if @next_step == :finished {
+      <button class="primary" on.click={session.start(@mixture.next())}>
+        "Next mixture"<Icon name={icons.arrow_right}/>
+      </button>
+    }
   </div>
+  <p class="advice" role="status">{@next_step.sentence()}</p>
 }
 
 pub view JarLabels() {
@@ -31,7 +39,7 @@ view JarLabel(portion: Portion) {
   live purity = session.bench.ledger.purity(portion.kind)
   live collected = session.bench.ledger.count_of(portion.kind, :jar(portion.kind))
   live can_fill = session.bench.can_empty(:trap)
-  live is_alone = session.bench.trapped_kinds() == [portion.kind]
+  live is_alone = session.bench.kinds_in(:trap) == [portion.kind]
 
   kind = portion.kind
 

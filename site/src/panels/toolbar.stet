@@ -1,0 +1,27 @@
+// The row above the chart.
+import icons { Icon }
+import widgets/menus
+import ../mixtures { Mixture }
+import ../session
+
+pub view Toolbar() {
+  <div class="buttons toolbar">
+    <MixtureMenu/>
+  </div>
+}
+
+view MixtureMenu() {
+  <menus.Menu aria-label="Start a mixture" class="mixture">
+    view label() {
+      {session.bench.mixture.title} <Icon name={icons.chevron_down}/>
+    }
+    for mixture in Mixture.all {
+      <menus.RadioItem checked={mixture == session.bench.mixture} on.click={session.start(mixture)}>
+        {mixture.title}
+        <span class="swatches">
+          for kind in mixture.kinds() { <i class={kind.name}></i> }
+        </span>
+      </menus.RadioItem>
+    }
+  </menus.Menu>
+}
