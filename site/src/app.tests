@@ -196,3 +196,15 @@ test "another mixture waits in the flask, and can be poured a little at a time" 
   wait(1s)
   expect accounts(tab) == part and not part.starts_with("Mass 0") and not tab.is_disabled("Pour")
 }
+
+test "the demonstrator moves the ring until the student takes over" {
+  set_time_limit(120s)
+  tab = open_bench()
+  tab.click("Show me")
+  wait(4s)
+  expect tab.texts(css(".reading b")) != ["290", "1150"]
+  drag_to(tab, 0.5, 1.0 / 3.0)
+  wait(1s)
+  expect tab.texts(css(".reading b")) == ["104", "278"]
+  expect tab.attribute("Show me", "aria-pressed") == "false"
+}

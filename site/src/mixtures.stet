@@ -9,7 +9,7 @@ pub table Mixture | title: Str          | beat: F32 | volts: F32 {
   same_weight     | "The same weight"   | 170       | 540
   pinch_of_amber  | "A pinch of amber"  | 165       | 530
   close_neighbors | "Close neighbors"   | 145       | 560
-  rainbow         | "The whole rainbow" | 325       | 1400
+  rainbow         | "The whole rainbow" | 335       | 1400
 }
 
 pub data Portion { kind: Kind, count: Size }

@@ -1,4 +1,5 @@
 // What the page remembers. None of it is on the GPU, so the work so far outlasts the loss of one.
+import ./demonstrator { Demonstrator }
 import ./kinds { Kind }
 import ./lab { Lab }
 import ./layout
@@ -6,6 +7,9 @@ import ./mixtures { Mixture }
 import ./rhythm { Rhythm }
 
 pub var bench = opening_lab()
+var demonstration: Demonstrator? = none
+
+pub live is_demonstrating = @demonstration is not none
 pub live arrangement = layout.wide
 
 // The first mixture pours itself, so that there's something to watch at once.
@@ -16,16 +20,32 @@ fn opening_lab() -> Lab {
   opening
 }
 
-pub fn advance(seconds: F32) { @bench.step(seconds) }
+pub fn advance(seconds: F32) {
+  if edit @demonstration is some(running) { running.step(edit @bench, seconds) }
+  @bench.step(seconds)
+}
 
-pub fn start(mixture: Mixture) { @bench = Lab(mixture) }
+pub fn toggle_demonstration() {
+  @demonstration = if @is_demonstrating { none } else { Demonstrator() }
+}
 
-pub fn tune(rhythm: Rhythm) { @bench.rhythm = rhythm }
+pub type Move =
+  | start(Mixture)
+  | tune(Rhythm)
+  | toggle_pouring
+  | shake_poles
+  | fill_jar(Kind)
+  | tip_back(Kind)
 
-pub fn toggle_pouring() { @bench.set_pouring(not @bench.is_pouring) }
-
-pub fn shake_poles() { @bench.shake_poles() }
-
-pub fn fill_jar(jar: Kind) { @bench.fill_jar(jar) }
-
-pub fn tip_back(jar: Kind) { @bench.tip_back(jar) }
+// Any move of the student's takes the controls back from the demonstrator.
+pub fn make(move: Move) {
+  @demonstration = none
+  match move {
+    :start(mixture) => @bench = Lab(mixture)
+    :tune(rhythm) => @bench.rhythm = rhythm
+    :toggle_pouring => @bench.set_pouring(not @bench.is_pouring)
+    :shake_poles => @bench.shake_poles()
+    :fill_jar(jar) => @bench.fill_jar(jar)
+    :tip_back(jar) => @bench.tip_back(jar)
+  }
+}

@@ -9,11 +9,13 @@ live current = session.bench.rhythm
 live mixture = session.bench.mixture
 
 fn drag(event: PointerEvent) {
-  session.tune(Rhythm(F32(event.x / max(event.width, 1)), F32(1 - event.y / max(event.height, 1))))
+  session.make(
+    :tune(Rhythm(F32(event.x / max(event.width, 1)), F32(1 - event.y / max(event.height, 1))))
+  )
 }
 
 fn nudge(right: F32, up: F32) {
-  session.tune(Rhythm(@current.pace + right * key_step, @current.strength + up * key_step))
+  session.make(:tune(Rhythm(@current.pace + right * key_step, @current.strength + up * key_step)))
 }
 
 pub view Chart() {

@@ -12,16 +12,16 @@ pub view TrapActions() {
     <button
       class.primary={session.bench.ledger.entries.is_empty()}
       disabled={session.bench.flask.is_empty()}
-      on.click={session.toggle_pouring()}
+      on.click={session.make(:toggle_pouring)}
     >
       <Icon name={icons.flask_round}/>
       if session.bench.is_pouring { "Stop pouring" } else { "Pour" }
     </button>
-    <button disabled={not session.bench.can_empty(:poles)} on.click={session.shake_poles()}>
+    <button disabled={not session.bench.can_empty(:poles)} on.click={session.make(:shake_poles)}>
       <Icon name={icons.sparkles}/>"Shake the poles"
     </button>
     if @next_step == :finished {
-      <button class="primary" on.click={session.start(@mixture.next())}>
+      <button class="primary" on.click={session.make(:start(@mixture.next()))}>
         "Next mixture"<Icon name={icons.arrow_right}/>
       </button>
     }
@@ -58,7 +58,7 @@ view JarLabel(portion: Portion) {
         class.primary={@can_fill and @is_alone}
         aria-label="Fill the {kind.label} jar"
         disabled={not @can_fill}
-        on.click={session.fill_jar(kind)}
+        on.click={session.make(:fill_jar(kind))}
       >
         "Fill"
       </button>
@@ -67,7 +67,7 @@ view JarLabel(portion: Portion) {
         aria-label="Tip the {kind.label} jar back"
         data-tip="Tip it back into the trap"
         disabled={not session.bench.can_empty(:jar(kind))}
-        on.click={session.tip_back(kind)}
+        on.click={session.make(:tip_back(kind))}
       >
         <Icon name={icons.undo_2}/>
       </button>

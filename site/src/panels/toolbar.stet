@@ -7,6 +7,13 @@ import ../session
 pub view Toolbar() {
   <div class="buttons toolbar">
     <MixtureMenu/>
+    <button
+      aria-pressed={session.is_demonstrating}
+      data-tip="Watch the bench sort itself"
+      on.click={session.toggle_demonstration()}
+    >
+      <Icon name={icons.play}/>"Show me"
+    </button>
   </div>
 }
 
@@ -16,7 +23,10 @@ view MixtureMenu() {
       {session.bench.mixture.title} <Icon name={icons.chevron_down}/>
     }
     for mixture in Mixture.all {
-      <menus.RadioItem checked={mixture == session.bench.mixture} on.click={session.start(mixture)}>
+      <menus.RadioItem
+        checked={mixture == session.bench.mixture}
+        on.click={session.make(:start(mixture))}
+      >
         {mixture.title}
         <span class="swatches">
           for kind in mixture.kinds() { <i class={kind.name}></i> }
