@@ -39,7 +39,7 @@ task play {
     session.advance(F32(min(now - last_frame, longest_frame_ms) / 1000))
     last_frame = now
     graphics.resize_to_display(canvas)
-    scene.draw(canvas, session.bench, session.arrangement)
+    scene.draw(canvas, session.bench, session.arrangement, session.is_steady)
   }
 }
 

@@ -208,3 +208,25 @@ test "the demonstrator moves the ring until the student takes over" {
   expect tab.texts(css(".reading b")) == ["104", "278"]
   expect tab.attribute("Show me", "aria-pressed") == "false"
 }
+
+test "slow motion draws out a pour that would be over in two seconds" {
+  set_time_limit(120s)
+  tab = open_bench()
+  tab.click("Slow")
+  wait(2s)
+  expect tab.is_visible("Stop pouring")
+  tab.click("Slow")
+  wait(2s)
+  expect not tab.is_visible("Stop pouring")
+}
+
+test "in the steady view the shells show, and the poles don't flash" {
+  set_time_limit(120s)
+  tab = open_bench()
+  tab.click("Steady")
+  look_after(tab, 5s)
+  expect kinds_along(tab, vec2(0, 0), vec2(-0.75, 0)) == [:ruby, :jade, :orchid]
+  beside_pole = color_at(tab, vec2(0.68, 0.68))
+  wait(100ms)
+  expect color_at(tab, vec2(0.68, 0.68)) == beside_pole
+}

@@ -6,8 +6,15 @@ import ./layout
 import ./mixtures { Mixture }
 import ./rhythm { Rhythm }
 
+const slow_motion: F32 = 0.15
+
 pub var bench = opening_lab()
 var demonstration: Demonstrator? = none
+pub var is_slow = false
+
+// A steady view hides the quick swing and the poles' flashing, and leaves the shells standing
+// still.
+pub var is_steady = Window.matches_media("(prefers-reduced-motion: reduce)")
 
 pub live is_demonstrating = @demonstration is not none
 pub live arrangement = layout.wide
@@ -20,10 +27,15 @@ fn opening_lab() -> Lab {
   opening
 }
 
-pub fn advance(seconds: F32) {
+pub fn advance(real_seconds: F32) {
+  seconds = if @is_slow { real_seconds * slow_motion } else { real_seconds }
   if edit @demonstration is some(running) { running.step(edit @bench, seconds) }
   @bench.step(seconds)
 }
+
+pub fn toggle_slow() { @is_slow = not @is_slow }
+
+pub fn toggle_steady() { @is_steady = not @is_steady }
 
 pub fn toggle_demonstration() {
   @demonstration = if @is_demonstrating { none } else { Demonstrator() }

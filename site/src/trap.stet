@@ -75,6 +75,13 @@ pub fn Speck.was_at(self, ticks_ago: F32) -> Vec2 {
   later.mix(@trail[whole], ticks_ago - F32(whole))
 }
 
+// The middle of the speck's swing over the beat that ended some ticks ago.
+pub fn Speck.mean_position(self, ticks_ago: F32) -> Vec2 {
+  var sum = Vec2.zero()
+  for tick in 0..ticks_per_beat by 4 { sum += @was_at(ticks_ago + F32(tick)) }
+  sum / F32(ticks_per_beat / 4)
+}
+
 // The push that each speck gets from all the others. This loop is most of the program's work.
 fn crowding(specks: [Speck]) -> List<Vec2> {
   xs = specks.map(speck => F64(speck.at.x))

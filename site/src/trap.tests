@@ -55,3 +55,17 @@ test "a held mixture cools into shells, with the lightest for its charge inside"
   _ = run(edit trap, rhythm, 1)
   for i, speck in trap.specks { expect (speck.at - before[i].at).length() < 0.003 }
 }
+
+test "the middle of a cold speck's swing stands still while the speck swings" {
+  rhythm = Rhythm.tuned(190, 650)
+
+  // Releasing 16 specks takes half a beat, which leaves each at one end of its swing.
+  var trap = filled([:cobalt], 16, rhythm)
+  _ = run(edit trap, rhythm, 80)
+  before = trap.specks
+  for _ in 0..ticks_per_beat / 2 { _ = trap.tick(rhythm) }
+  expect any i in 0..16 { (trap.specks[i].at - before[i].at).length() > 0.01 }
+  for i, speck in trap.specks {
+    expect (speck.mean_position(0.5) - before[i].mean_position(0)).length() < 0.001
+  }
+}

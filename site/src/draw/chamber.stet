@@ -22,7 +22,7 @@ const negative = rgb(0.12, 0.5, 1.25)
 // `swing` is the polarity as it's shown, and `cloud_light` is what the specks shed on the poles.
 pub type Chamber { swing: F32, brightness: F32, cloud_light: Rgb, pixel_size: F32 }
 
-pub fn Chamber.new(lab: Lab, pixel_size: F32) -> Chamber {
+pub fn Chamber.new(lab: Lab, is_steady: Bool, pixel_size: F32) -> Chamber {
   beats = (F32(lab.trap.ticks % ticks_per_beat) + lab.tick_debt - 1) / F32(ticks_per_beat)
 
   // Fast flashing is hard on the eyes, so the colors alternate less as the beat quickens.
@@ -30,7 +30,7 @@ pub fn Chamber.new(lab: Lab, pixel_size: F32) -> Chamber {
   var cloud_light = black
   for speck in lab.trap.specks { cloud_light += color_of(speck.kind) / 200 }
   Chamber {
-    swing: trap.polarity(beats) * contrast,
+    swing: if is_steady { 0 } else { trap.polarity(beats) * contrast },
     brightness: 0.7 + lab.rhythm.strength * 0.6,
     cloud_light,
     pixel_size,
@@ -87,11 +87,12 @@ fn Chamber.pole(self, at: Vec2, from_pole: F32) -> Rgb {
   (steel + edge_light + @cloud_light * (bevel.powi(4) * 0.07)).mix(charge_color(charge) * 0.8, mark)
 }
 
-// A minus sign, whose upright grows to make a plus as the charge rises.
+// A plus or a minus, which fades as the charge passes through zero.
 fn Chamber.sign_mark(self, at: Vec2, charge: F32) -> F32 {
-  upright = vec2(0, 0.035 * smoothstep(-0.05, 0.05, charge))
+  upright = vec2(0, if charge > 0 { 0.035 } else { 0 })
   across = distance_to_line(at, vec2(-0.035, 0), vec2(0.035, 0))
   cover(min(across, distance_to_line(at, upright * -1, upright)) - 0.007, @pixel_size)
+    * smoothstep(0, 0.15, abs(charge))
 }
 
 // A brass ring, with sixteen rivets.

@@ -11,7 +11,7 @@ import ./glassware { Glassware }
 import ./paint { glow }
 import ./specks { Specks }
 
-pub fn draw(canvas: HTMLCanvasElement, lab: Lab, layout: Layout) {
+pub fn draw(canvas: HTMLCanvasElement, lab: Lab, layout: Layout, is_steady: Bool) {
   var frame = Frame(canvas)
   camera = layout.camera(F32(frame.width) / F32(frame.height))
   pixel_size = camera.size.y / F32(frame.height)
@@ -20,8 +20,8 @@ pub fn draw(canvas: HTMLCanvasElement, lab: Lab, layout: Layout) {
     pass.camera = camera
     pass.fill(pixel => wall(pixel.position_2d()))
     chart.draw(edit pass, layout.chart, scenery.kinds, lab.rhythm, pixel_size)
-    Chamber(lab, pixel_size).draw(edit pass)
-    Specks(lab, scenery).draw(edit pass, pixel_size)
+    Chamber(lab, is_steady, pixel_size).draw(edit pass)
+    Specks(lab, scenery, is_steady).draw(edit pass, pixel_size)
     Glassware(lab, scenery).draw(edit pass, pixel_size)
   })
 

@@ -6,7 +6,7 @@ import ../kinds { Kind }
 import ../lab { Lab }
 import ../scenery { Scenery, along }
 import ../spots { Journey, Resting }
-import ../trap { Speck }
+import ../trap { Speck, ticks_per_beat }
 import ./paint { color_of, cover, distance_to_line, glow }
 
 const tail_pieces = 10
@@ -23,7 +23,7 @@ data Flash { at: Vec2, color: Rgb, age: F32 }
 
 pub type Specks { beads: List<Bead> = [], streaks: List<Streak> = [], flashes: List<Flash> = [] }
 
-pub fn Specks.new(lab: Lab, scenery: Scenery) -> Specks {
+pub fn Specks.new(lab: Lab, scenery: Scenery, is_steady: Bool) -> Specks {
   var specks = Specks {}
   for slot, kind in lab.flask {
     specks.beads.push(Bead(kind, scenery.locate(:flask(slot)), 0))
@@ -31,7 +31,13 @@ pub fn Specks.new(lab: Lab, scenery: Scenery) -> Specks {
 
   for speck in lab.resting { specks.add_resting(speck, scenery.locate(speck.spot)) }
   for journey in lab.journeys { specks.add_carried(journey, scenery.route(journey)) }
-  for speck in lab.trap.specks { specks.add_aloft(speck, 1 - lab.tick_debt) }
+
+  // Drawing a moment between the last two ticks keeps a slow beat smooth.
+  lag = 1 - lab.tick_debt
+  for speck in lab.trap.specks {
+    if is_steady { specks.add_steadied(speck, lag) } else { specks.add_aloft(speck, lag) }
+  }
+
   specks
 }
 
@@ -56,11 +62,24 @@ fn Specks.add_carried(edit self, journey: Journey, route: [Vec2]) {
   }
 }
 
-// `lag` is how far the frame's moment is behind the latest tick, which keeps a slow beat smooth.
 fn Specks.add_aloft(edit self, speck: Speck, lag: F32) {
   bead = Bead(speck.kind, speck.was_at(lag), 1)
   @beads.push(bead)
   @add_tail(bead, age => speck.was_at(lag + age * 10))
+}
+
+// This is like a long exposure: the whole swing is a faint streak, with the bead at its middle.
+fn Specks.add_steadied(edit self, speck: Speck, lag: F32) {
+  bead = Bead(speck.kind, speck.mean_position(lag), 1)
+  @beads.push(bead)
+  for tick in 0..ticks_per_beat by 2 {
+    @streaks.push(Streak {
+      from: speck.trail[tick],
+      to: speck.trail[(tick + 2) % ticks_per_beat],
+      radius: 0.003,
+      color: bead.color * 0.14,
+    })
+  }
 }
 
 // `path` gives the tail's points, from the bead at 0 to the tip at 1.

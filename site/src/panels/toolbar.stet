@@ -14,6 +14,20 @@ pub view Toolbar() {
     >
       <Icon name={icons.play}/>"Show me"
     </button>
+    <button
+      aria-pressed={session.is_slow}
+      data-tip="See each squeeze in slow motion"
+      on.click={session.toggle_slow()}
+    >
+      <Icon name={icons.snail}/>"Slow"
+    </button>
+    <button
+      aria-pressed={session.is_steady}
+      data-tip="Show each speck at the middle of its swing"
+      on.click={session.toggle_steady()}
+    >
+      <Icon name={icons.aperture}/>"Steady"
+    </button>
   </div>
 }
 
