@@ -60,3 +60,5 @@ h1 span { display: block; margin-top: 0.25em; font-size: 0.46em; letter-spacing:
 .toolbar .mixture { margin-right: auto; }
 .swatches { display: flex; gap: 0.2em; margin-left: auto; padding-left: 1em; }
 .swatches i { width: 0.6em; height: 0.6em; border-radius: 50%; background: var(--kind); }
+
+.trap-window { height: 100%; border-radius: 50%; cursor: crosshair; touch-action: pan-y; user-select: none; }

@@ -9,6 +9,7 @@ import ./panels/controls { JarLabels, TrapActions }
 import ./panels/chart_labels { Chart }
 import ./panels/stage { Placed, Stage }
 import ./panels/toolbar { Toolbar }
+import ./panels/trap_window { TrapWindow }
 import ./session
 
 // A hidden tab gets no frames, so the time that one frame can cover is limited.
@@ -61,6 +62,7 @@ view Page() {
 
 view Panels() {
   <Stage>
+    <TrapWindow/>
     <Placed area={session.arrangement.title}>
       <h1>"Dancing " <span>"between the poles"</span></h1>
     </Placed>

@@ -230,3 +230,17 @@ test "in the steady view the shells show, and the poles don't flash" {
   wait(100ms)
   expect color_at(tab, vec2(0.68, 0.68)) == beside_pole
 }
+
+test "pressing on the trap holds the wand there, which clears the specks from around it" {
+  set_time_limit(120s)
+  tab = open_bench()
+  wait(3s)
+  tab.point_at(css(".trap-window"), 192 - 0.55 * 150, 192)
+  tab.pointer_down()
+  look_after(tab, 2s)
+  expect is_white(color_at(tab, vec2(-0.55, 0)))
+  expect not kinds_along(tab, vec2(-0.42, 0), vec2(-0.7, 0.1)).has(:orchid)
+  tab.pointer_up()
+  look(tab)
+  expect not is_white(color_at(tab, vec2(-0.55, 0)))
+}

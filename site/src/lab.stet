@@ -1,7 +1,7 @@
 // The whole bench, and what the student can do at it. The ledger says where each speck is, and this
 // module keeps the specks that are seen in step with it.
 import math { tau }
-import shading { direction, random, saturate }
+import shading { Vec2, direction, random, saturate }
 import ./kinds { Kind }
 import ./ledger { Ledger, Place }
 import ./mixtures { Mixture }
@@ -24,6 +24,7 @@ const release_radius: F32 = 0.14
 pub type Lab {
   pub readonly mixture: Mixture,
   pub rhythm: Rhythm,
+  pub wand: Vec2? = none,
   pub readonly flask: List<Kind>,
   pub readonly ledger: Ledger = Ledger(),
   pub readonly trap: Trap = Trap(),
@@ -117,7 +118,7 @@ pub fn Lab.step(edit self, seconds: F32) {
   @tick_debt += seconds * @rhythm.beats_a_minute() / 60 * F32(ticks_per_beat)
   while @tick_debt >= 1 {
     @tick_debt -= 1
-    for speck in @trap.tick(@rhythm) { @strand(speck) }
+    for speck in @trap.tick(@rhythm, wand: @wand) { @strand(speck) }
   }
 }
 

@@ -1,4 +1,5 @@
 // What the page remembers. None of it is on the GPU, so the work so far outlasts the loss of one.
+import shading { Vec2 }
 import ./demonstrator { Demonstrator }
 import ./kinds { Kind }
 import ./lab { Lab }
@@ -32,6 +33,8 @@ pub fn advance(real_seconds: F32) {
   if edit @demonstration is some(running) { running.step(edit @bench, seconds) }
   @bench.step(seconds)
 }
+
+pub fn hold_wand(tip: Vec2?) { @bench.wand = tip }
 
 pub fn toggle_slow() { @is_slow = not @is_slow }
 

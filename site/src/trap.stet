@@ -20,6 +20,10 @@ const repulsion: F32 = 0.001
 // This keeps the push finite between two specks that overlap.
 const softening: F32 = 0.0002
 
+// The wand pushes like a wide speck with this much charge, and gives none of it away.
+const wand_charge: F32 = 80
+const wand_softening: F32 = 0.002
+
 // A speck that slips this far out between two poles is drawn onto the nearer one.
 const rim: F32 = 1.15
 
@@ -40,11 +44,14 @@ pub fn Trap.take_all(edit self) -> List<Speck> { replace(edit @specks, []) }
 pub fn polarity(beats: F32) -> F32 { (beats * tau).cos() }
 
 // Moves every speck on by one tick. Those that hit a pole are taken out and returned.
-pub fn Trap.tick(edit self, rhythm: Rhythm) -> List<Speck> {
+pub fn Trap.tick(edit self, rhythm: Rhythm, wand: Vec2? = none) -> List<Speck> {
   swing = polarity(F32(@ticks % ticks_per_beat) / F32(ticks_per_beat))
   drives = Kind.all.map(kind => Drive.on(kind, rhythm))
   pushes = crowding(@specks)
-  for i, edit speck in @specks { speck.move(drives[Int(speck.kind)], swing, pushes[i]) }
+  for i, edit speck in @specks {
+    speck.move(drives[Int(speck.kind)], swing, pushes[i] + wand_push(speck.at, wand))
+  }
+
   @ticks += 1
 
   lost = @specks.filter(speck => poles.touches(speck.at))
@@ -80,6 +87,11 @@ pub fn Speck.mean_position(self, ticks_ago: F32) -> Vec2 {
   var sum = Vec2.zero()
   for tick in 0..ticks_per_beat by 4 { sum += @was_at(ticks_ago + F32(tick)) }
   sum / F32(ticks_per_beat / 4)
+}
+
+fn wand_push(at: Vec2, wand: Vec2?) -> Vec2 {
+  tip = wand else return Vec2.zero()
+  (at - tip) * (repulsion * wand_charge / ((at - tip).length_squared() + wand_softening))
 }
 
 // The push that each speck gets from all the others. This loop is most of the program's work.

@@ -69,3 +69,12 @@ test "the middle of a cold speck's swing stands still while the speck swings" {
     expect (speck.mean_position(0.5) - before[i].mean_position(0)).length() < 0.001
   }
 }
+
+test "the wand pushes a speck away, and the trap brings it back" {
+  rhythm = Rhythm.tuned(190, 650)
+  var trap = filled([:cobalt], 1, rhythm)
+  for _ in 0..20 * ticks_per_beat { _ = trap.tick(rhythm, wand: vec2(-0.15, 0)) }
+  expect trap.specks[0].mean_position(0).x > 0.1
+  _ = run(edit trap, rhythm, 20)
+  expect trap.specks[0].at.length() < 0.01
+}

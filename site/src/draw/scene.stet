@@ -5,11 +5,13 @@ import shading { Quad, Rgb, Vec2, black, noise, rgb, tanh, transparent, vec2 }
 import ../lab { Lab }
 import ../layout { Layout }
 import ../scenery { Scenery }
+import ../trap { ticks_per_beat }
 import ./chamber { Chamber }
 import ./chart
 import ./glassware { Glassware }
 import ./paint { glow }
 import ./specks { Specks }
+import ./wand
 
 pub fn draw(canvas: HTMLCanvasElement, lab: Lab, layout: Layout, is_steady: Bool) {
   var frame = Frame(canvas)
@@ -22,6 +24,10 @@ pub fn draw(canvas: HTMLCanvasElement, lab: Lab, layout: Layout, is_steady: Bool
     chart.draw(edit pass, layout.chart, scenery.kinds, lab.rhythm, pixel_size)
     Chamber(lab, is_steady, pixel_size).draw(edit pass)
     Specks(lab, scenery, is_steady).draw(edit pass, pixel_size)
+    if lab.wand is some(tip) {
+      wand.draw(edit pass, tip, F32(lab.trap.ticks % 4096) / F32(ticks_per_beat))
+    }
+
     Glassware(lab, scenery).draw(edit pass, pixel_size)
   })
 
