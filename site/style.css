@@ -62,3 +62,8 @@ h1 span { display: block; margin-top: 0.25em; font-size: 0.46em; letter-spacing:
 .swatches i { width: 0.6em; height: 0.6em; border-radius: 50%; background: var(--kind); }
 
 .trap-window { height: 100%; border-radius: 50%; cursor: crosshair; touch-action: pan-y; user-select: none; }
+
+dialog, .floating-panel { border: 1px solid #39425f; background: #141a30; }
+.help { width: 38rem; }
+.help h2 { font: italic 400 1.7rem Georgia, "Times New Roman", serif; color: #f0cf94; outline: none; }
+.help dl.shortcuts { display: grid; grid-template-columns: repeat(auto-fit, minmax(12rem, 1fr)); gap: 0 2rem; }

@@ -7,6 +7,7 @@ import ./draw/scene
 import ./panels/accounts { Accounts }
 import ./panels/controls { JarLabels, TrapActions }
 import ./panels/chart_labels { Chart }
+import ./panels/help { Help }
 import ./panels/stage { Placed, Stage }
 import ./panels/toolbar { Toolbar }
 import ./panels/trap_window { TrapWindow }
@@ -45,7 +46,7 @@ task play {
 }
 
 view Page() {
-  <main class="dark">
+  <main class="dark" on.keydown={help.press(event)}>
     <canvas
       role="img"
       aria-label="An ion trap, in which colored specks dance between four poles."
@@ -56,6 +57,7 @@ view Page() {
     } else {
       <Panels/>
     }
+    <Help/>
     <tooltips.Tooltips/>
   </main>
 }

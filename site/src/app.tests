@@ -244,3 +244,17 @@ test "pressing on the trap holds the wand there, which clears the specks from ar
   look(tab)
   expect not is_white(color_at(tab, vec2(-0.55, 0)))
 }
+
+test "the keys work the bench, and the help lists them" {
+  set_time_limit(120s)
+  tab = open_bench()
+  tab.press("p")
+  wait(1s)
+  tab.press("1")
+  expect tab.texts(css(".jar .contents")).map(text => text == "empty") == [false, true, true]
+
+  tab.click("Help")
+  expect tab.has_text(css("dialog"), "Fill the Orchid jar")
+  tab.click("Back to the bench")
+  expect tab.count(css("dialog")) == 0
+}

@@ -3,6 +3,7 @@ import icons { Icon }
 import widgets/menus
 import ../mixtures { Mixture }
 import ../session
+import ./help
 
 pub view Toolbar() {
   <div class="buttons toolbar">
@@ -27,6 +28,9 @@ pub view Toolbar() {
       on.click={session.toggle_steady()}
     >
       <Icon name={icons.aperture}/>"Steady"
+    </button>
+    <button class="icon" aria-label="Help" data-tip="How the trap works" on.click={help.open()}>
+      "?"
     </button>
   </div>
 }

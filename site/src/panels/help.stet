@@ -1,0 +1,68 @@
+// The keyboard's shortcuts, and the dialog that explains them and the trap.
+import widgets/dialog
+import widgets/shortcuts { Command }
+import ../session { Move }
+
+type Action = make(Move) | demonstrate | slow | steady | help
+
+const jar_keys: [shortcuts.Keys; _] = ["1", "2", "3", "4", "5"]
+
+var is_open = false
+var listener = shortcuts.Listener()
+
+live kinds = session.bench.mixture.kinds()
+
+live jar_commands = List.filled_by(@kinds.size, i => Command {
+  id: Action.make(:fill_jar(@kinds[i])),
+  label: "Fill the {@kinds[i].label} jar",
+  keys: jar_keys[i],
+})
+
+live commands = @jar_commands + [
+  Command { id: Action.make(:toggle_pouring), label: "Pour, or stop", keys: "p" },
+  Command { id: Action.make(:shake_poles), label: "Shake the poles", keys: "s" },
+  Command { id: Action.demonstrate, label: "Show me", keys: "d" },
+  Command { id: Action.slow, label: "Slow motion", keys: "z" },
+  Command { id: Action.steady, label: "Steady view", keys: "v" },
+  Command { id: Action.help, label: "This page", keys: "?" },
+]
+
+pub fn open() { @is_open = true }
+
+pub fn press(key: KeyEvent) {
+  chosen = @listener.press(key, @commands) else return
+  match chosen {
+    :make(move) => session.make(move)
+    :demonstrate => session.toggle_demonstration()
+    :slow => session.toggle_slow()
+    :steady => session.toggle_steady()
+    :help => open()
+  }
+}
+
+pub view Help() {
+  if @is_open {
+    <dialog.Dialog class="help" aria-label="How the trap works" on.close={@is_open = false}>
+      <h2 tabindex="-1" autofocus>"How the trap works"</h2>
+      <Explanation/>
+      <shortcuts.Sheet commands={@commands}/>
+      <button class="primary" type="button" on.click={@is_open = false}>"Back to the bench"</button>
+    </dialog.Dialog>
+  }
+}
+
+view Explanation() {
+  <p>
+    "The poles squeeze the specks one way and stretch them the other, and then swap before they "
+    "can escape. A speck that's too light for its charge " <b>"swings out"</b> ", farther with "
+    "each beat. One that's too heavy barely feels the beat, and " <b>"drifts out"</b> "."
+  </p>
+  <p>
+    "Each color on the chart covers the rhythms that hold a lone speck of that kind. Where its "
+    "stripes fade the hold is loose, and a crowd will spill."
+  </p>
+  <p>
+    "Hold one kind, fill its jar, and shake the rest off the poles for another turn. You can also "
+    "press on the trap, to stir it with a charged wand."
+  </p>
+}
