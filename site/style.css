@@ -67,3 +67,16 @@ dialog, .floating-panel { border: 1px solid #39425f; background: #141a30; }
 .help { width: 38rem; }
 .help h2 { font: italic 400 1.7rem Georgia, "Times New Roman", serif; color: #f0cf94; outline: none; }
 .help dl.shortcuts { display: grid; grid-template-columns: repeat(auto-fit, minmax(12rem, 1fr)); gap: 0 2rem; }
+
+.stage.tall { width: min(100%, 34rem); }
+.tall .placed { font-size: 3.05cqw; }
+.tall h1 { font-size: 2.6em; }
+.tall .placed button { height: 2.5em; }
+.tall .advice { margin-top: 0.4em; font-size: 1.1em; line-height: 1.2; }
+.tall .buttons { gap: 0.3em; }
+.tall .toolbar > button:not(.icon, .mixture) svg, .tall .volt-axis span, .tall .jar span + span::before { display: none; }
+.tall .toolbar > button:not(.icon), .tall .jar button:not(.icon) { padding: 0 0.6em; }
+.tall .jar { line-height: 1.2; }
+.tall .jar span { display: block; }
+.tall .jar .contents { height: 2.4em; }
+.tall .chart .legend { right: 0; bottom: 0.3em; font-size: 0.8em; line-height: 1.1; }

@@ -12,6 +12,7 @@ import ./panels/stage { Placed, Stage }
 import ./panels/toolbar { Toolbar }
 import ./panels/trap_window { TrapWindow }
 import ./session
+import ./sound
 
 // A hidden tab gets no frames, so the time that one frame can cover is limited.
 const longest_frame_ms = 100.0
@@ -40,6 +41,7 @@ task play {
     now = await Window.next_frame()
     session.advance(F32(min(now - last_frame, longest_frame_ms) / 1000))
     last_frame = now
+    sound.follow(session.bench)
     graphics.resize_to_display(canvas)
     scene.draw(canvas, session.bench, session.arrangement, session.is_steady)
   }

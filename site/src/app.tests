@@ -258,3 +258,27 @@ test "the keys work the bench, and the help lists them" {
   tab.click("Back to the bench")
   expect tab.count(css("dialog")) == 0
 }
+
+test "the bench runs on with the sound turned on" {
+  set_time_limit(120s)
+  tab = open_bench()
+  tab.click("Sound")
+  drag_to(tab, 0.2, 0.9)
+  wait(4s)
+  expect tab.attribute("Sound", "aria-pressed") == "true"
+  expect accounts(tab) == "Mass 0 9,480 0 9,480 Charge 0 280 0 280"
+}
+
+test "on a phone the bench stands in a column, and its picture still lines up with its controls" {
+  set_time_limit(120s)
+  tab = open_bench()
+  tab.resize(390, 800)
+  wait(100ms)
+  tab.point_at(css(".chart"), 60, 100)
+  tab.pointer_down()
+  look(tab)
+  chart = tab.bounding_box(css(".chart"))
+  expect chart.width > 280 and not tab.overflows_horizontally(css("html"))
+  top = tab.bounding_box(css("canvas")).y
+  expect is_white(tab.color_at(css("canvas"), chart.x + 60, chart.y + 100 - top))
+}

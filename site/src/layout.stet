@@ -39,6 +39,19 @@ pub const wide = Layout {
   actions: area(-1.4, 1.47, 2.8, 0.44),
 }
 
+// For a phone that's held upright, where the page scrolls.
+pub const tall = Layout {
+  stage: area(-1.58, -2.42, 3.25, 8.9),
+  title: area(-1.48, -1.98, 1.3, 0.5),
+  toolbar: area(-1.5, -2.35, 3.09, 0.27),
+  chart: area(-1.22, 2.25, 2.62, 1.7),
+  elbow: vec2(1.54, 4.28),
+  jars: area(-1.52, 4.39, 3.05, 0.52),
+  jar_labels: area(-1.52, 4.99, 3.05, 0.9),
+  accounts: area(-1.48, 5.96, 3.05, 0.45),
+  actions: area(-1.5, 1.46, 2.96, 0.75),
+}
+
 // The middle of the bottom of a jar, which is one of `kinds` in a row.
 pub fn Layout.jar_base(self, jar: Kind, kinds: [Kind]) -> Vec2 {
   position = kinds.find(jar) else panic("the mixture has no jar for this kind")

@@ -11,6 +11,7 @@ const slow_motion: F32 = 0.15
 
 pub var bench = opening_lab()
 var demonstration: Demonstrator? = none
+pub var is_tall = is_window_tall()
 pub var is_slow = false
 
 // A steady view hides the quick swing and the poles' flashing, and leaves the shells standing
@@ -18,7 +19,19 @@ pub var is_slow = false
 pub var is_steady = Window.matches_media("(prefers-reduced-motion: reduce)")
 
 pub live is_demonstrating = @demonstration is not none
-pub live arrangement = layout.wide
+pub live arrangement = if @is_tall { layout.tall } else { layout.wide }
+
+fn is_window_tall() -> Bool {
+  (width, height) = Window.size()
+  width < min(height, 900)
+}
+
+task follow_window {
+  loop {
+    await Window.wait_for(["resize"])
+    @is_tall = is_window_tall()
+  }
+}
 
 // The first mixture pours itself, so that there's something to watch at once.
 fn opening_lab() -> Lab {

@@ -27,9 +27,10 @@ pub fn Glassware.new(lab: Lab, scenery: Scenery) -> Glassware {
     gleam: if lab.is_sorted(kind) and lab.can_empty(:jar(kind)) { 1 } else { 0 },
   })
 
+  farthest = jars.max_by(jar => abs(jar.base.x - elbow.x)) else panic("a mixture has no kinds")
   Glassware {
     flask: Flask { angle: scenery.flask_angle },
-    pipe: Pipe { elbow, end_x: jars[jars.size - 1].base.x },
+    pipe: Pipe { elbow, end_x: farthest.base.x },
     jars,
     shelf: Area { ..row, top: row.top + row.height, height: 0.03 },
   }

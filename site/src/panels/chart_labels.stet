@@ -69,5 +69,5 @@ view Axes() {
     </small>
   }
   <small class="beat-axis">"faster →"</small>
-  <small class="volt-axis">"stronger ↑"</small>
+  <small class="volt-axis"><span>"stronger "</span>"↑"</small>
 }

@@ -5,7 +5,9 @@ import ../session
 pub view Stage(children: view()) {
   stage = session.arrangement.stage
 
-  <div class="stage" style.aspect-ratio="{stage.width / stage.height}">children()</div>
+  <div class="stage" class.tall={session.is_tall} style.aspect-ratio="{stage.width / stage.height}">
+    children()
+  </div>
 }
 
 pub view Placed(area: Area, children: view()) {

@@ -3,6 +3,7 @@ import icons { Icon }
 import widgets/menus
 import ../mixtures { Mixture }
 import ../session
+import ../sound
 import ./help
 
 pub view Toolbar() {
@@ -28,6 +29,15 @@ pub view Toolbar() {
       on.click={session.toggle_steady()}
     >
       <Icon name={icons.aperture}/>"Steady"
+    </button>
+    <button
+      class="icon"
+      aria-label="Sound"
+      aria-pressed={sound.is_on}
+      data-tip="Hear the beat"
+      on.click={sound.toggle()}
+    >
+      <Icon name={if sound.is_on { icons.volume_2 } else { icons.volume_x }}/>
     </button>
     <button class="icon" aria-label="Help" data-tip="How the trap works" on.click={help.open()}>
       "?"
