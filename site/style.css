@@ -66,6 +66,7 @@ h1 span { display: block; margin-top: 0.25em; font-size: 0.46em; letter-spacing:
 dialog, .floating-panel { border: 1px solid #39425f; background: #141a30; }
 .help { width: 38rem; }
 .help h2 { font: italic 400 1.7rem Georgia, "Times New Roman", serif; color: #f0cf94; outline: none; }
+.help p { color: #dfe4f5; }
 .help dl.shortcuts { display: grid; grid-template-columns: repeat(auto-fit, minmax(12rem, 1fr)); gap: 0 2rem; }
 
 .stage.tall { width: min(100%, 34rem); }

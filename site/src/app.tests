@@ -282,3 +282,27 @@ test "on a phone the bench stands in a column, and its picture still lines up wi
   top = tab.bounding_box(css("canvas")).y
   expect is_white(tab.color_at(css("canvas"), chart.x + 60, chart.y + 100 - top))
 }
+
+test "a whole mixture is sorted by hand, which earns a rosette and the next mixture" {
+  set_time_limit(240s)
+  tab = open_bench()
+  tab.click("Start a mixture")
+  tab.click("The same weight")
+  drag_to(tab, 0.59, 0.6)
+  tab.click("Pour")
+  wait(8s)
+  expect tab.is_visible("Only Cobalt is left dancing. Fill its jar.")
+  tab.click("Fill the Cobalt jar")
+  drag_to(tab, 0.73, 0.6)
+  tab.click("Shake the poles")
+  look_after(tab, 2s)
+  expect kinds_along(tab, on_chart(0.05, 0.1), on_chart(0.6, 0.1), steps: 120) == [:amber]
+
+  tab.click("Fill the Amber jar")
+  expect not tab.is_visible("Next mixture")
+  look_after(tab, 5s)
+  expect tab.texts(css(".jar .contents")) == ["140/140 100% pure", "70/70 100% pure"]
+  expect kinds_along(tab, vec2(0.1, 0), vec2(0.9, 0), steps: 120) == [:amber, :cobalt]
+  tab.click("Next mixture")
+  expect tab.texts(css(".jar .kind-name")) == ["Cobalt", "Jade", "Amber"]
+}

@@ -4,6 +4,7 @@ import graphics { Fragment, RenderPass }
 import shading { Quad, Rgb, Rgba, Vec2, abs, exp, fract, mix, rgb, smoothstep, vec2, white }
 import ../forecast { Drive, charge_per_mass, firm_grip }
 import ../kinds { Kind }
+import ../lab { Lab }
 import ../layout { Area }
 import ../rhythm { Rhythm }
 import ./paint { brass, color_of, cover, distance_to_box, glow }
@@ -13,7 +14,8 @@ const hatch_spacing: F32 = 0.06
 // Overlapping colors would blend to gray, so regions are hatched, each with its own offset.
 data Region { charge_over_mass: F32, color: Rgb, hatch_offset: F32, brightness: F32 }
 
-pub fn draw(edit pass: RenderPass, area: Area, kinds: [Kind], rhythm: Rhythm, pixel_size: F32) {
+pub fn draw(edit pass: RenderPass, area: Area, lab: Lab, pixel_size: F32) {
+  (kinds, rhythm) = (lab.mixture.kinds(), lab.rhythm)
   quad = Quad.rectangle(area.center(), area.size(), 0)
   handle = gpu.Buffer.of([
     vec2(area.left, area.top) + area.size() * vec2(rhythm.pace, 1 - rhythm.strength),
@@ -22,7 +24,7 @@ pub fn draw(edit pass: RenderPass, area: Area, kinds: [Kind], rhythm: Rhythm, pi
     charge_over_mass: charge_per_mass(kinds[i]),
     color: color_of(kinds[i]),
     hatch_offset: F32(i) / F32(kinds.size),
-    brightness: if forecast.holds(kinds[i], rhythm) { 1 } else { 0.55 },
+    brightness: brightness_of(kinds[i], lab),
   })
 
   pass.draw_quads(
@@ -43,6 +45,13 @@ pub fn draw(edit pass: RenderPass, area: Area, kinds: [Kind], rhythm: Rhythm, pi
     center => Quad.square(center, 0.14),
     (pixel, center) => ring((pixel.position_2d() - center).length(), pixel_size),
   )
+}
+
+// A kind that's safe in its jar fades, so that the ones still to be sorted stand out.
+fn brightness_of(kind: Kind, lab: Lab) -> F32 {
+  if lab.is_finished() { return 1 }
+  if lab.is_sorted(kind) { return 0.1 }
+  if forecast.holds(kind, lab.rhythm) { 1 } else { 0.5 }
 }
 
 // A dark board with a brass edge, and hairlines that cross at the handle.

@@ -2,6 +2,7 @@
 import gpu
 import graphics { RenderPass }
 import shading { Quad, Rgb, Rgba, Vec2, abs, direction, noise, rgb, saturate, smoothstep, vec2 }
+import ../kinds { Kind }
 import ../lab { Lab }
 import ../layout { Area }
 import ../poles { chamber_radius }
@@ -11,7 +12,7 @@ import ./paint { brass, color_of, cover, distance_to_box, distance_to_line, glow
 const glass_tint = rgb(0.62, 0.76, 1)
 const pipe_radius: F32 = 0.04
 
-// `gleam` is 1 for a jar that holds all of its kind and nothing else, and otherwise 0.
+// `gleam` is the seconds for which a jar has held all of its kind and nothing else.
 data Jar { base: Vec2, pipe_y: F32, color: Rgb, gleam: F32 }
 data Flask { angle: F32 }
 data Pipe { elbow: Vec2, end_x: F32 }
@@ -24,7 +25,7 @@ pub fn Glassware.new(lab: Lab, scenery: Scenery) -> Glassware {
     base: scenery.jar_base(kind),
     pipe_y: elbow.y,
     color: color_of(kind),
-    gleam: if lab.is_sorted(kind) and lab.can_empty(:jar(kind)) { 1 } else { 0 },
+    gleam: seconds_finished(kind, lab),
   })
 
   farthest = jars.max_by(jar => abs(jar.base.x - elbow.x)) else panic("a mixture has no kinds")
@@ -34,6 +35,11 @@ pub fn Glassware.new(lab: Lab, scenery: Scenery) -> Glassware {
     jars,
     shelf: Area { ..row, top: row.top + row.height, height: 0.03 },
   }
+}
+
+fn seconds_finished(jar: Kind, lab: Lab) -> F32 {
+  if not lab.is_sorted(jar) or not lab.can_empty(:jar(jar)) { return 0 }
+  lab.resting.last_where(speck => speck.kind == jar)?.age else 0
 }
 
 pub fn Glassware.draw(self, edit pass: RenderPass, pixel_size: F32) {
@@ -123,13 +129,15 @@ fn Jar.color_at(self, at: Vec2, pixel_size: F32) -> Rgba {
   glint = glow(at.x + 0.155, 0.009) * smoothstep(0.17, 0.05, abs(at.y + 0.24))
   band = sleeve(at + vec2(0, 0.5), vec2(0.14, 0.022), @color * 0.7, pixel_size)
   tap = sleeve(at - vec2(0, @pipe_y - @base.y + 0.02), vec2(0.052, 0.072), brass * 0.7, pixel_size)
-  light = glass_tint * (glint * 0.25) + @color * (@gleam * aura(at + vec2(0, 0.23), body))
+  light = glass_tint * (glint * 0.25)
+    + @color * (smoothstep(0, 0.3, @gleam) * aura(at + vec2(0, 0.23), body, @gleam))
   over(band + tap, glass(body, pixel_size) + light.with_alpha(0))
 }
 
 // The rays around a finished jar.
-fn aura(from_middle: Vec2, from_glass: F32) -> F32 {
-  rays = noise(from_middle.normalize_or_zero() * 7).powi(2) * smoothstep(0, 0.03, from_glass)
+fn aura(from_middle: Vec2, from_glass: F32, seconds: F32) -> F32 {
+  rays = noise(from_middle.normalize_or_zero() * 7 + seconds * 0.5).powi(2)
+    * smoothstep(0, 0.03, from_glass)
   glow(from_glass, 0.012) * 0.6
     + smoothstep(0.46, 0.1, from_middle.length()).powi(2) * (0.06 + rays * 0.6)
 }

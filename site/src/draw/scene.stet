@@ -1,7 +1,7 @@
 // Draws one frame of the bench, from back to front.
 import browser
-import graphics { Frame, RenderPass }
-import shading { Quad, Rgb, Vec2, black, noise, rgb, tanh, transparent, vec2 }
+import graphics { Frame }
+import shading { Rgb, Vec2, black, noise, rgb, tanh, transparent, vec2 }
 import ../lab { Lab }
 import ../layout { Layout }
 import ../scenery { Scenery }
@@ -10,6 +10,7 @@ import ./chamber { Chamber }
 import ./chart
 import ./glassware { Glassware }
 import ./paint { glow }
+import ./rosette
 import ./specks { Specks }
 import ./wand
 
@@ -21,8 +22,9 @@ pub fn draw(canvas: HTMLCanvasElement, lab: Lab, layout: Layout, is_steady: Bool
   light = frame.render_to_texture(frame.width, frame.height, transparent, (edit pass) => {
     pass.camera = camera
     pass.fill(pixel => wall(pixel.position_2d()))
-    chart.draw(edit pass, layout.chart, scenery.kinds, lab.rhythm, pixel_size)
+    chart.draw(edit pass, layout.chart, lab, pixel_size)
     Chamber(lab, is_steady, pixel_size).draw(edit pass)
+    rosette.draw(edit pass, lab, pixel_size)
     Specks(lab, scenery, is_steady).draw(edit pass, pixel_size)
     if lab.wand is some(tip) {
       wand.draw(edit pass, tip, F32(lab.trap.ticks % 4096) / F32(ticks_per_beat))
