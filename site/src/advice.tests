@@ -5,8 +5,11 @@ test "the advice follows a student through a mixture, and through a mistake" {
   var bench = Lab(:same_weight)
   expect advise(bench) == :pour
   bench.set_pouring(true)
-  run(edit bench, 7)
-  expect advise(bench) == :narrow
+  for _ in 0..420 {
+    bench.step(1.0 / 60.0)
+    expect advise(bench) == :narrow
+  }
+
   bench.rhythm = Rhythm.tuned(140, 300)
   expect advise(bench) == :watch
   run(edit bench, 15)
