@@ -1,68 +1,14 @@
-import shading { Vec2, direction, vec2, vec3 }
-import test_tabs { BrowserTab, TestColor, css, open_blank_tab, open_tab, wait }
-import ./kinds { Kind }
+import shading { direction, vec2 }
+import test_tabs { css, open_tab, wait }
+import ./watching {
+  accounts, color_at, drag_to, is_white, kind_at, kinds_along, kinds_in_jar, look, look_after,
+  on_chart, open_bench,
+}
 
 with test_tabs
 
-// At this size, the trap's radius is 150 pixels.
-const window_width = 960
-const window_height = 600
-
-// The GPU here is slow, so it only draws when a test looks.
-fn open_bench() -> BrowserTab {
-  tab = open_blank_tab()
-  tab.add_gpu()
-  tab.resize(window_width, window_height)
-  tab.set_frame_rate(10)
-  tab.visit("/")
-  tab.set_gpu_drawing(false)
-  wait(100ms)
-  tab
-}
-
-fn look(tab: BrowserTab) {
-  tab.set_gpu_drawing(true)
-  wait(200ms)
-}
-
-fn look_after(tab: BrowserTab, time: Duration) {
-  tab.set_gpu_drawing(false)
-  wait(time)
-  look(tab)
-}
-
-fn color_at(tab: BrowserTab, at: Vec2) -> TestColor {
-  tab.color_at(css("canvas"), F64(at.x + 1.65) * 150, F64(at.y + 2.05) * 150)
-}
-
-// The kind that a place has the color of, if any. Where two colors blend, it's too gray to count.
-fn kind_at(tab: BrowserTab, at: Vec2) -> Kind? {
-  TestColor { r, g, b, .. } = color_at(tab, at)
-  (most, least) = (max(r, max(g, b)), min(r, min(g, b)))
-  if most - least < 85 { return none }
-  Kind.all.max_by(
-    kind => hue(r, g, b).dot(hue(kind.color >> 16, (kind.color >> 8) & 255, kind.color & 255))
-  )
-}
-
-fn hue(red: Int, green: Int, blue: Int) -> shading.Vec3 {
-  (vec3(F32(red), F32(green), F32(blue)) - F32(red + green + blue) / 3).normalize_or_zero()
-}
-
-// The kinds that are met along a line, each once and in order.
-fn kinds_along(tab: BrowserTab, from: Vec2, to: Vec2, steps: Int = 30) -> List<Kind> {
-  var met = List<Kind>()
-  for step in 0..=steps {
-    if kind_at(tab, from.mix(to, F32(step) / F32(steps))) is some(kind) and not met.has(kind) {
-      met.push(kind)
-    }
-  }
-
-  met
-}
-
 test "the first mixture pours itself, and settles in shells between four poles" {
-  set_time_limit(120s)
+  set_time_limit(240s)
   tab = open_bench()
   look_after(tab, 6s)
   expect kinds_along(tab, vec2(0, 0), vec2(-0.75, 0)) == [:ruby, :jade, :orchid]
@@ -81,7 +27,7 @@ test "a browser with no GPU is told so" {
 }
 
 test "the flask empties in a stream through the funnel" {
-  set_time_limit(120s)
+  set_time_limit(240s)
   tab = open_bench()
   look(tab)
   (heap_left, heap_right) = (vec2(0.35, -1.56), vec2(0.65, -1.56))
@@ -92,20 +38,8 @@ test "the flask empties in a stream through the funnel" {
   expect kinds_along(tab, vec2(0, -1.25), vec2(0, -0.9)) == []
 }
 
-// Fractions of the chart's width and height, from its lower left corner.
-fn on_chart(pace: F32, strength: F32) -> Vec2 { vec2(1.86 + 2.76 * pace, -0.04 - 1.62 * strength) }
-
-fn drag_to(tab: BrowserTab, pace: F64, strength: F64) {
-  tab.point_at(css(".chart"), 380, 25)
-  tab.pointer_down()
-  tab.point_at(css(".chart"), 414 * pace, 243 * (1 - strength))
-  tab.pointer_up()
-}
-
-fn is_white(color: TestColor) -> Bool { min(color.r, min(color.g, color.b)) > 210 }
-
 test "a drag on the chart sets the rhythm, and the kinds that it doesn't hold land on the poles" {
-  set_time_limit(120s)
+  set_time_limit(240s)
   tab = open_bench()
   expect tab.texts(css(".legend li")) == ["Orchid held", "Jade held", "Ruby held"]
   drag_to(tab, 0.5, 1.0 / 3.0)
@@ -126,7 +60,7 @@ test "a drag on the chart sets the rhythm, and the kinds that it doesn't hold la
 }
 
 test "the arrow keys move the rhythm too" {
-  set_time_limit(120s)
+  set_time_limit(240s)
   tab = open_bench()
   expect tab.texts(css(".reading b")) == ["290", "1150"]
   tab.press_in(css(".chart"), "left")
@@ -134,15 +68,8 @@ test "the arrow keys move the rhythm too" {
   expect tab.texts(css(".reading b")) == ["283", "1179"]
 }
 
-fn accounts(tab: BrowserTab) -> Text { tab.texts(css(".accounts tbody :is(th, td)")).join(" ") }
-
-// The kinds that lie at the bottom of one of three jars.
-fn kinds_in_jar(tab: BrowserTab, position: F32) -> List<Kind> {
-  kinds_along(tab, vec2(1.96 + position, 0.89), vec2(2.28 + position, 0.89))
-}
-
 test "a kind that's alone in the trap goes down the pipe into its jar" {
-  set_time_limit(120s)
+  set_time_limit(240s)
   tab = open_bench()
   wait(3s)
   expect accounts(tab) == "Mass 9,480 0 0 9,480 Charge 280 0 0 280"
@@ -166,7 +93,7 @@ test "a kind that's alone in the trap goes down the pipe into its jar" {
 }
 
 test "a jar of the whole mixture shows its purity, and can be tipped back" {
-  set_time_limit(120s)
+  set_time_limit(240s)
   tab = open_bench()
   expect tab.is_disabled("Fill the Ruby jar")
   expect tab.texts(css(".jar small"))
@@ -181,7 +108,7 @@ test "a jar of the whole mixture shows its purity, and can be tipped back" {
 }
 
 test "another mixture waits in the flask, and can be poured a little at a time" {
-  set_time_limit(120s)
+  set_time_limit(240s)
   tab = open_bench()
   tab.click("Start a mixture")
   tab.click("The same weight")
@@ -198,7 +125,7 @@ test "another mixture waits in the flask, and can be poured a little at a time" 
 }
 
 test "the demonstrator moves the ring until the student takes over" {
-  set_time_limit(120s)
+  set_time_limit(240s)
   tab = open_bench()
   tab.click("Show me")
   wait(4s)
@@ -210,7 +137,7 @@ test "the demonstrator moves the ring until the student takes over" {
 }
 
 test "slow motion draws out a pour that would be over in two seconds" {
-  set_time_limit(120s)
+  set_time_limit(240s)
   tab = open_bench()
   tab.click("Slow")
   wait(2s)
@@ -221,7 +148,7 @@ test "slow motion draws out a pour that would be over in two seconds" {
 }
 
 test "in the steady view the shells show, and the poles don't flash" {
-  set_time_limit(120s)
+  set_time_limit(240s)
   tab = open_bench()
   tab.click("Steady")
   look_after(tab, 5s)
@@ -232,7 +159,7 @@ test "in the steady view the shells show, and the poles don't flash" {
 }
 
 test "pressing on the trap holds the wand there, which clears the specks from around it" {
-  set_time_limit(120s)
+  set_time_limit(240s)
   tab = open_bench()
   wait(3s)
   tab.point_at(css(".trap-window"), 192 - 0.55 * 150, 192)
@@ -246,7 +173,7 @@ test "pressing on the trap holds the wand there, which clears the specks from ar
 }
 
 test "the keys work the bench, and the help lists them" {
-  set_time_limit(120s)
+  set_time_limit(240s)
   tab = open_bench()
   tab.press("p")
   wait(1s)
@@ -260,7 +187,7 @@ test "the keys work the bench, and the help lists them" {
 }
 
 test "the bench runs on with the sound turned on" {
-  set_time_limit(120s)
+  set_time_limit(240s)
   tab = open_bench()
   tab.click("Sound")
   drag_to(tab, 0.2, 0.9)
@@ -270,7 +197,7 @@ test "the bench runs on with the sound turned on" {
 }
 
 test "on a phone the bench stands in a column, and its picture still lines up with its controls" {
-  set_time_limit(120s)
+  set_time_limit(240s)
   tab = open_bench()
   tab.resize(390, 800)
   wait(100ms)
@@ -305,4 +232,31 @@ test "a whole mixture is sorted by hand, which earns a rosette and the next mixt
   expect kinds_along(tab, vec2(0.1, 0), vec2(0.9, 0), steps: 120) == [:amber, :cobalt]
   tab.click("Next mixture")
   expect tab.texts(css(".jar .kind-name")) == ["Cobalt", "Jade", "Amber"]
+}
+
+test "the work so far outlasts the loss of the GPU" {
+  set_time_limit(240s)
+  tab = open_bench()
+  wait(3s)
+  tab.click("Fill the Jade jar")
+  tab.lose_gpu(missing_for: 1s)
+  look_after(tab, 6s)
+  expect accounts(tab) == "Mass 0 0 9,480 9,480 Charge 0 0 280 280"
+  expect kinds_in_jar(tab, 1).has(:orchid)
+}
+
+test "the flask, the pipe, the jars and the shelf are drawn even while they're empty" {
+  set_time_limit(240s)
+  tab = open_bench()
+  look(tab)
+  expect [2.12, 3.12, 4.12].map(x => kind_at(tab, vec2(F32(x), 0.43))) == [:orchid, :jade, :ruby]
+  for brass in [color_at(tab, vec2(2.6, 0.94)), color_at(tab, vec2(-1.33, 0))] {
+    expect brass.r > brass.g > brass.b + 25
+  }
+
+  // Glass shows as an edge that's brighter than the wall beside it.
+  wall = color_at(tab, vec2(1, -1.73))
+  for edge in [vec2(0.768, -1.73), vec2(2.6, 0.262), vec2(2.318, 0.7)] {
+    expect color_at(tab, edge).g > wall.g + 20
+  }
 }

@@ -1,5 +1,3 @@
-import ./ledger { Entry }
-
 pub fn run(edit lab: Lab, seconds: Size) {
   for _ in 0..seconds * 20 { lab.step(0.05) }
 }
@@ -63,7 +61,9 @@ fn census(lab: Lab) -> List<(Size, Kind, Place?)> {
 test "whatever is done and however hastily, the specks on the bench are those in the ledger" (
   moves: [(Move, u8); 12],
 ) {
-  var lab = Lab { ..Lab(:rainbow), flask: Mixture.rainbow.specks()[..25] }
+  var lab = Lab(:rainbow)
+  lab.flask.truncate(25)
+  sample = lab.flask
   lab.set_pouring(true)
   for (move, pause) in moves {
     for _ in 0..pause % 32 { lab.step(0.05) }
@@ -76,7 +76,8 @@ test "whatever is done and however hastily, the specks on the bench are those in
     }
 
     seen = census(lab)
-    expect seen.size == lab.ledger.entries.size and seen.size + lab.flask.size == 25
+    expect seen.size == lab.ledger.entries.size
+    expect lab.flask + seen.map(speck => speck.1).reversed() == sample
     for id, entry in lab.ledger.entries { expect seen[id] == (id, entry.kind, some(entry.place)) }
   }
 }

@@ -1,6 +1,6 @@
 // Where things stand on the bench. The shaders and the page's labels both go by this, so they line
 // up. The origin is the trap's center, and y runs down.
-import shading { Camera2d, Quad, Vec2, vec2 }
+import shading { Camera2d, Vec2, vec2 }
 import ./kinds { Kind }
 
 pub data Area { left: F32, top: F32, width: F32, height: F32 }

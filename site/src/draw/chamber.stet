@@ -3,8 +3,8 @@ import gpu
 import graphics { RenderPass }
 import math { tau }
 import shading {
-  Quad, Rgb, Rgba, Vec2, Vec3, abs, black, cos, direction, exp, fract, mix, noise, rgb, round,
-  saturate, sign, smoothstep, sqrt, vec2, vec3,
+  Quad, Rgb, Rgba, Vec2, abs, black, cos, direction, exp, fract, mix, noise, rgb, round, sign,
+  smoothstep, vec2,
 }
 import ../lab { Lab }
 import ../poles { chamber_radius }
