@@ -1,5 +1,6 @@
 import shading { direction, vec2 }
 import test_tabs { css, open_tab, wait }
+import ./kinds { Kind }
 import ./watching {
   accounts, color_at, drag_to, is_white, kind_at, kinds_along, kinds_in_jar, look, look_after,
   on_chart, open_bench,
@@ -259,4 +260,36 @@ test "the flask, the pipe, the jars and the shelf are drawn even while they're e
   for edge in [vec2(0.768, -1.73), vec2(2.6, 0.262), vec2(2.318, 0.7)] {
     expect color_at(tab, edge).g > wall.g + 20
   }
+}
+
+test "a falling speck has a tail" {
+  set_time_limit(240s)
+  tab = open_bench()
+  look(tab)
+
+  // No bead is over 8 pixels across, so only a tail makes a long run of one color down the stream.
+  var longest = 0
+  for column in -2..=2 {
+    var run = 0, last: Kind? = none
+    for row in 0..60 {
+      kind = kind_at(tab, vec2(F32(column), F32(row) - 170) / 150)
+      run = if kind is not none and kind == last { run + 1 } else { 1 }
+      (longest, last) = (max(longest, run), kind)
+    }
+  }
+
+  expect longest > 16
+}
+
+test "specks flash as they hit a pole" {
+  set_time_limit(240s)
+  tab = open_bench()
+  wait(3s)
+  drag_to(tab, 0.4, 0.9)
+  wait(200ms)
+  look(tab)
+  before_poles = [vec2(0.66, 0.66), vec2(-0.66, 0.66)]
+  expect before_poles.any(at => color_at(tab, at).g > 150)
+  look_after(tab, 3s)
+  expect before_poles.all(at => color_at(tab, at).g < 150)
 }
