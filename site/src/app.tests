@@ -148,15 +148,22 @@ test "slow motion draws out a pour that would be over in two seconds" {
   expect not tab.is_visible("Stop pouring")
 }
 
-test "in the steady view the shells show, and the poles don't flash" {
+test "in the steady view the shells stand still, and the poles don't flash" {
   set_time_limit(240s)
   tab = open_bench()
   tab.click("Steady")
   look_after(tab, 5s)
   expect kinds_along(tab, vec2(0, 0), vec2(-0.75, 0)) == [:ruby, :jade, :orchid]
   beside_pole = color_at(tab, vec2(0.68, 0.68))
-  wait(100ms)
-  expect color_at(tab, vec2(0.68, 0.68)) == beside_pole
+  for _ in 0..5 {
+    wait(100ms)
+    expect color_at(tab, vec2(0.68, 0.68)) == beside_pole
+
+    // Only faint streaks reach this far from the jade shell. Its beads would, at the end of a
+    // swing.
+    gap = List.filled_by(20, k => direction(0.5 + F32(k) * 0.03) * 0.255)
+    expect gap.all(at => color_at(tab, at).g < 170)
+  }
 }
 
 test "pressing on the trap holds the wand there, which clears the specks from around it" {
