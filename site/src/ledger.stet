@@ -70,6 +70,7 @@ pub fn Ledger.balance(self, measure: Measure) -> Balance {
   claim result.trap + result.poles + result.jars == result.poured
   claim result.trap == @entries.filter(e => e.place == :trap).sum(e => amount(e.kind, measure))
   claim result.poles == @entries.filter(e => e.place == :poles).sum(e => amount(e.kind, measure))
+  claim result.jars == @entries.filter(e => e.place is :jar(_)).sum(e => amount(e.kind, measure))
   claim result.poured == @entries.sum(e => amount(e.kind, measure))
 
   var trap = 0, poles = 0, jars = 0
@@ -120,8 +121,14 @@ pub fn Ledger.purity(self, jar: Kind) -> Int? {
 
 // Whether a kind's jar has every speck of that kind that was poured, and nothing else.
 pub fn Ledger.is_sorted(self, kind: Kind) -> Bool {
+  spec poured = @entries.count(entry => entry.kind == kind)
+  claim result == (@count_of(kind, :jar(kind)) == poured and @count(:jar(kind)) == poured)
   claim if result and @count(:jar(kind)) > 0 { @purity(kind) == 100 }
-  claim if result { @count_of(kind, :trap) == 0 and @count_of(kind, :poles) == 0 }
+
+  // None of a sorted kind is left in the trap, on the poles or in another kind's jar.
+  claim every place: Place {
+    if result and place != :jar(kind) { @count_of(kind, place) == 0 }
+  }
 
   @entries.all(entry => (entry.kind == kind) == (entry.place == :jar(kind)))
 }

@@ -37,3 +37,14 @@ test "a kind is sorted once its jar has all of it and nothing else" {
   ledger.transfer(:poles, :jar(:orchid))
   expect not ledger.is_sorted(:orchid)
 }
+
+test "a pure jar isn't sorted while some of its kind is in another jar" {
+  var ledger = poured([:orchid])
+  ledger.transfer(:trap, :jar(:ruby))
+  ledger.pour(:orchid)
+  ledger.transfer(:trap, :jar(:orchid))
+  expect ledger.purity(:orchid) == 100 and not ledger.is_sorted(:orchid)
+
+  ledger.transfer(:jar(:ruby), :jar(:orchid))
+  expect ledger.is_sorted(:orchid)
+}
