@@ -35,6 +35,21 @@ pub type Lab {
   pour_debt: F32 = 0,
   pub readonly tick_debt: F32 = 0,
 }
+  // Each speck in the ledger is on the bench just once, whether aloft, carried or resting.
+  claim every id in 0..@ledger.entries.size { copies(id, @trap.specks, @journeys, @resting) == 1 }
+
+  // Each speck on the bench is in the ledger, with the same kind and place.
+  claim every speck in @trap.specks { @ledger.records(speck.id, speck.kind, Place.trap) }
+  claim every speck in @journeys { @ledger.records(speck.id, speck.kind, speck.to.place()) }
+  claim every speck in @resting { @ledger.records(speck.id, speck.kind, speck.spot.place()) }
+  claim every speck in @resting { speck.spot is :pole(_) | :jar(_, _) }
+
+// How many of these specks have this id.
+spec fn copies(id: Int, aloft: [Speck], carried: [Journey], resting: [Resting]) -> Int {
+  aloft.count(speck => speck.id == id)
+    + carried.count(speck => speck.id == id)
+    + resting.count(speck => speck.id == id)
+}
 
 pub fn Lab.new(mixture: Mixture) -> Lab {
   Lab { mixture, rhythm: mixture.first_rhythm(), flask: mixture.specks() }
@@ -76,8 +91,15 @@ pub fn Lab.fill_jar(edit self, jar: Kind) {
   @ledger.transfer(:trap, :jar(jar))
 
   // The shells peel away from the outside.
-  for turn, speck in @trap.take_all().sorted_by(speck => -speck.at.length()) {
-    @send(speck.id, :trap(speck.at), :jar(jar, first_slot + turn), turn)
+  leaving = @trap.take_all().sorted_by(speck => -speck.at.length())
+  for turn, speck in leaving {
+    invariant every id in 0..@ledger.entries.size {
+      copies(id, leaving[turn..], @journeys, @resting) == 1
+    }
+
+    @journeys.push(
+      departure(speck.id, speck.kind, :trap(speck.at), :jar(jar, first_slot + turn), turn)
+    )
   }
 }
 
@@ -88,21 +110,20 @@ pub fn Lab.tip_back(edit self, jar: Kind) { @return_to_trap(:jar(jar)) }
 fn Lab.return_to_trap(edit self, from: Place) {
   if not @can_empty(from) { return }
   @ledger.transfer(from, :trap)
-  leaving = @resting.filter(speck => speck.spot.place() == from)
+  leaving = @resting.filter(speck => speck.spot.place() == from).reversed()
   @resting.retain(speck => speck.spot.place() != from)
-  for turn, speck in leaving.reversed() {
-    @send(speck.id, speck.spot, release_spot(speck.id), turn)
+  for turn, speck in leaving {
+    invariant every id in 0..@ledger.entries.size {
+      copies(id, @trap.specks, @journeys, @resting) + leaving[turn..].count(other => other.id == id)
+        == 1
+    }
+
+    @journeys.push(departure(speck.id, speck.kind, speck.spot, release_spot(speck.id), turn))
   }
 }
 
-fn Lab.send(edit self, id: Size, from: Spot, to: Spot, turn: Size) {
-  @journeys.push(Journey {
-    id,
-    kind: @ledger.entries[id].kind,
-    from,
-    to,
-    progress: -spacing * F32(turn),
-  })
+fn departure(id: Size, kind: Kind, from: Spot, to: Spot, turn: Size) -> Journey {
+  Journey { id, kind, from, to, progress: -spacing * F32(turn) }
 }
 
 fn release_spot(id: Size) -> Spot {
@@ -118,7 +139,7 @@ pub fn Lab.step(edit self, seconds: F32) {
   @tick_debt += seconds * @rhythm.beats_a_minute() / 60 * F32(ticks_per_beat)
   while @tick_debt >= 1 {
     @tick_debt -= 1
-    for speck in @trap.tick(@rhythm, wand: @wand) { @strand(speck) }
+    @tick()
   }
 }
 
@@ -133,15 +154,25 @@ fn Lab.pour(edit self, seconds: F32) {
     kind = @flask.pop() else break
     @ledger.pour(kind)
     id = @ledger.entries.size - 1
-    @send(id, :flask(@flask.size), release_spot(id), 0)
+    @journeys.push(departure(id, kind, :flask(@flask.size), release_spot(id), 0))
   }
 
   if @flask.is_empty() { @is_pouring = false }
 }
 
 fn Lab.carry(edit self, seconds: F32) {
-  for edit journey in @journeys {
-    journey.progress += seconds / journey.seconds()
+  for edit journey in @journeys { journey.progress += seconds / journey.seconds() }
+  @set_down_arrivals()
+}
+
+fn Lab.set_down_arrivals(edit self) {
+  for i, journey in @journeys {
+    invariant every id in 0..@ledger.entries.size {
+      copies(id, @trap.specks, @journeys[i..], @resting)
+          + @journeys[..i].count(other => other.progress < 1 and other.id == id)
+        == 1
+    }
+
     if journey.progress < 1 { continue }
     if journey.to is :trap(at) {
       @trap.release(journey.id, journey.kind, at)
@@ -153,9 +184,25 @@ fn Lab.carry(edit self, seconds: F32) {
   @journeys.retain(journey => journey.progress < 1)
 }
 
-// Specks stick at different depths, so that a crust of them can be seen.
-fn Lab.strand(edit self, speck: Speck) {
-  @ledger.strand(speck.id)
-  at = poles.face_near(speck.at, random(speck.id).powi(2) * 0.1)
-  @resting.push(Resting { id: speck.id, kind: speck.kind, spot: :pole(at) })
+fn Lab.tick(edit self) {
+  lost = @trap.tick(@rhythm, wand: @wand)
+  for i, speck in lost {
+    invariant every id in 0..@ledger.entries.size {
+      copies(id, @trap.specks, @journeys, @resting) + lost[i..].count(other => other.id == id) == 1
+    }
+
+    invariant every other in lost[i..] { @ledger.records(other.id, other.kind, Place.trap) }
+    invariant every other in @trap.specks { @ledger.records(other.id, other.kind, Place.trap) }
+    invariant every other in @journeys { @ledger.records(other.id, other.kind, other.to.place()) }
+    invariant every other in @resting { @ledger.records(other.id, other.kind, other.spot.place()) }
+
+    // No other speck has this id, so the others still agree with the ledger once it has changed.
+    prove copies(speck.id, @trap.specks, @journeys, @resting) == 0
+      and lost[i + 1..].count(other => other.id == speck.id) == 0
+    @ledger.strand(speck.id)
+
+    // Specks stick at different depths, so that a crust of them can be seen.
+    at = poles.face_near(speck.at, random(speck.id).powi(2) * 0.1)
+    @resting.push(Resting { id: speck.id, kind: speck.kind, spot: :pole(at) })
+  }
 }

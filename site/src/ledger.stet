@@ -66,6 +66,11 @@ pub fn Ledger.transfer(edit self, from: Place, to: Place) {
 
 // ## Reading the record
 
+// Whether there's a speck with this id, of this kind and in this place.
+pub spec fn Ledger.records(self, id: Size, kind: Kind, place: Place?) -> Bool {
+  id < @entries.size and @entries[id].kind == kind and place == @entries[id].place
+}
+
 pub fn Ledger.balance(self, measure: Measure) -> Balance {
   claim result.trap + result.poles + result.jars == result.poured
   claim result.trap == @entries.filter(e => e.place == :trap).sum(e => amount(e.kind, measure))

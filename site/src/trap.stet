@@ -45,11 +45,29 @@ pub fn polarity(beats: F32) -> F32 { (beats * tau).cos() }
 
 // Moves every speck on by one tick. Those that hit a pole are taken out and returned.
 pub fn Trap.tick(edit self, rhythm: Rhythm, wand: Vec2? = none) -> List<Speck> {
+  // Whatever the forces come to, no speck is made, dropped or changed into another kind.
+  claim every id: Int {
+    @specks.count(speck => speck.id == id) + result.count(speck => speck.id == id)
+      == (old @specks).count(speck => speck.id == id)
+  }
+
+  claim every speck in @specks + result {
+    any before in old @specks { before.id == speck.id and before.kind == speck.kind }
+  }
+
+  // A speck is lost if it touches a pole, and only then.
+  claim result.all(speck => poles.touches(speck.at))
+  claim not @specks.any(speck => poles.touches(speck.at))
+
   swing = polarity(F32(@ticks % ticks_per_beat) / F32(ticks_per_beat))
   drives = Kind.all.map(kind => Drive.on(kind, rhythm))
   pushes = crowding(@specks)
   for i, edit speck in @specks {
     speck.move(drives[Int(speck.kind)], swing, pushes[i] + wand_push(speck.at, wand))
+  }
+
+  prove every id: Int {
+    @specks.count(other => other.id == id) == (old @specks).count(other => other.id == id)
   }
 
   @ticks += 1
@@ -60,6 +78,8 @@ pub fn Trap.tick(edit self, rhythm: Rhythm, wand: Vec2? = none) -> List<Speck> {
 }
 
 fn Speck.move(edit self, drive: Drive, swing: F32, push: Vec2) {
+  claim @id == old @id and @kind == old @kind
+
   if @at.length() > rim {
     @velocity = @velocity.mix((poles.nearest_center(@at) - @at).normalize_or_zero(), 0.4)
   } else {
