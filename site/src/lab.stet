@@ -35,6 +35,12 @@ pub type Lab {
   pour_debt: F32 = 0,
   pub readonly tick_debt: F32 = 0,
 }
+  // Whatever the ledger hasn't got of the mixture is still in the flask.
+  claim every kind: Kind {
+    @flask.count_of(kind) + @ledger.entries.count(entry => entry.kind == kind)
+      == @mixture.count_of(kind)
+  }
+
   // Each speck in the ledger is on the bench just once, whether aloft, carried or resting.
   claim every id in 0..@ledger.entries.size { copies(id, @trap.specks, @journeys, @resting) == 1 }
 
@@ -52,6 +58,8 @@ spec fn copies(id: Int, aloft: [Speck], carried: [Journey], resting: [Resting]) 
 }
 
 pub fn Lab.new(mixture: Mixture) -> Lab {
+  claim result.mixture == mixture and result.ledger.entries.is_empty()
+
   Lab { mixture, rhythm: mixture.first_rhythm(), flask: mixture.specks() }
 }
 

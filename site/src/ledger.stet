@@ -10,6 +10,13 @@ pub data Entry { kind: Kind, place: Place }
 // What can be added up over specks.
 pub type Measure = mass | charge
 
+pub spec fn measured(kind: Kind, measure: Measure) -> Int {
+  match measure {
+    :mass => kind.mass
+    :charge => kind.charge
+  }
+}
+
 // How much of one measure is in each place.
 pub data Balance { trap: Int, poles: Int, jars: Int, poured: Int }
 
@@ -73,14 +80,20 @@ pub spec fn Ledger.records(self, id: Size, kind: Kind, place: Place?) -> Bool {
 
 pub fn Ledger.balance(self, measure: Measure) -> Balance {
   claim result.trap + result.poles + result.jars == result.poured
-  claim result.trap == @entries.filter(e => e.place == :trap).sum(e => amount(e.kind, measure))
-  claim result.poles == @entries.filter(e => e.place == :poles).sum(e => amount(e.kind, measure))
-  claim result.jars == @entries.filter(e => e.place is :jar(_)).sum(e => amount(e.kind, measure))
-  claim result.poured == @entries.sum(e => amount(e.kind, measure))
+  claim result.trap == @entries.filter(e => e.place == :trap).sum(e => measured(e.kind, measure))
+  claim result.poles == @entries.filter(e => e.place == :poles).sum(e => measured(e.kind, measure))
+  claim result.jars == @entries.filter(e => e.place is :jar(_)).sum(e => measured(e.kind, measure))
+  claim result.poured == @entries.sum(e => measured(e.kind, measure))
 
   var trap = 0, poles = 0, jars = 0
   for i, entry in @entries {
-    invariant trap + poles + jars == @entries[..i].sum(e => amount(e.kind, measure))
+    invariant trap + poles + jars == @entries[..i].sum(e => measured(e.kind, measure))
+    invariant trap
+      == @entries[..i].filter(e => e.place == :trap).sum(e => measured(e.kind, measure))
+    invariant poles
+      == @entries[..i].filter(e => e.place == :poles).sum(e => measured(e.kind, measure))
+    invariant jars
+      == @entries[..i].filter(e => e.place is :jar(_)).sum(e => measured(e.kind, measure))
 
     match entry.place {
       :trap => trap += amount(entry.kind, measure)

@@ -1,0 +1,117 @@
+// The proof that the table's figures are the mass and charge of the specks themselves. Nothing in
+// this file runs.
+import ./kinds { Kind }
+import ./lab { Lab }
+import ./ledger { Entry, Ledger, Measure, Place, measured }
+
+// ## The rule
+
+pub proof fn is_conserved(lab: Lab, measure: Measure) {
+  spec balance = lab.ledger.balance(measure)
+  spec specks = census(lab)
+  claim balance.trap == total(specks, :trap, measure)
+  claim balance.poles == total(specks, :poles, measure)
+  claim balance.jars == total(specks, :jars, measure)
+  claim balance.poured == gone_from_flask(lab, measure)
+  claim total(specks, :trap, measure)
+      + total(specks, :poles, measure)
+      + total(specks, :jars, measure)
+    == gone_from_flask(lab, measure)
+
+  column_agrees(lab, :trap, measure)
+  column_agrees(lab, :poles, measure)
+  column_agrees(lab, :jars, measure)
+  adds_up_by_kind(lab.ledger.entries, measure)
+}
+
+type Column = trap | poles | jars
+
+spec data Sighting { id: Size, kind: Kind, place: Place? }
+
+// Every speck that's aloft, carried or resting, by its own account and not the ledger's.
+spec fn census(lab: Lab) -> [Sighting] {
+  lab.trap.specks.map(speck => Sighting { id: speck.id, kind: speck.kind, place: Place.trap })
+    + lab.journeys.map(speck => Sighting {
+      id: speck.id,
+      kind: speck.kind,
+      place: speck.to.place(),
+    })
+    + lab.resting.map(speck => Sighting {
+      id: speck.id,
+      kind: speck.kind,
+      place: speck.spot.place(),
+    })
+}
+
+spec fn total(specks: [Sighting], column: Column, measure: Measure) -> Int {
+  specks.sum(speck => share(speck.kind, speck.place, column, measure))
+}
+
+// What one speck adds to a column of the table.
+spec fn share(kind: Kind, place: Place?, column: Column, measure: Measure) -> Int {
+  is_counted = match column {
+    :trap => place is some(:trap)
+    :poles => place is some(:poles)
+    :jars => place is some(:jar(_))
+  }
+
+  if is_counted { measured(kind, measure) } else { 0 }
+}
+
+spec fn gone_from_flask(lab: Lab, measure: Measure) -> Int {
+  Kind.all.sum(
+    kind => (lab.mixture.count_of(kind) - lab.flask.count_of(kind)) * measured(kind, measure)
+  )
+}
+
+// ## Its proof
+
+proof fn column_agrees(lab: Lab, column: Column, measure: Measure) {
+  claim total(census(lab), column, measure)
+    == lab.ledger.entries.sum(entry => share(entry.kind, entry.place, column, measure))
+
+  first_specks_agree(census(lab), lab.ledger, column, measure, lab.ledger.entries.size)
+  filter_all(census(lab), speck => speck.id < lab.ledger.entries.size)
+}
+
+// The first `count` specks to be poured add up to the same on the bench as in the ledger.
+proof fn first_specks_agree(
+  specks: [Sighting],
+  record: Ledger,
+  column: Column,
+  measure: Measure,
+  count: Size,
+) {
+  require count <= record.entries.size
+  require every id in 0..record.entries.size { specks.count(speck => speck.id == id) == 1 }
+  require every speck in specks { record.records(speck.id, speck.kind, speck.place) }
+  claim total(specks.filter(speck => speck.id < count), column, measure)
+    == record.entries[..count].sum(entry => share(entry.kind, entry.place, column, measure))
+
+  if count > 0 {
+    first_specks_agree(specks, record, column, measure, count - 1)
+    next_id_adds(specks, count - 1, record.entries[count - 1], column, measure)
+  }
+}
+
+// Taking in one more id adds its entry's share, if a speck has that id.
+proof fn next_id_adds(specks: [Sighting], id: Int, entry: Entry, column: Column, measure: Measure) {
+  require every speck in specks {
+    speck.id != id or (speck.kind == entry.kind and speck.place == entry.place)
+  }
+
+  claim total(specks.filter(speck => speck.id < id + 1), column, measure)
+    == total(specks.filter(speck => speck.id < id), column, measure)
+      + specks.count(speck => speck.id == id) * share(entry.kind, entry.place, column, measure)
+
+  if specks.size > 0 {
+    next_id_adds(specks[..specks.size - 1], id, entry, column, measure)
+  }
+}
+
+proof fn adds_up_by_kind(entries: [Entry], measure: Measure) {
+  claim entries.sum(entry => measured(entry.kind, measure))
+    == Kind.all.sum(kind => entries.count(entry => entry.kind == kind) * measured(kind, measure))
+
+  if entries.size > 0 { adds_up_by_kind(entries[..entries.size - 1], measure) }
+}
