@@ -10,6 +10,8 @@ import ./rhythm { Rhythm }
 import ./spots { Journey, Resting, Spot }
 import ./trap { Speck, Trap, ticks_per_beat }
 
+part proofs/lab
+
 const specks_poured_a_second: F32 = 55
 const seconds_to_tilt: F32 = 0.6
 
@@ -41,6 +43,8 @@ pub type Lab {
       == @mixture.count_of(kind)
   }
 
+  claim not (@is_pouring and @flask.is_empty())
+
   // Each speck in the ledger is on the bench just once, whether aloft, carried or resting.
   claim every id in 0..@ledger.entries.size { copies(id, @trap.specks, @journeys, @resting) == 1 }
 
@@ -65,9 +69,32 @@ pub fn Lab.new(mixture: Mixture) -> Lab {
 
 // ## The task
 
-pub fn Lab.is_sorted(self, kind: Kind) -> Bool { not @flask.has(kind) and @ledger.is_sorted(kind) }
+pub fn Lab.is_sorted(self, kind: Kind) -> Bool {
+  // Its jar has as many of the kind as the mixture did, and nothing else.
+  spec whole = @mixture.count_of(kind)
+  claim result
+    == (@ledger.count_of(kind, :jar(kind)) == whole and @ledger.count(:jar(kind)) == whole)
+
+  not @flask.has(kind) and @ledger.is_sorted(kind)
+}
 
 pub fn Lab.is_finished(self) -> Bool {
+  // No speck is anywhere but at rest in its own jar.
+  claim result
+    == (@flask.is_empty()
+      and @trap.specks.is_empty()
+      and @journeys.is_empty()
+      and every speck in @resting { speck.spot.place() == Place.jar(speck.kind) })
+
+  // Then every jar is full and pure, so not a speck was lost.
+  claim if result {
+    every portion in @mixture.portions() {
+      @ledger.count(:jar(portion.kind)) == portion.count and @ledger.purity(portion.kind) == 100
+    }
+  }
+
+  proof all_sorted_in_ledger(self)
+  proof all_jarred_on_bench(self)
   not @is_busy() and @mixture.kinds().all(kind => @is_sorted(kind))
 }
 

@@ -34,8 +34,23 @@ test "two kinds are sorted by holding one, bottling it and shaking the other loo
   lab.shake_poles()
   run(edit lab, 4)
   lab.fill_jar(:cobalt)
+  expect lab.is_sorted(:cobalt) and not lab.is_finished()
   run(edit lab, 4)
   expect lab.is_finished()
+}
+
+test "a mixture isn't finished while its kinds are in each other's jars" {
+  var lab = poured(:same_weight)
+  lab.rhythm = Rhythm.tuned(140, 300)
+  run(edit lab, 15)
+  lab.fill_jar(:cobalt)
+  lab.rhythm = Mixture.same_weight.first_rhythm()
+  lab.shake_poles()
+  run(edit lab, 4)
+  lab.fill_jar(:amber)
+  run(edit lab, 4)
+  expect lab.ledger.count(:jar(:cobalt)) == 70 and lab.ledger.count(:jar(:amber)) == 140
+  expect not lab.is_busy() and not lab.is_finished()
 }
 
 test "a jar that was filled too soon is impure, and can be tipped back" {

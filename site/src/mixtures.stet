@@ -17,6 +17,11 @@ pub data Portion { kind: Kind, count: Size }
 // The heaviest for its charge comes first, so that the jars stand in the order of the chart's
 // regions.
 pub fn Mixture.portions(self) -> List<Portion> {
+  // No kind is listed twice, so each jar has one portion to fill it.
+  claim every portion in result {
+    portion.count > 0 and total(result, portion.kind) == portion.count
+  }
+
   counts: List<(Kind, Size)> = match self {
     :three_gems => [(:orchid, 70), (:jade, 90), (:ruby, 50)]
     :same_weight => [(:cobalt, 140), (:amber, 70)]
@@ -28,7 +33,11 @@ pub fn Mixture.portions(self) -> List<Portion> {
   counts.map(((kind, count)) => Portion { kind, count })
 }
 
-pub fn Mixture.kinds(self) -> List<Kind> { @portions().map(portion => portion.kind) }
+pub fn Mixture.kinds(self) -> List<Kind> {
+  claim every kind: Kind { result.has(kind) == (@count_of(kind) > 0) }
+
+  @portions().map(portion => portion.kind)
+}
 
 // How many specks of a kind the mixture has.
 pub spec fn Mixture.count_of(self, kind: Kind) -> Int { total(@portions(), kind) }

@@ -1,0 +1,39 @@
+// Lemmas for the claims about a finished mixture.
+part of lab
+
+// Once every kind is sorted, the flask is empty and the ledger has each speck in its own jar.
+proof fn all_sorted_in_ledger(lab: Lab) {
+  claim lab.mixture.kinds().all(kind => lab.is_sorted(kind))
+    == (lab.flask.is_empty() and lab.ledger.entries.all(entry => entry.place == :jar(entry.kind)))
+
+  prove every kind in lab.flask {
+    lab.flask.count_of(kind) > 0 and lab.mixture.kinds().has(kind)
+  }
+
+  prove every entry in lab.ledger.entries {
+    lab.ledger.entries.count(other => other.kind == entry.kind) > 0
+      and lab.mixture.kinds().has(entry.kind)
+  }
+
+  prove if not lab.flask.is_empty() { not lab.is_sorted(lab.flask[0]) }
+}
+
+// With nothing being carried, the bench shows that just when the ledger says it.
+proof fn all_jarred_on_bench(lab: Lab) {
+  claim if lab.journeys.is_empty() {
+    lab.ledger.entries.all(entry => entry.place == :jar(entry.kind))
+      == (lab.trap.specks.is_empty()
+        and every speck in lab.resting { speck.spot.place() == Place.jar(speck.kind) })
+  }
+
+  prove if not lab.trap.specks.is_empty() {
+    lab.ledger.entries[lab.trap.specks[0].id].place == :trap
+  }
+
+  prove if lab.journeys.is_empty() and lab.trap.specks.is_empty() {
+    every id, entry in lab.ledger.entries {
+      lab.resting.count(speck => speck.id == id) == 1
+        and any speck in lab.resting { speck.id == id and speck.kind == entry.kind }
+    }
+  }
+}
