@@ -3,7 +3,7 @@
 import math { tau }
 import shading { Vec2, direction, random, saturate }
 import ./kinds { Kind }
-import ./ledger { Ledger, Place }
+import ./ledger { Entry, Ledger, Place }
 import ./mixtures { Mixture }
 import ./poles
 import ./rhythm { Rhythm }
@@ -119,8 +119,19 @@ pub fn Lab.can_empty(self, place: Place) -> Bool {
   @ledger.count(place) > 0 and not @journeys.any(journey => journey.to.place() == place)
 }
 
+// Whether all that was in one place has gone to another. If it couldn't yet, nothing has changed.
+spec fn Lab.has_emptied(self, earlier: Lab, from: Place, to: Place) -> Bool {
+  if earlier.can_empty(from) {
+    @ledger.has_moved(earlier.ledger, from, to)
+  } else {
+    identical(self, earlier)
+  }
+}
+
 // Empties the trap into a jar, on top of whatever is there.
 pub fn Lab.fill_jar(edit self, jar: Kind) {
+  claim @has_emptied(old self, :trap, :jar(jar))
+
   if not @can_empty(:trap) { return }
   first_slot = @ledger.count(:jar(jar))
   @ledger.transfer(:trap, :jar(jar))
@@ -138,11 +149,21 @@ pub fn Lab.fill_jar(edit self, jar: Kind) {
   }
 }
 
-pub fn Lab.shake_poles(edit self) { @return_to_trap(:poles) }
+pub fn Lab.shake_poles(edit self) {
+  claim @has_emptied(old self, :poles, :trap)
 
-pub fn Lab.tip_back(edit self, jar: Kind) { @return_to_trap(:jar(jar)) }
+  @return_to_trap(:poles)
+}
+
+pub fn Lab.tip_back(edit self, jar: Kind) {
+  claim @has_emptied(old self, :jar(jar), :trap)
+
+  @return_to_trap(:jar(jar))
+}
 
 fn Lab.return_to_trap(edit self, from: Place) {
+  claim @has_emptied(old self, from, :trap)
+
   if not @can_empty(from) { return }
   @ledger.transfer(from, :trap)
   leaving = @resting.filter(speck => speck.spot.place() == from).reversed()
@@ -167,18 +188,38 @@ fn release_spot(id: Size) -> Spot {
 
 // ## What time does
 
+// Time only takes specks from the flask to the trap, and from there to the poles.
+spec fn has_only_fallen(now: [Entry], earlier: [Entry]) -> Bool {
+  now.size >= earlier.size and every id, entry in now {
+    if id < earlier.size and earlier[id].place != :trap {
+      entry == earlier[id]
+    } else {
+      entry.place is :trap | :poles
+    }
+  }
+}
+
 pub fn Lab.step(edit self, seconds: F32) {
+  // No rhythm and no wand gets a speck into a jar, out of one or off a pole.
+  claim has_only_fallen(@ledger.entries, old @ledger.entries)
+  claim if not old @is_pouring { @flask == old @flask }
+
   for edit speck in @resting { speck.age += seconds }
   @pour(seconds)
   @carry(seconds)
   @tick_debt += seconds * @rhythm.beats_a_minute() / 60 * F32(ticks_per_beat)
   while @tick_debt >= 1 {
+    invariant has_only_fallen(@ledger.entries, old @ledger.entries)
+
     @tick_debt -= 1
     @tick()
   }
 }
 
 fn Lab.pour(edit self, seconds: F32) {
+  claim has_only_fallen(@ledger.entries, old @ledger.entries)
+  claim if not old @is_pouring { @flask == old @flask }
+
   // The flask stays tipped until the last speck is clear of its neck.
   is_tipped = @is_pouring or @journeys.any(journey => journey.from is :flask(_))
   @tilt = saturate(@tilt + (if is_tipped { seconds } else { -seconds }) / seconds_to_tilt)
@@ -220,6 +261,8 @@ fn Lab.set_down_arrivals(edit self) {
 }
 
 fn Lab.tick(edit self) {
+  claim has_only_fallen(@ledger.entries, old @ledger.entries)
+
   lost = @trap.tick(@rhythm, wand: @wand)
   for i, speck in lost {
     invariant every id in 0..@ledger.entries.size {

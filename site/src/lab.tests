@@ -1,3 +1,5 @@
+import shading { vec2 }
+
 pub fn run(edit lab: Lab, seconds: Size) {
   for _ in 0..seconds * 20 { lab.step(0.05) }
 }
@@ -63,7 +65,14 @@ test "a jar that was filled too soon is impure, and can be tipped back" {
   expect lab.ledger.purity(:amber) is none and lab.trap.specks.size == 210
 }
 
-type Move = pour(Bool) | tune(u8, u8) | shake | fill(Kind) | tip_back(Kind)
+type Move =
+  | pour(Bool)
+  | tune(u8, u8)
+  | stir(u8, u8)
+  | lift_wand
+  | shake
+  | fill(Kind)
+  | tip_back(Kind)
 
 // A ledger's entries, made afresh from the specks that would be drawn.
 fn census(lab: Lab) -> List<(Size, Kind, Place?)> {
@@ -73,26 +82,75 @@ fn census(lab: Lab) -> List<(Size, Kind, Place?)> {
   (aloft + carried + resting).sorted_by(speck => speck.0)
 }
 
+// How far across its range a generated number is.
+fn fraction(number: u8) -> F32 { F32(number) / 255 }
+
+fn make(move: Move, edit lab: Lab) {
+  match move {
+    :pour(is_pouring) => lab.set_pouring(is_pouring)
+    :tune(pace, strength) => lab.rhythm = Rhythm(fraction(pace), fraction(strength))
+    :stir(x, y) =>
+      lab.wand = poles.within_wall((vec2(fraction(x), fraction(y)) * 2 - 1) * poles.chamber_radius)
+    :lift_wand => lab.wand = none
+    :shake => lab.shake_poles()
+    :fill(jar) => lab.fill_jar(jar)
+    :tip_back(jar) => lab.tip_back(jar)
+  }
+}
+
+// The proofs say nothing of positions, so they'd still count a speck that was out of sight.
+fn check_positions(lab: Lab) {
+  for speck in lab.trap.specks { expect speck.at.length() < poles.chamber_radius }
+  for speck in lab.resting {
+    if speck.spot is :pole(at) {
+      expect at.length() < poles.chamber_radius
+      expect (at - poles.nearest_center(at)).length() < poles.radius + 0.001
+    }
+  }
+
+  // A jar fills from the bottom, with one speck in each slot.
+  spots = lab.resting.map(speck => speck.spot) + lab.journeys.map(speck => speck.to)
+  for jar in Kind.all {
+    inside = spots.filter(spot => spot.place() == Place.jar(jar))
+    expect inside == List.filled_by(inside.size, slot => Spot.jar(jar, slot))
+  }
+}
+
 test "whatever is done and however hastily, the specks on the bench are those in the ledger" (
-  moves: [(Move, u8); 12],
+  mixture: Mixture,
+  moves: [(Move, u8); 24],
 ) {
-  var lab = Lab(:rainbow)
-  lab.flask.truncate(25)
+  set_time_limit(120s)
+  var lab = Lab(mixture)
   sample = lab.flask
   lab.set_pouring(true)
   for (move, pause) in moves {
     for _ in 0..pause % 32 { lab.step(0.05) }
-    match move {
-      :pour(is_pouring) => lab.set_pouring(is_pouring)
-      :tune(pace, strength) => lab.rhythm = Rhythm(F32(pace) / 255, F32(strength) / 255)
-      :shake => lab.shake_poles()
-      :fill(jar) => lab.fill_jar(jar)
-      :tip_back(jar) => lab.tip_back(jar)
-    }
+    make(move, edit lab)
 
     seen = census(lab)
     expect seen.size == lab.ledger.entries.size
     expect lab.flask + seen.map(speck => speck.1).reversed() == sample
     for id, entry in lab.ledger.entries { expect seen[id] == (id, entry.kind, some(entry.place)) }
+    check_positions(lab)
   }
+}
+
+test "specks that the wand sweeps onto a pole are counted there" {
+  // The wand only knocks specks out of a loose hold, where the cloud reaches nearly to the poles.
+  var lab = poured(:rainbow)
+  lab.rhythm = Rhythm.tuned(335, 1150)
+  run(edit lab, 10)
+  var unstirred = copy lab
+  run(edit unstirred, 10)
+  for step in 0..200 {
+    lab.wand = direction(F32(step) * 0.03) * 0.6
+    lab.step(0.05)
+    check_positions(lab)
+  }
+
+  (mass, charge) = (lab.ledger.balance(:mass), lab.ledger.balance(:charge))
+  expect lab.resting.size > unstirred.resting.size
+  expect mass.poles == lab.resting.sum(speck => speck.kind.mass)
+  expect mass.trap + mass.poles == 11_596 and charge.trap + charge.poles == 375
 }

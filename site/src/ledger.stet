@@ -60,14 +60,18 @@ pub fn Ledger.strand(edit self, id: Size) {
 
 // Moves everything that's in one place to another, without picking among the kinds.
 pub fn Ledger.transfer(edit self, from: Place, to: Place) {
-  claim @entries.size == old @entries.size
-  claim every i, before in old @entries {
-    @entries[i].kind == before.kind
-      and @entries[i].place == (if before.place == from { to } else { before.place })
-  }
+  claim @has_moved(old self, from, to)
 
   for edit entry in @entries {
     if entry.place == from { entry.place = to }
+  }
+}
+
+// Whether all that was in `from` is now in `to`, and nothing else has changed.
+pub spec fn Ledger.has_moved(self, earlier: Ledger, from: Place, to: Place) -> Bool {
+  @entries.size == earlier.entries.size and every i, before in earlier.entries {
+    @entries[i].kind == before.kind
+      and @entries[i].place == (if before.place == from { to } else { before.place })
   }
 }
 
