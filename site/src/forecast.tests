@@ -39,3 +39,15 @@ test "at any strength a kind swings out, is held and drifts out, in that order o
   expect fates == [:swings_out, :held, :drifts_out]
     or (strength > 0.55 and fates == [:swings_out, :held])
 }
+
+test "the squeeze and the leak are those worked out by hand" {
+  // 660 × charge ÷ mass ÷ beat² is 0.001375 a volt here, and the leak is that of 60 volts.
+  drive = Drive.on(:orchid, Rhythm.tuned(100, 400))
+  expect drive.squeeze.is_near(0.55, 0.0001) and drive.leak.is_near(0.0825, 0.0001)
+}
+
+// A speck of jade at 500 volts drifts out above 237 beats, as newton.tests checks.
+test "the hold loosens well before a speck drifts out" {
+  fates = [189, 194, 235, 239].map(beat => fate(:jade, Rhythm.tuned(F32(beat), 500)))
+  expect fates == [:held, :loosely_held, :loosely_held, :drifts_out]
+}
