@@ -24,6 +24,10 @@ const softening: F32 = 0.0002
 const wand_charge: F32 = 80
 const wand_softening: F32 = 0.002
 
+// No trap is quite even. In one that was, a lone speck would cool onto the very center, and stay
+// balanced there for minutes at a rhythm that doesn't hold it. This is too slight to see.
+const stray_push = vec2(0, 0.0005)
+
 // A speck that slips this far out between two poles is drawn onto the nearer one.
 const rim: F32 = 1.15
 
@@ -85,7 +89,7 @@ fn Speck.move(edit self, drive: Drive, swing: F32, push: Vec2) {
   } else {
     // Positive poles squeeze the specks along their diagonal, and negative ones stretch them.
     squeeze = vec2(@at.y, @at.x) * (-2 * drive.squeeze * swing)
-    kick = (squeeze + (@at + push) * drive.leak) * tick_length
+    kick = (squeeze + (@at + push + stray_push) * drive.leak) * tick_length
     slowing = drive.drag * tick_length / 2
     @velocity = (@velocity * (1 - slowing) + kick) / (1 + slowing)
   }

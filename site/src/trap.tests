@@ -34,6 +34,14 @@ test "all over the chart, a lone speck stays aloft just where the forecast says 
   }
 }
 
+test "a lone speck that has cooled for a minute still leaves soon once it isn't held" {
+  (firm, loose) = (Rhythm.tuned(290, 1150), each(Rhythm.tuned(290, 400), Rhythm.tuned(159, 954)))
+  var trap = Trap()
+  trap.release(0, :jade, vec2(0.03, 0.01))
+  expect run(edit trap, firm, 290).is_empty()
+  expect not forecast.holds(:jade, loose) and run(edit trap, loose, 80).size == 1
+}
+
 test "a speck that is thrown out ends on a pole, even if it heads straight for a gap" {
   var trap = Trap()
   trap.release(7, :ruby, direction(F32(each(0..16)) * tau / 16) * 0.5)
