@@ -27,7 +27,15 @@ To run it:
 **The chart predicts stability from each kind's charge and mass.** It uses Mathieu's equation, and the specks' motion never consults the prediction.
 
 - Only tested: on a grid over the whole chart, a lone speck of each kind stays aloft just where the forecast says, leaving out a thin strip along each edge. With no drag, the edges match published values at five points.
-- The forecast is for a lone speck. A crowd can spill where the hold is loose, which the chart shows by fading its stripes. Near an edge, a cloud can also shelter a speck that would swing out alone.
+
+**The forecast is for a lone speck, and a crowd follows it only away from the edges.** This is only tested. Each test starts with a whole mixture at its first rhythm, has no wand, and counts the specks 40 seconds after the change.
+
+- A kind keeps every speck if it would still be "held" at a beat 10% slower or faster, and you drag straight there over 3 seconds, or shake it in from the poles.
+- A kind loses every speck if it would still be lost at a beat 15% slower or faster, whether you jump, drag or shake.
+- Those two are tried at just those distances, for each kind of each mixture, at three or four strengths. Nothing is promised in between, and each of the following is tested too.
+- A jump can spill a "held" kind, even far from an edge. In "A pinch of amber", a jump to 146 beats and 1032 volts leaves under a quarter of the Cobalt, where a drag keeps all 150.
+- Even a drag spills a crowd where the hold is loose, which the chart shows by fading its stripes, or very near where it swings out.
+- A held kind can shelter the whole of another. In "Three gems" at 159 beats and 954 volts, Jade "swings out", and all 90 stay aloft.
 
 It's also tested that each mixture can be sorted to the last speck, and that a held mixture of two kinds cools into shells. The page's tests look in the picture for the specks, poles, chart and glassware. Nothing is proved of motion or drawing. The choice of notes is tested, but no test hears them.
 

@@ -36,7 +36,7 @@ pub fn Advice.sentence(self) -> Text {
   match self {
     :pour => "Pour in the mixture. Each kind belongs in its own jar."
     :narrow => "Each kind belongs in its own jar. Drag the ring on the chart to where only one color is held."
-    :watch => "Specks that aren't held go wider until they hit a pole. If one hides in the cloud, move the ring farther from its color."
+    :watch => "Specks that aren't held go wider until they hit a pole. If some hide in the cloud, move the ring farther from their color."
     :fill(kind) => "Only {kind.label} is left dancing. Fill its jar."
     :retune => "Drag the ring onto the color of some specks that are stuck to the poles."
     :shake => "Shake the poles, and this rhythm will catch some of what falls."

@@ -42,6 +42,16 @@ test "a lone speck that has cooled for a minute still leaves soon once it isn't 
   expect not forecast.holds(:jade, loose) and run(edit trap, loose, 80).size == 1
 }
 
+// Mathieu's equation has a second region of stability. It spans under 1% of the beat.
+test "a sliver of rhythms that the chart leaves out holds a cold lone speck" {
+  (beat, stays) = each((72.1, false), (72.5, true), (72.8, false))
+  rhythm = Rhythm.tuned(F32(beat), 1500)
+  var trap = filled([:jade], 1, Rhythm.tuned(290, 1150))
+  _ = run(edit trap, Rhythm.tuned(290, 1150), 50)
+  expect forecast.fate(:jade, rhythm) == :swings_out
+  expect run(edit trap, rhythm, 200).is_empty() == stays
+}
+
 test "a speck that is thrown out ends on a pole, even if it heads straight for a gap" {
   var trap = Trap()
   trap.release(7, :ruby, direction(F32(each(0..16)) * tau / 16) * 0.5)

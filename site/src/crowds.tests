@@ -1,0 +1,114 @@
+// The forecast is for a lone speck. These tests hold whole mixtures to what README.md says of a
+// crowd.
+import shading { mix }
+import ./forecast { Fate, fate, holds }
+import ./kinds { Kind }
+import ./lab { Lab, poured, run }
+import ./mixtures { Mixture }
+import ./rhythm { Rhythm }
+
+// The ways to get a poured mixture from its first rhythm to another: all at once, by a straight
+// drag of 3 seconds, or by throwing it all onto the poles and shaking it back in.
+type Approach = jump | drag | shake
+
+fn brought_to(rhythm: Rhythm, take bench: Lab, approach: Approach) -> Lab {
+  match approach {
+    :jump => {}
+    :drag => {
+      from = bench.rhythm
+      for step in 1..=60 {
+        part = F32(step) / 60
+        bench.rhythm =
+          Rhythm(mix(from.pace, rhythm.pace, part), mix(from.strength, rhythm.strength, part))
+        bench.step(0.05)
+      }
+    }
+    :shake => {
+      bench.rhythm = Rhythm(0, 1)
+      run(edit bench, 10)
+      expect bench.trap.specks.is_empty()
+      bench.shake_poles()
+    }
+  }
+
+  bench.rhythm = rhythm
+  bench
+}
+
+// How many specks of a kind are aloft 40 seconds later.
+fn survivors(take bench: Lab, kind: Kind) -> Size {
+  for _ in 0..40 {
+    if bench.ledger.count_of(kind, :trap) > 0 { run(edit bench, 1) }
+  }
+
+  bench.ledger.count_of(kind, :trap)
+}
+
+// The slowest and fastest beats that pass a test at one strength.
+fn band(volts: F32, passes: fn(Rhythm) -> Bool) -> (F32, F32)? {
+  beats =
+    List.filled_by(3301, k => 30 + F32(k) / 10).filter(beat => passes(Rhythm.tuned(beat, volts)))
+  (try beats.first(), try beats.last())
+}
+
+// A crowd strays most from the forecast near an edge, so these tests go as near as README.md
+// allows.
+
+test "a crowd keeps every speck of a kind that's held with 10% of the beat to spare" {
+  set_time_limit(240s)
+  (mixture, volts) = (each(Mixture.all), F32(each(300, 600, 1500)))
+  start = poured(mixture)
+  for portion in mixture.portions() {
+    (slowest, fastest) =
+      band(volts, rhythm => fate(portion.kind, rhythm) == :held) else panic("never held")
+    expect slowest / 0.9 < fastest / 1.1
+    for beat in [slowest / 0.9, fastest / 1.1] {
+      for approach in [Approach.drag, :shake] {
+        bench = brought_to(Rhythm.tuned(beat, volts), start, approach)
+        expect survivors(bench, portion.kind) == portion.count
+      }
+    }
+  }
+}
+
+test "a crowd loses every speck of a kind that's 15% of the beat from being held at all" {
+  set_time_limit(240s)
+  (mixture, volts) = (each(Mixture.all), F32(each(150, 300, 600, 1500)))
+  start = poured(mixture)
+  for kind in mixture.kinds() {
+    (slowest, fastest) = band(volts, rhythm => holds(kind, rhythm)) else panic("never held")
+    for beat in [slowest / 1.15, fastest / 0.85].filter(beat => 30 <= beat <= 360) {
+      for approach in Approach.all {
+        expect survivors(brought_to(Rhythm.tuned(beat, volts), start, approach), kind) == 0
+      }
+    }
+  }
+}
+
+// ## Where a crowd and the forecast part
+
+// A spill is chaotic, so these don't ask for its exact count.
+
+test "a jump can spill much of a held kind that a drag keeps, even far from an edge" {
+  (mixture, kind, rhythm, count, most_left) = each(
+    (Mixture.pinch_of_amber, Kind.cobalt, Rhythm.tuned(146, 1032), 150, 37),
+    (Mixture.rainbow, Kind.orchid, Rhythm.tuned(111, 582), 60, 45),
+  )
+
+  expect fate(kind, rhythm) == :held
+  expect 0 < survivors(brought_to(rhythm, poured(mixture), :jump), kind) <= most_left
+  expect survivors(brought_to(rhythm, poured(mixture), :drag), kind) == count
+}
+
+test "even a drag spills a crowd where the hold is loose, or where it all but swings out" {
+  (rhythm, forecast_fate, most_left) =
+    each((Rhythm.tuned(80, 226), Fate.loosely_held, 75), (Rhythm.tuned(61, 226), Fate.held, 125))
+  expect fate(:cobalt, rhythm) == forecast_fate
+  expect 0 < survivors(brought_to(rhythm, poured(:pinch_of_amber), :drag), :cobalt) <= most_left
+}
+
+test "a held kind can shelter the whole of one that would just swing out alone" {
+  rhythm = Rhythm.tuned(159, 954)
+  expect fate(:jade, rhythm) == :swings_out and fate(:orchid, rhythm) == :held
+  expect survivors(brought_to(rhythm, poured(:three_gems), each(Approach.jump, :drag)), :jade) == 90
+}
