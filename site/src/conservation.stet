@@ -71,7 +71,6 @@ proof fn column_agrees(lab: Lab, column: Column, measure: Measure) {
     == lab.ledger.entries.sum(entry => share(entry.kind, entry.place, column, measure))
 
   first_specks_agree(census(lab), lab.ledger, column, measure, lab.ledger.entries.size)
-  filter_all(census(lab), speck => speck.id < lab.ledger.entries.size)
 }
 
 // The first `count` specks to be poured add up to the same on the bench as in the ledger.

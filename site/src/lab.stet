@@ -43,6 +43,7 @@ pub type Lab {
       == @mixture.count_of(kind)
   }
 
+  // Pouring stops by itself, so it never keeps a sorted mixture from being finished.
   claim not (@is_pouring and @flask.is_empty())
 
   // Each speck in the ledger is on the bench just once, whether aloft, carried or resting.
@@ -116,6 +117,9 @@ pub fn Lab.is_busy(self) -> Bool { @is_pouring or not @journeys.is_empty() }
 
 // A place can be emptied if it has specks, and none are still on their way to it.
 pub fn Lab.can_empty(self, place: Place) -> Bool {
+  // The moves' claims rest on this, so it mustn't refuse without cause.
+  claim if @journeys.is_empty() { result == @ledger.entries.any(entry => entry.place == place) }
+
   @ledger.count(place) > 0 and not @journeys.any(journey => journey.to.place() == place)
 }
 
@@ -166,8 +170,10 @@ fn Lab.return_to_trap(edit self, from: Place) {
 
   if not @can_empty(from) { return }
   @ledger.transfer(from, :trap)
-  leaving = @resting.filter(speck => speck.spot.place() == from).reversed()
-  @resting.retain(speck => speck.spot.place() != from)
+  leaving = pick_up(edit @resting, from)
+
+  // The ledger already has these in the trap.
+  prove every speck in leaving { @ledger.records(speck.id, speck.kind, Place.trap) }
   for turn, speck in leaving {
     invariant every id in 0..@ledger.entries.size {
       copies(id, @trap.specks, @journeys, @resting) + leaving[turn..].count(other => other.id == id)
@@ -176,6 +182,22 @@ fn Lab.return_to_trap(edit self, from: Place) {
 
     @journeys.push(departure(speck.id, speck.kind, speck.spot, release_spot(speck.id), turn))
   }
+}
+
+// Takes out the specks that rest in one place, with the last to land first.
+fn pick_up(edit resting: List<Resting>, from: Place) -> List<Resting> {
+  claim every id: Int {
+    result.count(speck => speck.id == id) + resting.count(speck => speck.id == id)
+      == (old resting).count(speck => speck.id == id)
+  }
+
+  claim every speck in result {
+    speck.spot.place() == from and any before in old resting { identical(before, speck) }
+  }
+
+  leaving = resting.filter(speck => speck.spot.place() == from)
+  resting.retain(speck => speck.spot.place() != from)
+  leaving.reversed()
 }
 
 fn departure(id: Size, kind: Kind, from: Spot, to: Spot, turn: Size) -> Journey {
@@ -209,8 +231,6 @@ pub fn Lab.step(edit self, seconds: F32) {
   @carry(seconds)
   @tick_debt += seconds * @rhythm.beats_a_minute() / 60 * F32(ticks_per_beat)
   while @tick_debt >= 1 {
-    invariant has_only_fallen(@ledger.entries, old @ledger.entries)
-
     @tick_debt -= 1
     @tick()
   }
@@ -226,8 +246,20 @@ fn Lab.pour(edit self, seconds: F32) {
   if not @is_pouring or @tilt < 1 { return }
   @pour_debt += seconds * specks_poured_a_second
   while @pour_debt >= 1 {
+    // The bench is in step with the ledger after each speck.
+    invariant every id in 0..@ledger.entries.size {
+      copies(id, @trap.specks, @journeys, @resting) == 1
+    }
+
+    invariant every other in @trap.specks { @ledger.records(other.id, other.kind, Place.trap) }
+    invariant every other in @journeys { @ledger.records(other.id, other.kind, other.to.place()) }
+    invariant every other in @resting { @ledger.records(other.id, other.kind, other.spot.place()) }
+
     @pour_debt -= 1
     kind = @flask.pop() else break
+
+    // No speck on the bench has the next id yet.
+    prove copies(@ledger.entries.size, @trap.specks, @journeys, @resting) == 0
     @ledger.pour(kind)
     id = @ledger.entries.size - 1
     @journeys.push(departure(id, kind, :flask(@flask.size), release_spot(id), 0))

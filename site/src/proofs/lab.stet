@@ -29,11 +29,4 @@ proof fn all_jarred_on_bench(lab: Lab) {
   prove if not lab.trap.specks.is_empty() {
     lab.ledger.entries[lab.trap.specks[0].id].place == :trap
   }
-
-  prove if lab.journeys.is_empty() and lab.trap.specks.is_empty() {
-    every id, entry in lab.ledger.entries {
-      lab.resting.count(speck => speck.id == id) == 1
-        and any speck in lab.resting { speck.id == id and speck.kind == entry.kind }
-    }
-  }
 }
