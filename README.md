@@ -16,39 +16,48 @@ To run it:
 
 **Mass and charge in the trap, on the poles and in the jars always equal what was poured.** A speck that's being carried counts as being where it's going.
 
-- Proved, of the ledger: the three places add up to what was poured, for both mass and charge. Pouring adds one speck to the trap. A hit moves just that speck from the trap to the poles. Emptying a place moves all of its specks and no others. None of those changes a speck's kind.
-- Only tested: that the ledger's specks are the ones that left the flask, that the specks on the bench are where it says, and that the page shows its figures.
+- Proved, after any moves, at any rhythm and with the wand anywhere: each speck that has left the flask is aloft, carried or resting just once, and the ledger has its kind and place. The figures for the trap, the poles and the jars are the sums over those specks, and they add up to what's gone from the flask, for both mass and charge.
+- Proved of the moves: filling, shaking or tipping back moves all of one place's specks and no others. It does nothing if that place is empty, or has specks still on their way to it. Time alone never takes a speck into a jar, out of one or off a pole, and the motion loses a speck just when it touches a pole.
+- Those proofs count specks, and stop short of their paths and of the page. Only tested: that specks do pour and arrive, where the poles are, that specks stay in the chamber or have their own slots in a jar, and that the page's buttons make those moves and its table shows those figures.
 
 **A jar's purity comes from its actual contents.**
 
-- Proved, of the ledger: purity is the percentage of the jar's specks that are of its own kind, by count and rounded down. An empty jar has none, and a jar with a stray in it never reads 100%.
+- Proved: purity is the percentage of the jar's specks that are of its own kind, by count and rounded down. An empty jar has none, and a jar with a stray in it never reads 100%.
 - Only tested: that each jar shows its own purity and its own specks.
 
-**The chart predicts stability from each kind's charge and mass.** It uses Mathieu's equation, and the specks' motion never consults the prediction.
+**The task is done when each kind is in its own jar.**
 
-- Only tested: on a grid over the whole chart, a lone speck of each kind stays aloft just where the forecast says, leaving out a thin strip along each edge. With no drag, the edges match published values at five points.
+- Proved: a kind counts as sorted exactly when its jar has all of that kind that the mixture had, and nothing else. A mixture counts as finished exactly when every speck is at rest in its own jar, and each jar then has its full count and reads 100%.
+- Only tested: that each mixture can be finished, and that the glow, the rosette and the advice follow.
+
+**The chart predicts stability from each kind's charge and mass.** It uses Mathieu's equation, and the specks' motion never consults the prediction. All of this is only tested.
+
+- The forecast and the motion share one formula for the poles' force, so each is compared with a separate model of Newton's law. The forecast's edges are within 1% of the model's beat, for each kind at 11 strengths. Paths agree within 2% of the widest swing over three beats, for a lone speck and for five together, with the wand and without. With no drag, the edges also match published values at five points.
+- On a grid over the whole chart, a lone speck of each kind stays aloft just where the forecast says, leaving out a thin strip along each edge. One that has cooled for a minute still leaves soon. But the forecast leaves out the equation's further regions of stability, so a cold speck can stay in a sliver under 1% of the beat wide, as Jade does at 72.5 beats and 1500 volts.
+- Along eight rows of the wide layout's picture, each kind's edges are within 2 pixels of the forecast's, and its stripes are bold where it's "held" and faint where it's "loosely held". Along one, the legend changes at the edges that are drawn. A press in line with a number on an axis sets that number within 1%, on a phone too.
 
 **The forecast is for a lone speck, and a crowd follows it only away from the edges.** This is only tested. Each test starts with a whole mixture at its first rhythm, has no wand, and counts the specks 40 seconds after the change.
 
-- A kind keeps every speck if it would still be "held" at a beat 10% slower or faster, and you drag straight there over 3 seconds, or shake it in from the poles.
-- A kind loses every speck if it would still be lost at a beat 15% slower or faster, whether you jump, drag or shake.
+- A kind keeps every speck if it would still be "held" at beats 10% slower and 10% faster, and you drag straight there over 3 seconds, or shake it in from the poles.
+- A kind loses every speck if no beat within 15% would hold it even loosely, whether you jump, drag or shake.
 - Those two are tried at just those distances, for each kind of each mixture, at three or four strengths. Nothing is promised in between, and each of the following is tested too.
 - A jump can spill a "held" kind, even far from an edge. In "A pinch of amber", a jump to 146 beats and 1032 volts leaves under a quarter of the Cobalt, where a drag keeps all 150.
 - Even a drag spills a crowd where the hold is loose, which the chart shows by fading its stripes, or very near where it swings out.
 - A held kind can shelter the whole of another. In "Three gems" at 159 beats and 954 volts, Jade "swings out", and all 90 stay aloft.
 
-It's also tested that each mixture can be sorted to the last speck, and that a held mixture of two kinds cools into shells. The page's tests look in the picture for the specks, poles, chart and glassware. Nothing is proved of motion or drawing. The choice of notes is tested, but no test hears them.
+It's also tested that a held mixture of two kinds cools into shells. The page's tests look in the picture for the specks, poles, chart and glassware. Nothing is proved of the forces or the drawing. The choice of notes is tested, but no test hears them.
 
 ## Liberties
 
-The kinds are made up, and the beat is slow enough to watch. The world is flat, so specks push each other with a force that falls as 1/r. The cooling gas takes a fixed share of their speed in each beat, and not in each second. Between the flask, the trap and the jars, and off the poles, specks are carried along set paths. Nothing is saved when the page closes.
+The kinds are made up, and the beat is slow enough to watch. The world is flat, so specks push each other with a force that falls as 1/r. The cooling gas takes a fixed share of their speed in each beat, and not in each second. A stray field, too slight to see, keeps a lone speck from balancing at the very center. Between the flask, the trap and the jars, and off the poles, specks are carried along set paths. Nothing is saved when the page closes.
 
 ## The code
 
 It's all in site/src.
 
-- ledger.stet has the proved rules, forecast.stet the prediction, and trap.stet the motion.
+- ledger.stet has the record of every speck, forecast.stet the prediction, and trap.stet the motion.
 - lab.stet joins those into a bench, which advice.stet comments on and demonstrator.stet plays.
+- The claims are beside the code that they're about, and conservation.stet draws them together. newton.tests has the separate model, crowds.tests the crowds, and chart.tests measures the picture.
 - layout.stet and scenery.stet say where things are, and draw/ has the shaders, starting from scene.stet.
 - session.stet has the page's state, and panels/ the text and controls that lie over the picture.
 
