@@ -85,20 +85,19 @@ test "a crowd loses every speck of a kind that's 15% of the beat from being held
   }
 }
 
-// ## Where a crowd and the forecast part
-
-// A spill is chaotic, so these don't ask for its exact count.
-
-test "a jump can spill much of a held kind that a drag keeps, even far from an edge" {
-  (mixture, kind, rhythm, count, most_left) = each(
-    (Mixture.pinch_of_amber, Kind.cobalt, Rhythm.tuned(146, 1032), 150, 37),
-    (Mixture.rainbow, Kind.orchid, Rhythm.tuned(111, 582), 60, 45),
+test "a click well inside a kind's color keeps all of it" {
+  (mixture, kind, rhythm, count) = each(
+    (Mixture.pinch_of_amber, Kind.cobalt, Rhythm.tuned(146, 1032), 150),
+    (Mixture.rainbow, Kind.orchid, Rhythm.tuned(111, 582), 60),
   )
 
   expect fate(kind, rhythm) == :held
-  expect 0 < survivors(brought_to(rhythm, poured(mixture), :jump), kind) <= most_left
-  expect survivors(brought_to(rhythm, poured(mixture), :drag), kind) == count
+  expect survivors(brought_to(rhythm, poured(mixture), each(Approach.jump, :drag)), kind) == count
 }
+
+// ## Where a crowd and the forecast part
+
+// A spill is chaotic, so these don't ask for its exact count.
 
 test "even a drag spills a crowd where the hold is loose, or where it all but swings out" {
   (rhythm, forecast_fate, most_left) =
