@@ -14,15 +14,7 @@ type Approach = jump | drag | shake
 fn brought_to(rhythm: Rhythm, take bench: Lab, approach: Approach) -> Lab {
   match approach {
     :jump => {}
-    :drag => {
-      from = bench.rhythm
-      for step in 1..=60 {
-        part = F32(step) / 60
-        bench.rhythm =
-          Rhythm(mix(from.pace, rhythm.pace, part), mix(from.strength, rhythm.strength, part))
-        bench.step(0.05)
-      }
-    }
+    :drag => drag(edit bench, rhythm, 60)
     :shake => {
       bench.rhythm = Rhythm(0, 1)
       run(edit bench, 10)
@@ -33,6 +25,16 @@ fn brought_to(rhythm: Rhythm, take bench: Lab, approach: Approach) -> Lab {
 
   bench.rhythm = rhythm
   bench
+}
+
+// A frame is a twentieth of a second, and a drag of one frame is a jump.
+fn drag(edit bench: Lab, to: Rhythm, frames: Size) {
+  from = bench.rhythm
+  for frame in 1..=frames {
+    part = F32(frame) / F32(frames)
+    bench.rhythm = Rhythm(mix(from.pace, to.pace, part), mix(from.strength, to.strength, part))
+    bench.step(0.05)
+  }
 }
 
 // How many specks of a kind are aloft 40 seconds later.
@@ -51,6 +53,13 @@ fn band(volts: F32, passes: fn(Rhythm) -> Bool) -> (F32, F32)? {
   (try beats.first(), try beats.last())
 }
 
+// The beats at which a kind would still be held if they were 10% slower or faster.
+fn safe_band(kind: Kind, volts: F32) -> (F32, F32) {
+  (slowest, fastest) = band(volts, rhythm => fate(kind, rhythm) == :held) else panic("never held")
+  expect slowest / 0.9 < fastest / 1.1
+  (slowest / 0.9, fastest / 1.1)
+}
+
 // A crowd strays most from the forecast near an edge, so these tests go as near as README.md
 // allows.
 
@@ -59,11 +68,9 @@ test "a crowd keeps every speck of a kind that's held with 10% of the beat to sp
   (mixture, volts) = (each(Mixture.all), F32(each(300, 600, 1500)))
   start = poured(mixture)
   for portion in mixture.portions() {
-    (slowest, fastest) =
-      band(volts, rhythm => fate(portion.kind, rhythm) == :held) else panic("never held")
-    expect slowest / 0.9 < fastest / 1.1
-    for beat in [slowest / 0.9, fastest / 1.1] {
-      for approach in [Approach.drag, :shake] {
+    (slowest, fastest) = safe_band(portion.kind, volts)
+    for beat in [slowest, fastest] {
+      for approach in Approach.all {
         bench = brought_to(Rhythm.tuned(beat, volts), start, approach)
         expect survivors(bench, portion.kind) == portion.count
       }
@@ -83,6 +90,29 @@ test "a crowd loses every speck of a kind that's 15% of the beat from being held
       }
     }
   }
+}
+
+// A move of the ring to somewhere in a kind's safe band, and the pause after it.
+data Hop { across: u8, up: u8, frames: u8, pause: u8 }
+
+test "however fast the ring hops about inside a kind's color, none of that kind is lost" (
+  mixture: Mixture,
+  jar: u8,
+  hops: [Hop; 4],
+) {
+  set_time_limit(240s)
+  portion = mixture.portions()[jar % mixture.portions().size]
+  var bench = poured(mixture)
+  for hop in hops {
+    volts = mix(300, 1500, F32(hop.up) / 255)
+    (slowest, fastest) = safe_band(portion.kind, volts)
+    beat = mix(slowest, fastest, F32(hop.across) / 255)
+    drag(edit bench, Rhythm.tuned(beat, volts), 1 + hop.frames % 20)
+    for _ in 0..hop.pause % 40 { bench.step(0.05) }
+  }
+
+  run(edit bench, 5)
+  expect bench.ledger.count_of(portion.kind, :trap) == portion.count
 }
 
 test "a click well inside a kind's color keeps all of it" {
