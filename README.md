@@ -38,10 +38,9 @@ To run it:
 
 **The forecast is for a lone speck, and a crowd follows it only away from the edges.** This is only tested. Each test starts with a whole mixture at its first rhythm, has no wand, and counts the specks 40 seconds after the change.
 
-- A kind keeps every speck if it would still be "held" at beats 10% slower and 10% faster, and you drag straight there over 3 seconds, or shake it in from the poles.
+- A kind keeps every speck if it would still be "held" at beats 10% slower and 10% faster, whether you jump there, drag there over 3 seconds, or shake it in from the poles.
 - A kind loses every speck if no beat within 15% would hold it even loosely, whether you jump, drag or shake.
-- Those two are tried at just those distances, for each kind of each mixture, at three or four strengths. Nothing is promised in between, and each of the following is tested too.
-- A jump can spill a "held" kind, even far from an edge. In "A pinch of amber", a jump to 146 beats and 1032 volts leaves under a quarter of the Cobalt, where a drag keeps all 150.
+- Those two are tried at just those distances, for each kind of each mixture, at three or four strengths. The first is also tried on generated runs of jumps and quick drags that stay that far inside. Nothing is promised in between, and each of the following is tested too.
 - Even a drag spills a crowd where the hold is loose, which the chart shows by fading its stripes, or very near where it swings out.
 - A held kind can shelter the whole of another. In "Three gems" at 159 beats and 954 volts, Jade "swings out", and all 90 stay aloft.
 
@@ -49,7 +48,7 @@ It's also tested that a held mixture of two kinds cools into shells. The page's 
 
 ## Liberties
 
-The kinds are made up, and the beat is slow enough to watch. The world is flat, so specks push each other with a force that falls as 1/r. The cooling gas takes a fixed share of their speed in each beat, and not in each second. A stray field, too slight to see, keeps a lone speck from balancing at the very center. Between the flask, the trap and the jars, and off the poles, specks are carried along set paths. Nothing is saved when the page closes.
+The kinds are made up, and the beat is slow enough to watch. The world is flat, so specks push each other with a force that falls as 1/r. The cooling gas takes a fixed share of their speed in each beat, and not in each second. While anything is aloft, the poles take a few beats to follow the ring, since a sudden change would jolt a held crowd onto them. A stray field, too slight to see, keeps a lone speck from balancing at the very center. Between the flask, the trap and the jars, and off the poles, specks are carried along set paths. Nothing is saved when the page closes.
 
 ## The code
 

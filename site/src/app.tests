@@ -292,8 +292,8 @@ test "specks flash as they hit a pole" {
   set_time_limit(240s)
   tab = open_bench()
   wait(3s)
-  drag_to(tab, 0.4, 0.9)
-  wait(200ms)
+  drag_to(tab, 0.2, 1)
+  wait(500ms)
   look(tab)
   before_poles = [vec2(0.66, 0.66), vec2(-0.66, 0.66)]
   expect before_poles.any(at => color_at(tab, at).g > 150)

@@ -15,17 +15,23 @@ part proofs/lab
 const specks_poured_a_second: F32 = 55
 const seconds_to_tilt: F32 = 0.6
 
+// In this many beats the poles go about two thirds of the way to a new rhythm. A more sudden change
+// would jolt a crowd onto them, even if both rhythms hold it.
+const beats_to_ease: F32 = 1.5
+
 // How much of a journey lies between one speck of a procession and the next.
 const spacing: F32 = 0.01
 
 // Specks are let go this near the trap's center, where the field is too weak to fling them.
 const release_radius: F32 = 0.14
 
-// `tilt` goes from 0 for an upright flask to 1 for one that pours. The two debts are the parts of
-// a speck and of a tick that earlier steps left over.
+// `rhythm` is the one that the student has set, and `felt_rhythm` the one that the poles have
+// reached. `tilt` goes from 0 for an upright flask to 1 for one that pours. The two debts are the
+// parts of a speck and of a tick that earlier steps left over.
 pub type Lab {
   pub readonly mixture: Mixture,
   pub rhythm: Rhythm,
+  pub readonly felt_rhythm: Rhythm,
   pub wand: Vec2? = none,
   pub readonly flask: List<Kind>,
   pub readonly ledger: Ledger = Ledger(),
@@ -65,7 +71,8 @@ spec fn copies(id: Int, aloft: [Speck], carried: [Journey], resting: [Resting]) 
 pub fn Lab.new(mixture: Mixture) -> Lab {
   claim result.mixture == mixture and result.ledger.entries.is_empty()
 
-  Lab { mixture, rhythm: mixture.first_rhythm(), flask: mixture.specks() }
+  rhythm = mixture.first_rhythm()
+  Lab { mixture, rhythm, felt_rhythm: rhythm, flask: mixture.specks() }
 }
 
 // ## The task
@@ -227,13 +234,21 @@ pub fn Lab.step(edit self, seconds: F32) {
   claim if not old @is_pouring { @flask == old @flask }
 
   for edit speck in @resting { speck.age += seconds }
+  @felt_rhythm = @eased_rhythm(seconds)
   @pour(seconds)
   @carry(seconds)
-  @tick_debt += seconds * @rhythm.beats_a_minute() / 60 * F32(ticks_per_beat)
+  @tick_debt += seconds * @felt_rhythm.beats_a_minute() / 60 * F32(ticks_per_beat)
   while @tick_debt >= 1 {
     @tick_debt -= 1
     @tick()
   }
+}
+
+fn Lab.eased_rhythm(self, seconds: F32) -> Rhythm {
+  // There's nothing to jolt in an empty trap, and what's shaken in next should meet the new rhythm.
+  if @trap.specks.is_empty() { return @rhythm }
+  beats = seconds * @felt_rhythm.beats_a_minute() / 60
+  @felt_rhythm.toward(@rhythm, 1 - (-beats / beats_to_ease).exp())
 }
 
 fn Lab.pour(edit self, seconds: F32) {
@@ -295,7 +310,7 @@ fn Lab.set_down_arrivals(edit self) {
 fn Lab.tick(edit self) {
   claim has_only_fallen(@ledger.entries, old @ledger.entries)
 
-  lost = @trap.tick(@rhythm, wand: @wand)
+  lost = @trap.tick(@felt_rhythm, wand: @wand)
   for i, speck in lost {
     invariant every id in 0..@ledger.entries.size {
       copies(id, @trap.specks, @journeys, @resting) + lost[i..].count(other => other.id == id) == 1

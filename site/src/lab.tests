@@ -154,3 +154,17 @@ test "specks that the wand sweeps onto a pole are counted there" {
   expect mass.poles == lab.resting.sum(speck => speck.kind.mass)
   expect mass.trap + mass.poles == 11_596 and charge.trap + charge.poles == 375
 }
+
+test "the poles reach a new rhythm within ten beats, and at once if nothing is aloft" {
+  rhythm = Rhythm.tuned(130, 400)
+  var full = poured(:three_gems), empty = Lab(:three_gems)
+  (full.rhythm, empty.rhythm) = (rhythm, rhythm)
+  empty.step(0.01)
+  expect empty.felt_rhythm == rhythm
+
+  (start, frame_seconds) = (full.trap.ticks, F32(each(0.1, 0.01)))
+  while full.trap.ticks < start + 10 * ticks_per_beat { full.step(frame_seconds) }
+  expect not full.trap.specks.is_empty()
+  expect full.felt_rhythm.beats_a_minute().is_near(130, 0.5)
+  expect full.felt_rhythm.volts().is_near(400, 1)
+}

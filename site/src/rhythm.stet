@@ -1,4 +1,5 @@
 // The two things that the student sets: how fast the poles alternate, and how strongly.
+import shading { mix }
 
 const slowest_beat: F32 = 30.0
 const fastest_beat: F32 = 360.0
@@ -25,6 +26,11 @@ pub fn Rhythm.beats_a_minute(self) -> F32 {
 }
 
 pub fn Rhythm.volts(self) -> F32 { least_volts * (most_volts / least_volts).pow(@strength) }
+
+// The rhythm that's a share of the way across the chart to another.
+pub fn Rhythm.toward(self, other: Rhythm, share: F32) -> Rhythm {
+  Rhythm(mix(@pace, other.pace, share), mix(@strength, other.strength, share))
+}
 
 expect Rhythm.tuned(120.0, 250.0).beats_a_minute().is_near(120.0, 0.01)
 expect Rhythm.tuned(120.0, 250.0).volts().is_near(250.0, 0.01)

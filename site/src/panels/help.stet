@@ -59,8 +59,8 @@ view Explanation() {
   </p>
   <p>
     "Each color on the chart covers the rhythms that hold a lone speck of that kind. Where its "
-    "stripes fade the hold is loose, and a crowd can spill. It can also spill near an edge, or if "
-    "you jump and don't drag. Just outside an edge, the kinds that are held can shelter another."
+    "stripes fade the hold is loose, and a crowd can spill. It can also spill near an edge. "
+    "Just outside an edge, the kinds that are held can shelter another."
   </p>
   <p>
     "Hold one kind, fill its jar, and shake the rest off the poles for another turn. You can also "
