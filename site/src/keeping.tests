@@ -1,0 +1,29 @@
+// These tests try each way in which a student could lose her sorting.
+import test_tabs { BrowserTab, css, role, wait }
+import ./watching { open_bench }
+
+with test_tabs
+
+const one_jar_filled: List<Text> = ["empty", "90/90 42% pure", "empty"]
+
+fn jars(tab: BrowserTab) -> List<Text> { tab.texts(css(".jar .contents")) }
+
+fn open_with_a_jar_filled() -> BrowserTab {
+  tab = open_bench()
+  wait(3s)
+  tab.click("Fill the Jade jar")
+  expect jars(tab) == one_jar_filled
+  tab
+}
+
+fn choose(tab: BrowserTab, title: Str) {
+  tab.click("Start a mixture")
+  tab.click(role(:menuitemradio, title))
+}
+
+test "a click on the mixture that's already chosen doesn't empty the jars" {
+  set_time_limit(240s)
+  tab = open_with_a_jar_filled()
+  choose(tab, "Three gems")
+  expect jars(tab) == one_jar_filled
+}
