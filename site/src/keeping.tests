@@ -1,5 +1,6 @@
 // These tests try each way in which a student could lose her sorting.
 import test_tabs { BrowserTab, css, role, wait }
+import ./mixtures { Mixture }
 import ./watching { open_bench }
 
 with test_tabs
@@ -26,4 +27,27 @@ test "a click on the mixture that's already chosen doesn't empty the jars" {
   tab = open_with_a_jar_filled()
   choose(tab, "Three gems")
   expect jars(tab) == one_jar_filled
+}
+
+test "no mixture takes the place of half-sorted jars until she agrees" {
+  set_time_limit(240s)
+  tab = open_with_a_jar_filled()
+  for mixture in Mixture.all {
+    choose(tab, mixture.title)
+    tab.click("Keep sorting")
+    expect jars(tab) == one_jar_filled
+  }
+
+  choose(tab, "The same weight")
+  tab.click("Empty the jars")
+  expect jars(tab) == ["empty", "empty"]
+}
+
+test "the browser asks before leaving, but only while there's sorting to lose" {
+  set_time_limit(240s)
+  tab = open_with_a_jar_filled()
+  tab.reload()
+  expect tab.browser_messages() == ["Leave site?"]
+  tab.reload()
+  expect tab.browser_messages() == ["Leave site?"]
 }
