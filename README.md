@@ -7,6 +7,8 @@ An ion trap in the browser, drawn by WebGPU. Four poles squeeze charged specks o
 - **Press on the trap** to stir it with a charged wand.
 - **Show me** sorts one mixture after another while you watch. **Slow** shows each squeeze. **Steady** draws each speck at the middle of its swing and stops the flashing, and starts on if your device asks for less motion. There's sound too, and **?** lists the keys.
 
+Nothing is saved. So while an unfinished mixture has specks in a jar, the page asks before it starts another, and has the browser ask before you leave.
+
 To run it:
 
     stet run                 # serves it at http://127.0.0.1:8080
@@ -48,7 +50,7 @@ It's also tested that a held mixture of two kinds cools into shells. The page's 
 
 ## Liberties
 
-The kinds are made up, and the beat is slow enough to watch. The world is flat, so specks push each other with a force that falls as 1/r. The cooling gas takes a fixed share of their speed in each beat, and not in each second. While anything is aloft, the poles take a few beats to follow the ring, since a sudden change would jolt a held crowd onto them. A stray field, too slight to see, keeps a lone speck from balancing at the very center. Between the flask, the trap and the jars, and off the poles, specks are carried along set paths. Nothing is saved when the page closes.
+The kinds are made up, and the beat is slow enough to watch. The world is flat, so specks push each other with a force that falls as 1/r. The cooling gas takes a fixed share of their speed in each beat, and not in each second. While anything is aloft, the poles take a few beats to follow the ring, since a sudden change would jolt a held crowd onto them. A stray field, too slight to see, keeps a lone speck from balancing at the very center. Between the flask, the trap and the jars, and off the poles, specks are carried along set paths.
 
 ## The code
 

@@ -2,6 +2,7 @@
 import browser
 import gpu
 import graphics
+import widgets/dialog
 import widgets/tooltips
 import ./draw/scene
 import ./panels/accounts { Accounts }
@@ -60,6 +61,7 @@ view Page() {
       <Panels/>
     }
     <Help/>
+    <dialog.ConfirmDialog/>
     <tooltips.Tooltips/>
   </main>
 }

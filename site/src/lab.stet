@@ -106,6 +106,11 @@ pub fn Lab.is_finished(self) -> Bool {
   not @is_busy() and @mixture.kinds().all(kind => @is_sorted(kind))
 }
 
+// Whether starting over would throw away some sorting.
+pub fn Lab.is_half_sorted(self) -> Bool {
+  @ledger.entries.any(entry => entry.place is :jar(_)) and not @is_finished()
+}
+
 pub fn Lab.kinds_in(self, place: Place) -> List<Kind> {
   @mixture.kinds().filter(kind => @ledger.count_of(kind, place) > 0)
 }

@@ -1,5 +1,7 @@
 // What the page remembers. None of it is on the GPU, so the work so far outlasts the loss of one.
+import router
 import shading { Vec2 }
+import widgets/dialog
 import ./demonstrator { Demonstrator }
 import ./kinds { Kind }
 import ./lab { Lab }
@@ -57,8 +59,31 @@ pub fn toggle_demonstration() {
   @demonstration = if @is_demonstrating { none } else { Demonstrator() }
 }
 
+pub action start(mixture: Mixture) {
+  skip if running
+
+  if @bench.is_half_sorted() {
+    is_sure = await dialog.confirm(
+      "Start “{mixture.title}” from the beginning?",
+      detail: "What you've sorted so far will be lost.",
+      accept: "Empty the jars",
+      decline: "Keep sorting",
+      is_destructive: true,
+    )
+    if not is_sure { return }
+  }
+
+  @demonstration = none
+  @bench = Lab(mixture)
+}
+
+task ask_before_leaving {
+  run while @bench.is_half_sorted()
+
+  await router.ask_before_leaving("Leave, and lose what you've sorted so far?")
+}
+
 pub type Move =
-  | start(Mixture)
   | tune(Rhythm)
   | toggle_pouring
   | shake_poles
@@ -69,7 +94,6 @@ pub type Move =
 pub fn make(move: Move) {
   @demonstration = none
   match move {
-    :start(mixture) => @bench = Lab(mixture)
     :tune(rhythm) => @bench.rhythm = rhythm
     :toggle_pouring => @bench.set_pouring(not @bench.is_pouring)
     :shake_poles => @bench.shake_poles()

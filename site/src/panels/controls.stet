@@ -21,7 +21,7 @@ pub view TrapActions() {
       <Icon name={icons.sparkles}/>"Shake the poles"
     </button>
     if @next_step == :finished {
-      <button class="primary" on.click={session.make(:start(@mixture.next()))}>
+      <button class="primary" on.click={session.start(@mixture.next())}>
         "Next mixture"<Icon name={icons.arrow_right}/>
       </button>
     }

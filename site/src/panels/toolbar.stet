@@ -53,7 +53,7 @@ view MixtureMenu() {
     for mixture in Mixture.all {
       <menus.RadioItem
         checked={mixture == session.bench.mixture}
-        on.click={session.make(:start(mixture))}
+        on.click={session.start(mixture)}
       >
         {mixture.title}
         <span class="swatches">
