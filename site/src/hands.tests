@@ -1,6 +1,6 @@
 // These tests work the bench as real hands do, which hold keys down and touch two places at once.
-import test_tabs
-import ./watching { open_bench }
+import test_tabs { becomes_true }
+import ./watching { drag_to, open_bench }
 
 with test_tabs
 
@@ -10,4 +10,19 @@ test "holding V leaves the steady view on" {
   tab.key_down("v")
   tab.key_repeat("v")
   expect tab.attribute("Steady", "aria-pressed") == "true"
+}
+
+test "each shortcut acts once, however long its key is held" {
+  set_time_limit(240s)
+  tab = open_bench()
+  drag_to(tab, 0.2, 1)
+  expect becomes_true(1s, () => tab.is_enabled("Shake the poles"))
+  for key in ["p", "d", "z", "v", "s"] {
+    before = tab.screen()
+    tab.key_down(key)
+    pressed = tab.screen()
+    tab.key_repeat(key)
+    tab.key_up(key)
+    expect pressed != before and tab.screen() == pressed
+  }
 }
