@@ -31,6 +31,7 @@ pub fn open() { @is_open = true }
 
 pub fn press(key: KeyEvent) {
   chosen = @listener.press(key, @commands) else return
+  if key.repeat { return }
   match chosen {
     :make(move) => session.make(move)
     :demonstrate => session.toggle_demonstration()
