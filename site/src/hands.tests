@@ -1,5 +1,5 @@
 // These tests work the bench as real hands do, which hold keys down and touch two places at once.
-import test_tabs { becomes_true }
+import test_tabs { becomes_true, css }
 import ./watching { drag_to, open_bench }
 
 with test_tabs
@@ -25,4 +25,12 @@ test "each shortcut acts once, however long its key is held" {
     tab.key_up(key)
     expect pressed != before and tab.screen() == pressed
   }
+}
+
+test "a thumb that brushes the chart doesn't take the ring from the finger that's dragging it" {
+  set_time_limit(240s)
+  tab = open_bench()
+  tab.finger_down(css(".chart"), 207, 162)
+  tab.finger_down(css(".chart"), 30, 200, finger: 2)
+  expect tab.texts(css(".reading b")) == ["104", "278"]
 }
