@@ -1,6 +1,6 @@
 // These tests work the bench as real hands do, which hold keys down and touch two places at once.
-import test_tabs { becomes_true, css }
-import ./watching { drag_to, open_bench }
+import test_tabs { BrowserTab, becomes_true, css }
+import ./watching { drag_to, is_white, look, open_bench }
 
 with test_tabs
 
@@ -33,4 +33,28 @@ test "a thumb that brushes the chart doesn't take the ring from the finger that'
   tab.finger_down(css(".chart"), 207, 162)
   tab.finger_down(css(".chart"), 30, 200, finger: 2)
   expect tab.texts(css(".reading b")) == ["104", "278"]
+}
+
+// The ring and the wand are both white at their centers. `x` and `y` are pixels within the target.
+fn is_marked(tab: BrowserTab, target: Str, x: F64, y: F64) -> Bool {
+  look(tab)
+  box = tab.bounding_box(target)
+  is_white(tab.color_at(css("canvas"), box.x + x, box.y + y))
+}
+
+test "whatever can be dragged follows the finger that took it, whatever another does" {
+  set_time_limit(240s)
+  (tab, target) = (open_bench(), css(each(".chart", ".trap-window")))
+  tab.finger_down(target, 60, 192)
+  tab.finger_down(target, 300, 192, finger: 2)
+  tab.finger_move(target, 330, 192, finger: 2)
+  tab.finger_up(finger: 2)
+  expect is_marked(tab, target, 60, 192)
+  tab.finger_move(target, 30, 192)
+  expect is_marked(tab, target, 30, 192)
+
+  // Once that finger has gone, any other may take over.
+  tab.cancel_touch()
+  tab.finger_down(target, 330, 192, finger: 2)
+  expect is_marked(tab, target, 330, 192)
 }
