@@ -19,7 +19,8 @@ fn nudge(right: F32, up: F32) {
 }
 
 pub view Chart() {
-  var is_dragging = false
+  // The pointer that has the ring. Any other is ignored until it lets go.
+  var holder: Int? = none
 
   <div
     class="chart"
@@ -27,12 +28,12 @@ pub view Chart() {
     aria-label="Chart of rhythms. Left and right set the beat, and up and down the strength."
     tabindex="0"
     on.pointerdown={
-      @is_dragging = event.button == 0
-      if @is_dragging { drag(event) }
+      if @holder is none and event.button == 0 { @holder = event.id }
+      if @holder == event.id { drag(event) }
     }
-    on.pointermove={if @is_dragging { drag(event) }}
-    on.pointerup={@is_dragging = false}
-    on.pointercancel={@is_dragging = false}
+    on.pointermove={if @holder == event.id { drag(event) }}
+    on.pointerup={if @holder == event.id { @holder = none }}
+    on.pointercancel={if @holder == event.id { @holder = none }}
     on.keydown.left.prevent={nudge(-1, 0)}
     on.keydown.right.prevent={nudge(1, 0)}
     on.keydown.up.prevent={nudge(0, 1)}

@@ -11,13 +11,24 @@ fn hold(event: PointerEvent) {
 }
 
 pub view TrapWindow() {
+  // The pointer that has the wand. Any other is ignored until it lets go.
+  var holder: Int? = none
+
+  fn let_go() {
+    @holder = none
+    session.hold_wand(none)
+  }
+
   <Placed area={area(-chamber_radius, -chamber_radius, 2 * chamber_radius, 2 * chamber_radius)}>
     <div
       class="trap-window"
-      on.pointerdown={if event.button == 0 { hold(event) }}
-      on.pointermove={if session.bench.wand is not none { hold(event) }}
-      on.pointerup={session.hold_wand(none)}
-      on.pointercancel={session.hold_wand(none)}
+      on.pointerdown={
+        if @holder is none and event.button == 0 { @holder = event.id }
+        if @holder == event.id { hold(event) }
+      }
+      on.pointermove={if @holder == event.id { hold(event) }}
+      on.pointerup={if @holder == event.id { let_go() }}
+      on.pointercancel={if @holder == event.id { let_go() }}
     ></div>
   </Placed>
 }
