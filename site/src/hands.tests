@@ -1,5 +1,5 @@
 // These tests work the bench as real hands do, which hold keys down and touch two places at once.
-import test_tabs { BrowserTab, becomes_true, css }
+import test_tabs { BrowserTab, becomes_true, css, wait }
 import ./watching { drag_to, is_white, look, open_bench }
 
 with test_tabs
@@ -57,4 +57,18 @@ test "whatever can be dragged follows the finger that took it, whatever another 
   tab.cancel_touch()
   tab.finger_down(target, 330, 192, finger: 2)
   expect is_marked(tab, target, 330, 192)
+}
+
+test "the wand is gone once it's let go, even if the GPU went during the press" {
+  set_time_limit(240s)
+  (tab, window) = (open_bench(), css(".trap-window"))
+  tab.point_at(window, 60, 192)
+  tab.pointer_down()
+  expect is_marked(tab, window, 60, 192)
+  tab.set_gpu_drawing(false)
+  tab.lose_gpu(missing_for: 3s)
+  wait(2.5s)
+  tab.pointer_up()
+  wait(2s)
+  expect not is_marked(tab, window, 60, 192)
 }
