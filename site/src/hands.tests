@@ -59,16 +59,27 @@ test "whatever can be dragged follows the finger that took it, whatever another 
   expect is_marked(tab, target, 330, 192)
 }
 
-test "the wand is gone once it's let go, even if the GPU went during the press" {
+type Interruption = lost_gpu | help | hidden_tab
+
+test "the wand is gone once it's let go, whatever happened during the press" {
   set_time_limit(240s)
   (tab, window) = (open_bench(), css(".trap-window"))
   tab.point_at(window, 60, 192)
   tab.pointer_down()
   expect is_marked(tab, window, 60, 192)
   tab.set_gpu_drawing(false)
-  tab.lose_gpu(missing_for: 3s)
+  match each(Interruption.all) {
+    :lost_gpu => tab.lose_gpu(missing_for: 3s)
+    :help => tab.press("?")
+    :hidden_tab => {
+      tab.hide()
+      tab.show()
+    }
+  }
+
   wait(2.5s)
   tab.pointer_up()
+  if tab.count(css("dialog")) > 0 { tab.click("Back to the bench") }
   wait(2s)
   expect not is_marked(tab, window, 60, 192)
 }
