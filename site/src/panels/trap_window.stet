@@ -22,6 +22,8 @@ pub view TrapWindow() {
   <Placed area={area(-chamber_radius, -chamber_radius, 2 * chamber_radius, 2 * chamber_radius)}>
     <div
       class="trap-window"
+      // The window goes when the GPU does, and may have missed the end of a press.
+      on.mount={let_go()}
       on.pointerdown={
         if @holder is none and event.button == 0 { @holder = event.id }
         if @holder == event.id { hold(event) }
