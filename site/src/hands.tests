@@ -83,3 +83,12 @@ test "the wand is gone once it's let go, whatever happened during the press" {
   wait(2s)
   expect not is_marked(tab, window, 60, 192)
 }
+
+test "the keyboard can hold the wand, and lift it" {
+  set_time_limit(240s)
+  (tab, window) = (open_bench(), css(".trap-window"))
+  for _ in 0..11 { tab.press_in(window, "left") }
+  expect is_marked(tab, window, 60, 192)
+  tab.press(each("escape", "tab"))
+  expect not is_marked(tab, window, 60, 192)
+}
