@@ -92,3 +92,21 @@ test "the keyboard can hold the wand, and lift it" {
   tab.press(each("escape", "tab"))
   expect not is_marked(tab, window, 60, 192)
 }
+
+test "whatever can be dragged is reached by Tab, and goes where the arrow keys point" {
+  set_time_limit(240s)
+  tab = open_bench()
+
+  // Where each ends up, ten steps left of its start and six steps below it.
+  (selector, x, y) = each((".chart", 336.6, 40.1), (".trap-window", 72.0, 264.0))
+  for _ in 0..10 {
+    if not tab.is_focused(css(selector)) { tab.press("tab") }
+  }
+
+  expect tab.is_focused(css(selector))
+  for (key, times) in [("left", 12), ("right", 2), ("up", 3), ("down", 9)] {
+    for _ in 0..times { tab.press(key) }
+  }
+
+  expect is_marked(tab, css(selector), x, y)
+}
