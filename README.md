@@ -4,7 +4,7 @@ An ion trap in the browser, drawn by WebGPU. Four poles squeeze charged specks o
 
 - **Pour** a mixture in, and **drag across the chart** to set the beat and the strength. Each color covers the rhythms that hold that kind.
 - When one kind is left, **fill** its jar. Then choose another rhythm, and **shake the poles** to bring the rest back. A jar with strays in it can be **tipped back**.
-- **Press on the trap** to stir it with a charged wand.
+- **Press on the trap** to stir it with a charged wand. With a keyboard, Tab to the chart or the trap and use the arrow keys.
 - **Show me** sorts one mixture after another while you watch. **Slow** shows each squeeze. **Steady** draws each speck at the middle of its swing and stops the flashing, and starts on if your device asks for less motion. There's sound too, and **?** lists the keys.
 
 Nothing is saved. So while an unfinished mixture has specks in a jar, the page asks before it starts another, and has the browser ask before you leave.

@@ -65,6 +65,7 @@ view Explanation() {
   </p>
   <p>
     "Hold one kind, fill its jar, and shake the rest off the poles for another turn. You can also "
-    "press on the trap, to stir it with a charged wand."
+    "press on the trap, to stir it with a charged wand. With a keyboard, Tab to the chart or the "
+    "trap and use the arrow keys. Escape lifts the wand."
   </p>
 }

@@ -1,13 +1,21 @@
-// Pressing on the trap's window holds a charged wand there.
-import shading { vec2 }
+// Pressing on the trap's window holds a charged wand there, and so do the arrow keys.
+import shading { Vec2, vec2 }
 import ../layout { area }
 import ../poles { chamber_radius }
 import ../session
 import ./stage { Placed }
 
+const key_step: F32 = 0.08
+
 fn hold(event: PointerEvent) {
   across = vec2(F32(event.x / max(event.width, 1)), F32(event.y / max(event.height, 1)))
   session.hold_wand(poles.within_wall((across * 2 - 1) * chamber_radius))
+}
+
+// The wand starts from the trap's center.
+fn nudge(right: F32, down: F32) {
+  tip = session.bench.wand else Vec2.zero()
+  session.hold_wand(poles.within_wall(tip + vec2(right, down) * key_step))
 }
 
 pub view TrapWindow() {
@@ -22,6 +30,9 @@ pub view TrapWindow() {
   <Placed area={area(-chamber_radius, -chamber_radius, 2 * chamber_radius, 2 * chamber_radius)}>
     <div
       class="trap-window"
+      role="application"
+      aria-label="The trap. The arrow keys stir it with a charged wand, and Escape lifts that out."
+      tabindex="0"
       // The window goes when the GPU does, and may have missed the end of a press.
       on.mount={let_go()}
       on.pointerdown={
@@ -31,6 +42,12 @@ pub view TrapWindow() {
       on.pointermove={if @holder == event.id { hold(event) }}
       on.pointerup={if @holder == event.id { let_go() }}
       on.pointercancel={if @holder == event.id { let_go() }}
+      on.keydown.left.prevent={nudge(-1, 0)}
+      on.keydown.right.prevent={nudge(1, 0)}
+      on.keydown.up.prevent={nudge(0, -1)}
+      on.keydown.down.prevent={nudge(0, 1)}
+      on.keydown.escape={let_go()}
+      on.blur={let_go()}
     ></div>
   </Placed>
 }
