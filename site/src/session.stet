@@ -83,12 +83,7 @@ task ask_before_leaving {
   await router.ask_before_leaving("Leave, and lose what you've sorted so far?")
 }
 
-pub type Move =
-  | tune(Rhythm)
-  | toggle_pouring
-  | shake_poles
-  | fill_jar(Kind)
-  | tip_back(Kind)
+pub type Move = tune(Rhythm) | toggle_pouring | shake_poles | fill_jar(Kind) | tip_back(Kind)
 
 // Any move of the student's takes the controls back from the demonstrator.
 pub fn make(move: Move) {

@@ -51,10 +51,7 @@ view MixtureMenu() {
       {session.bench.mixture.title} <Icon name={icons.chevron_down}/>
     }
     for mixture in Mixture.all {
-      <menus.RadioItem
-        checked={mixture == session.bench.mixture}
-        on.click={session.start(mixture)}
-      >
+      <menus.RadioItem checked={mixture == session.bench.mixture} on.click={session.start(mixture)}>
         {mixture.title}
         <span class="swatches">
           for kind in mixture.kinds() { <i class={kind.name}></i> }
