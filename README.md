@@ -16,11 +16,12 @@ To run it:
 
 ## Its rules
 
-**Mass and charge in the trap, on the poles and in the jars always equal what was poured.** A speck that's being carried counts as being where it's going.
+**Mass and charge in the trap, on the poles and in the jars always equal what was poured.** A speck that's being carried counts as being where it's going, so the table and a jar's label change a few seconds before the picture does.
 
 - Proved, after any moves, at any rhythm and with the wand anywhere: each speck that has left the flask is aloft, carried or resting just once, and the ledger has its kind and place. The figures for the trap, the poles and the jars are the sums over those specks, and they add up to what's gone from the flask, for both mass and charge.
 - Proved of the moves: filling, shaking or tipping back moves all of one place's specks and no others. It does nothing if that place is empty, or has specks still on their way to it. Time alone never takes a speck into a jar, out of one or off a pole, and the motion loses a speck just when it touches a pole.
-- Those proofs count specks, and stop short of their paths and of the page. Only tested: that specks do pour and arrive, where the poles are, that specks stay in the chamber or have their own slots in a jar, and that the page's buttons make those moves and its table shows those figures.
+- Proved of the helpers: the list of kinds in a place, which the advice and the glowing Fill button go by, misses no stray, and nor does the search for an impure jar. The demonstrator never clears the bench of an unfinished mixture.
+- Those proofs count specks, and stop short of their paths and of the page. They would also count a jar that isn't on the shelf, which the page has no way to fill. Only tested: that specks do pour and arrive, where the poles are, that specks stay in the chamber or have their own slots in a jar, and that the page's buttons make those moves and its table shows those figures.
 
 **A jar's purity comes from its actual contents.**
 
@@ -32,7 +33,7 @@ To run it:
 - Proved: a kind counts as sorted exactly when its jar has all of that kind that the mixture had, and nothing else. A mixture counts as finished exactly when every speck is at rest in its own jar, and each jar then has its full count and reads 100%.
 - Only tested: that each mixture can be finished, and that the glow, the rosette and the advice follow.
 
-**The chart predicts stability from each kind's charge and mass.** It uses Mathieu's equation, and the specks' motion never consults the prediction. All of this is only tested.
+**The chart predicts stability from each kind's charge and mass.** It uses Mathieu's equation. It's proved that the specks' motion never calls the two formulas that make the prediction, and the rest is only tested.
 
 - The forecast and the motion share one formula for the poles' force, so each is compared with a separate model of Newton's law. The forecast's edges are within 1% of the model's beat, for each kind at 11 strengths. Paths agree within 2% of the widest swing over three beats, for a lone speck and for five together, with the wand and without. With no drag, the edges also match published values at five points.
 - On a grid over the whole chart, a lone speck of each kind stays aloft just where the forecast says, leaving out a thin strip along each edge. One that has cooled for a minute still leaves soon. But the forecast leaves out the equation's further regions of stability, so a cold speck can stay in a sliver under 1% of the beat wide, as Jade does at 72.5 beats and 1500 volts.
@@ -46,11 +47,11 @@ To run it:
 - Even a drag spills a crowd where the hold is loose, which the chart shows by fading its stripes, or very near where it swings out.
 - A held kind can shelter the whole of another. In "Three gems" at 159 beats and 954 volts, Jade "swings out", and all 90 stay aloft.
 
-It's also tested that a held mixture of two kinds cools into shells. The page's tests look in the picture for the specks, poles, chart and glassware. Nothing is proved of the forces or the drawing. The choice of notes is tested, but no test hears them.
+It's also tested that a held mixture of two kinds cools into shells. The page's tests look in the picture for the specks, poles, chart and glassware. Nothing is proved of the forces or the drawing. The questions before sorting is lost, and the keyboard and touch, are only tested. The choice of notes is tested, but no test hears them.
 
 ## Liberties
 
-The kinds are made up, and the beat is slow enough to watch. The world is flat, so specks push each other with a force that falls as 1/r. The cooling gas takes a fixed share of their speed in each beat, and not in each second. While anything is aloft, the poles take a few beats to follow the ring, since a sudden change would jolt a held crowd onto them. A stray field, too slight to see, keeps a lone speck from balancing at the very center. Between the flask, the trap and the jars, and off the poles, specks are carried along set paths.
+The kinds are made up, and the beat is slow enough to watch. The world is flat, so specks push each other with a force that falls as 1/r. The cooling gas takes a fixed share of their speed in each beat, and not in each second. While anything is aloft, the poles take a few beats to follow the ring, since a sudden change would jolt a held crowd onto them. A stray field, too slight to see, keeps a lone speck from balancing at the very center. A speck that slips out between two poles is drawn onto the nearer one. Between the flask, the trap and the jars, and off the poles, specks are carried along set paths.
 
 ## The code
 
@@ -58,7 +59,7 @@ It's all in site/src.
 
 - ledger.stet has the record of every speck, forecast.stet the prediction, and trap.stet the motion.
 - lab.stet joins those into a bench, which advice.stet comments on and demonstrator.stet plays.
-- The claims are beside the code that they're about, and conservation.stet draws them together. newton.tests has the separate model, crowds.tests the crowds, and chart.tests measures the picture.
+- The claims are beside the code that they're about, and conservation.stet draws them together. newton.tests has the separate model, crowds.tests the crowds, and chart.tests measures the picture. hands.tests has the keys and fingers, and keeping.tests the ways to lose work.
 - layout.stet and scenery.stet say where things are, and draw/ has the shaders, starting from scene.stet.
 - session.stet has the page's state, and panels/ the text and controls that lie over the picture.
 

@@ -17,6 +17,9 @@ pub type Demonstrator { plan: Plan? = none, pause: F32 = 0 }
 pub fn Demonstrator.new() -> Demonstrator { Demonstrator {} }
 
 pub fn Demonstrator.step(edit self, edit lab: Lab, seconds: F32) {
+  // It never clears the bench of a mixture that the student hasn't finished.
+  claim if not (old lab).is_finished() { lab.ledger.entries.size == (old lab).ledger.entries.size }
+
   if lab.is_busy() { return }
   @pause = max(@pause - seconds, 0)
   if @pause > 0 { return }

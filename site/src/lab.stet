@@ -2,6 +2,7 @@
 // module keeps the specks that are seen in step with it.
 import math { tau }
 import shading { Vec2, direction, random, saturate }
+import ./forecast
 import ./kinds { Kind }
 import ./ledger { Entry, Ledger, Place }
 import ./mixtures { Mixture }
@@ -112,11 +113,26 @@ pub fn Lab.is_half_sorted(self) -> Bool {
 }
 
 pub fn Lab.kinds_in(self, place: Place) -> List<Kind> {
+  // The advice never calls a kind alone in the trap while a single stray is there with it.
+  claim every kind: Kind {
+    result.has(kind) == any entry in @ledger.entries { entry.kind == kind and entry.place == place }
+  }
+
   @mixture.kinds().filter(kind => @ledger.count_of(kind, place) > 0)
 }
 
 pub fn Lab.impure_jar(self) -> Kind? {
+  // It names a jar that has a stray in it, if any on the shelf does.
+  claim if result is some(jar) { @has_stray(jar) }
+  claim if result is none {
+    every jar in @mixture.kinds() { not @has_stray(jar) }
+  }
+
   @mixture.kinds().first_where(jar => @ledger.purity(jar) is some(percent) and percent < 100)
+}
+
+spec fn Lab.has_stray(self, jar: Kind) -> Bool {
+  any entry in @ledger.entries { entry.place == :jar(jar) and entry.kind != jar }
 }
 
 // ## What the student does
@@ -130,7 +146,8 @@ pub fn Lab.is_busy(self) -> Bool { @is_pouring or not @journeys.is_empty() }
 // A place can be emptied if it has specks, and none are still on their way to it.
 pub fn Lab.can_empty(self, place: Place) -> Bool {
   // The moves' claims rest on this, so it mustn't refuse without cause.
-  claim if @journeys.is_empty() { result == @ledger.entries.any(entry => entry.place == place) }
+  spec has_specks = any entry in @ledger.entries { entry.place == place }
+  claim result == (has_specks and every journey in @journeys { journey.to.place() != place })
 
   @ledger.count(place) > 0 and not @journeys.any(journey => journey.to.place() == place)
 }
@@ -237,6 +254,10 @@ pub fn Lab.step(edit self, seconds: F32) {
   // No rhythm and no wand gets a speck into a jar, out of one or off a pole.
   claim has_only_fallen(@ledger.entries, old @ledger.entries)
   claim if not old @is_pouring { @flask == old @flask }
+
+  // A speck's fate is left to the forces on it, and is never read from the chart.
+  claim forecast.Drive.calm never called and forecast.Drive.grip never called
+  claim Trap.take_all never called
 
   for edit speck in @resting { speck.age += seconds }
   @felt_rhythm = @eased_rhythm(seconds)
