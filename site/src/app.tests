@@ -300,3 +300,16 @@ test "specks flash as they hit a pole" {
   look_after(tab, 3s)
   expect before_poles.all(at => color_at(tab, at).g < 150)
 }
+
+test "each icon fits in its button, however the window is shaped" {
+  set_time_limit(240s)
+  tab = open_bench()
+  for (width, height) in [(800, 360), (320, 560), (1920, 1080)] {
+    tab.resize(width, height)
+    wait(100ms)
+    icons = tab.bounding_boxes(css("button.icon svg"))
+    for i, button in tab.bounding_boxes(css("button.icon:has(svg)")) {
+      expect 0.4 < icons[i].width / button.width < 0.7
+    }
+  }
+}
