@@ -38,7 +38,7 @@ h1 span { display: block; margin-top: 0.25em; font-size: 0.46em; letter-spacing:
 .placed button:not(.primary, [role]) { border: 1px solid #39425f; background: #1a2038; color: inherit; }
 .placed button:not(.primary, [role], :disabled):hover { background: #2a3354; }
 .stage .placed button[aria-pressed="true"] { border-color: #e0b060; background: #3a3024; color: #f0cf94; }
-.placed button svg { width: 1.15em; height: 1.15em; }
+.placed button svg { width: 1.15em; height: 1.15em; font-size: 1em; }
 .placed button.icon { width: 2.2em; padding: 0; }
 .buttons { display: flex; justify-content: center; gap: 0.45em; }
 
