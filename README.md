@@ -14,6 +14,13 @@ To run it:
     stet run                 # serves it at http://127.0.0.1:8080
     stet prove && stet test
 
+## Questions for the owner
+
+- **Should the chart show where a crowd parts from it?** It's drawn for a lone speck. Near an edge a crowd can spill, or shelter a kind that "swings out", and the help and the advice say so. The chart could shade those margins.
+- **Should a jar's label wait for its specks?** It counts them as soon as they're sent, so for a second or so a jar that looks empty reads "90/90". Waiting would need a column in the table for the pipe, which the spec doesn't have.
+- **Should the bench be saved?** It isn't, so a phone that discards the tab loses the sorting without asking.
+- **Should the page scroll on a phone that's held sideways?** It shows the whole bench at once, which makes its text about 6 pixels high.
+
 ## Its rules
 
 **Mass and charge in the trap, on the poles and in the jars always equal what was poured.** A speck that's being carried counts as being where it's going, so the table and a jar's label change a few seconds before the picture does.
@@ -51,7 +58,7 @@ It's also tested that a held mixture of two kinds cools into shells. The page's 
 
 ## Liberties
 
-The kinds are made up, and the beat is slow enough to watch. The world is flat, so specks push each other with a force that falls as 1/r. The cooling gas takes a fixed share of their speed in each beat, and not in each second. While anything is aloft, the poles take a few beats to follow the ring, since a sudden change would jolt a held crowd onto them. A stray field, too slight to see, keeps a lone speck from balancing at the very center. A speck that slips out between two poles is drawn onto the nearer one. Between the flask, the trap and the jars, and off the poles, specks are carried along set paths.
+The kinds are made up, and the beat is slow enough to watch. The world is flat, so specks push each other with a force that falls as 1/r. The cooling gas takes a fixed share of their speed in each beat, and not in each second. While anything is aloft, the poles take a few beats to follow the ring, since a sudden change would jolt a held crowd onto them. Specks that are shaken in just after a jump can be lost before the poles get there. A stray field, too slight to see, keeps a lone speck from balancing at the very center. A speck that slips out between two poles is drawn onto the nearer one. Between the flask, the trap and the jars, and off the poles, specks are carried along set paths.
 
 ## The code
 
