@@ -125,6 +125,29 @@ test "a click well inside a kind's color keeps all of it" {
   expect survivors(brought_to(rhythm, poured(mixture), each(Approach.jump, :drag)), kind) == count
 }
 
+// ## A press soon after a click
+
+test "a shake straight after a click keeps all of the Orchid" {
+  set_time_limit(240s)
+  (mixture, first, frames, orchids, mass, charge) = each(
+    (Mixture.three_gems, Rhythm.tuned(78, 130), 0, 70, 9480, 280),
+    (Mixture.three_gems, Rhythm.tuned(78, 130), 3, 70, 9480, 280),
+    (Mixture.rainbow, Rhythm.tuned(90, 150), 0, 60, 11_596, 375),
+  )
+
+  var bench = brought_to(first, poured(mixture), :jump)
+  run(edit bench, 12)
+  bench.rhythm = Rhythm.tuned(72, 300)
+  for _ in 0..frames { bench.step(0.05) }
+  bench.shake_poles()
+  expect bench.ledger.count(:poles) == 0
+
+  run(edit bench, 15)
+  expect bench.trap.specks.count(speck => speck.kind == :orchid) == orchids
+  (masses, charges) = (bench.ledger.balance(:mass), bench.ledger.balance(:charge))
+  expect masses.trap + masses.poles == mass and charges.trap + charges.poles == charge
+}
+
 // ## Where a crowd and the forecast part
 
 // A spill is chaotic, so these don't ask for its exact count.
