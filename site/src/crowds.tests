@@ -148,6 +148,86 @@ test "a shake straight after a click keeps all of the Orchid" {
   expect masses.trap + masses.poles == mass and charges.trap + charges.poles == charge
 }
 
+test "a shake straight after a click also saves the specks that were still spilling" {
+  var bench = brought_to(Rhythm.tuned(330, 920), poured(:same_weight), :jump)
+  run(edit bench, 12)
+  expect 0 < bench.ledger.count_of(:cobalt, :poles) < 140
+  bench.rhythm = Rhythm.tuned(82, 313)
+  bench.shake_poles()
+  expect survivors(bench, :cobalt) == 140
+}
+
+// A rhythm that holds one of a mixture's kinds, if only just, so that something may stay aloft.
+data Perch { jar: u8, across: u8, up: u8 }
+
+fn Perch.rhythm(self, mixture: Mixture) -> Rhythm {
+  (kinds, volts) = (mixture.kinds(), Rhythm(0, F32(@up) / 255).volts())
+  (slowest, fastest) =
+    band(volts, rhythm => holds(kinds[@jar % kinds.size], rhythm)) else panic("never held")
+  Rhythm.tuned(mix(slowest, fastest, F32(@across) / 255), volts)
+}
+
+// A click at one end of a kind's safe band, and the pause before the next press.
+data Click { is_fast: Bool, up: u8, frames: u8, is_slow_motion: Bool }
+
+// Low strengths hold a crowd least well, so they come up most.
+fn Click.make(self, edit bench: Lab, kind: Kind) {
+  volts = mix(300, 1500, (F32(@up) / 255).powi(4))
+  (slowest, fastest) = safe_band(kind, volts)
+  bench.rhythm = Rhythm.tuned(if @is_fast { fastest } else { slowest }, volts)
+  for _ in 0..@frames % 20 {
+    bench.step(if @is_slow_motion { 0.0075 } else { 0.05 })
+  }
+}
+
+test "wherever the ring was, a shake soon after a click leaves all of a held kind aloft" (
+  mixture: Mixture,
+  jar: u8,
+  perch: Perch,
+  click: Click,
+) {
+  set_time_limit(240s)
+  portion = mixture.portions()[jar % mixture.portions().size]
+  var bench = brought_to(perch.rhythm(mixture), poured(mixture), :jump)
+  run(edit bench, 12)
+  click.make(edit bench, portion.kind)
+
+  // With nothing on the poles, the button is off.
+  if bench.ledger.count(:poles) == 0 { return }
+  bench.shake_poles()
+  expect bench.ledger.count(:poles) == 0
+  run(edit bench, 20)
+  expect bench.trap.specks.count(speck => speck.kind == portion.kind) == portion.count
+}
+
+test "wherever the ring was, a jar that's tipped back soon after a click loses none of a held kind" (
+  mixture: Mixture,
+  jar: u8,
+  perch: Perch,
+  click: Click,
+) {
+  set_time_limit(240s)
+  kind = mixture.kinds()[jar % mixture.kinds().size]
+
+  // Most of the mixture goes into the jar, and the rest to the perch.
+  var bench = Lab(mixture)
+  bench.set_pouring(true)
+  run(edit bench, 4)
+  bench.set_pouring(false)
+  run(edit bench, 1)
+  bench.fill_jar(kind)
+  (bottled, wanted) = (bench.ledger.count(:jar(kind)), bench.ledger.count_of(kind, :jar(kind)))
+  bench.rhythm = perch.rhythm(mixture)
+  bench.set_pouring(true)
+  run(edit bench, 6)
+
+  click.make(edit bench, kind)
+  bench.tip_back(kind)
+  expect bottled > 0 and bench.ledger.count(:jar(kind)) == 0
+  run(edit bench, 20)
+  expect bench.trap.specks.count(speck => speck.kind == kind and speck.id < bottled) == wanted
+}
+
 // ## Where a crowd and the forecast part
 
 // A spill is chaotic, so these don't ask for its exact count.
