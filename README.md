@@ -26,7 +26,7 @@ To run it:
 **Mass and charge in the trap, on the poles and in the jars always equal what was poured.** A speck that's being carried counts as being where it's going, so the table and a jar's label change a few seconds before the picture does.
 
 - Proved, after any moves, at any rhythm and with the wand anywhere: each speck that has left the flask is aloft, carried or resting just once, and the ledger has its kind and place. The figures for the trap, the poles and the jars are the sums over those specks, and they add up to what's gone from the flask, for both mass and charge.
-- Proved of the moves: filling, shaking or tipping back moves all of one place's specks and no others. It does nothing if that place is empty, or has specks still on their way to it. Time alone never takes a speck into a jar, out of one or off a pole, and the motion loses a speck just when it touches a pole.
+- Proved of the moves: filling, shaking or tipping back moves all of one place's specks and no others. It does nothing if that place is empty, or has specks still on their way to it. Time alone never takes a speck into a jar, out of one or off a pole, and the motion gives up a speck just when it touches a pole.
 - Proved of the helpers: the list of kinds in a place, which the advice and the glowing Fill button go by, misses no stray, and nor does the search for an impure jar. The demonstrator never clears the bench of an unfinished mixture.
 - Those proofs count specks, and stop short of their paths and of the page. They would also count a jar that isn't on the shelf, which the page has no way to fill. Only tested: that specks do pour and arrive, where the poles are, that specks stay in the chamber or have their own slots in a jar, and that the page's buttons make those moves and its table shows those figures.
 
@@ -46,19 +46,25 @@ To run it:
 - On a grid over the whole chart, a lone speck of each kind stays aloft just where the forecast says, leaving out a thin strip along each edge. One that has cooled for a minute still leaves soon. But the forecast leaves out the equation's further regions of stability, so a cold speck can stay in a sliver under 1% of the beat wide, as Jade does at 72.5 beats and 1500 volts.
 - Along eight rows of the wide layout's picture, each kind's edges are within 2 pixels of the forecast's, and its stripes are bold where it's "held" and faint where it's "loosely held". Along one, the legend changes at the edges that are drawn. A press in line with a number on an axis sets that number within 1%, on a phone too.
 
-**The forecast is for a lone speck, and a crowd follows it only away from the edges.** This is only tested. Each test starts with a whole mixture at its first rhythm, has no wand, and counts the specks 40 seconds after the change.
+**The forecast is for a lone speck, and a crowd follows it only away from the edges.** This is only tested. The tests have no wand. Those of the first two rules start with a whole mixture at its first rhythm, and count the specks 40 seconds after the change.
 
 - A kind keeps every speck if it would still be "held" at beats 10% slower and 10% faster, whether you jump there, drag there over 3 seconds, or shake it in from the poles.
 - A kind loses every speck if no beat within 15% would hold it even loosely, whether you jump, drag or shake.
 - Those two are tried at just those distances, for each kind of each mixture, at three or four strengths. The first is also tried on generated runs of jumps and quick drags that stay that far inside. Nothing is promised in between, and each of the following is tested too.
+- At that very margin and under about 400 volts, a crowd now and then spills a few specks, whether or not you wait before a shake. Between 300 and 1500 volts, about one shake in a thousand did.
 - Even a drag spills a crowd where the hold is loose, which the chart shows by fading its stripes, or very near where it swings out.
 - A held kind can shelter the whole of another. In "Three gems" at 159 beats and 954 volts, Jade "swings out", and all 90 stay aloft.
+
+**There's no need to wait between a click and a shake.** A kind that's held with 10% of the beat to spare keeps every speck that's shaken in or tipped back straight after a click, in "Slow" too. This is only tested, on generated clicks at that margin, from 300 volts up.
+
+- The press is taken at once, and the table changes. If the poles are still following the ring, the specks set off slowly and twice as far apart, and the first arrives as the poles get there. Moving the ring again doesn't add beats to that wait.
+- A shake lasts through the wait. A speck that hits a pole meanwhile is shaken in with the rest, and counts as being in the trap all along.
 
 It's also tested that a held mixture of two kinds cools into shells. The page's tests look in the picture for the specks, poles, chart and glassware. Nothing is proved of the forces or the drawing. The questions before sorting is lost, and the keyboard and touch, are only tested. The choice of notes is tested, but no test hears them.
 
 ## Liberties
 
-The kinds are made up, and the beat is slow enough to watch. The world is flat, so specks push each other with a force that falls as 1/r. The cooling gas takes a fixed share of their speed in each beat, and not in each second. While anything is aloft, the poles take a few beats to follow the ring, since a sudden change would jolt a held crowd onto them. Specks that are shaken in just after a jump can be lost before the poles get there. A stray field, too slight to see, keeps a lone speck from balancing at the very center. A speck that slips out between two poles is drawn onto the nearer one. Between the flask, the trap and the jars, and off the poles, specks are carried along set paths.
+The kinds are made up, and the beat is slow enough to watch. The world is flat, so specks push each other with a force that falls as 1/r. The cooling gas takes a fixed share of their speed in each beat, and not in each second. While anything is aloft, the poles take a few beats to follow the ring, since a sudden change would jolt a held crowd onto them. A stray field, too slight to see, keeps a lone speck from balancing at the very center. A speck that slips out between two poles is drawn onto the nearer one. Between the flask, the trap and the jars, and off the poles, specks are carried along set paths.
 
 ## The code
 

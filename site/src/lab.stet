@@ -20,6 +20,9 @@ const seconds_to_tilt: F32 = 0.6
 // would jolt a crowd onto them, even if both rhythms hold it.
 const beats_to_ease: F32 = 1.5
 
+// The poles have as good as reached the ring once they're within this much of the chart of it.
+const near_enough: F32 = 0.01
+
 // How much of a journey lies between one speck of a procession and the next.
 const spacing: F32 = 0.01
 
@@ -27,12 +30,14 @@ const spacing: F32 = 0.01
 const release_radius: F32 = 0.14
 
 // `rhythm` is the one that the student has set, and `felt_rhythm` the one that the poles have
-// reached. `tilt` goes from 0 for an upright flask to 1 for one that pours. The two debts are the
+// reached. Specks that were shaken or tipped back before then have `beats_to_wait` until they may
+// arrive. `tilt` goes from 0 for an upright flask to 1 for one that pours. The two debts are the
 // parts of a speck and of a tick that earlier steps left over.
 pub type Lab {
   pub readonly mixture: Mixture,
   pub rhythm: Rhythm,
   pub readonly felt_rhythm: Rhythm,
+  beats_to_wait: F32 = 0,
   pub wand: Vec2? = none,
   pub readonly flask: List<Kind>,
   pub readonly ledger: Ledger = Ledger(),
@@ -198,6 +203,9 @@ fn Lab.return_to_trap(edit self, from: Place) {
   claim @has_emptied(old self, from, :trap)
 
   if not @can_empty(from) { return }
+
+  // The wait is set now, so that a ring that never rests can't keep them out.
+  @beats_to_wait = @beats_to_settle()
   @ledger.transfer(from, :trap)
   leaving = pick_up(edit @resting, from)
 
@@ -209,7 +217,7 @@ fn Lab.return_to_trap(edit self, from: Place) {
         == 1
     }
 
-    @journeys.push(departure(speck.id, speck.kind, speck.spot, release_spot(speck.id), turn))
+    @journeys.push(homecoming(speck, turn, is_early: @beats_to_wait > 0))
   }
 }
 
@@ -231,6 +239,12 @@ fn pick_up(edit resting: List<Resting>, from: Place) -> List<Resting> {
 
 fn departure(id: Size, kind: Kind, from: Spot, to: Spot, turn: Size) -> Journey {
   Journey { id, kind, from, to, progress: -spacing * F32(turn) }
+}
+
+// A crowd that's still settling is more easily pushed out, so specks join it twice as far apart.
+fn homecoming(speck: Resting, turn: Size, is_early: Bool) -> Journey {
+  place_in_line = if is_early { 2 * turn } else { turn }
+  departure(speck.id, speck.kind, speck.spot, release_spot(speck.id), place_in_line)
 }
 
 fn release_spot(id: Size) -> Spot {
@@ -260,9 +274,11 @@ pub fn Lab.step(edit self, seconds: F32) {
   claim Trap.take_all never called
 
   for edit speck in @resting { speck.age += seconds }
-  @felt_rhythm = @eased_rhythm(seconds)
+  beats = seconds * @felt_rhythm.beats_a_minute() / 60
+  @felt_rhythm = @eased_rhythm(beats)
   @pour(seconds)
   @carry(seconds)
+  @beats_to_wait = min(max(@beats_to_wait - beats, 0), @beats_to_settle())
   @tick_debt += seconds * @felt_rhythm.beats_a_minute() / 60 * F32(ticks_per_beat)
   while @tick_debt >= 1 {
     @tick_debt -= 1
@@ -270,11 +286,16 @@ pub fn Lab.step(edit self, seconds: F32) {
   }
 }
 
-fn Lab.eased_rhythm(self, seconds: F32) -> Rhythm {
+fn Lab.eased_rhythm(self, beats: F32) -> Rhythm {
   // There's nothing to jolt in an empty trap, and what's shaken in next should meet the new rhythm.
   if @trap.specks.is_empty() { return @rhythm }
-  beats = seconds * @felt_rhythm.beats_a_minute() / 60
   @felt_rhythm.toward(@rhythm, 1 - (-beats / beats_to_ease).exp())
+}
+
+// How long the poles will take to get near enough to the ring, if it stays where it is.
+fn Lab.beats_to_settle(self) -> F32 {
+  if @trap.specks.is_empty() { return 0 }
+  beats_to_ease * max(@felt_rhythm.distance_to(@rhythm) / near_enough, 1).ln()
 }
 
 fn Lab.pour(edit self, seconds: F32) {
@@ -310,8 +331,20 @@ fn Lab.pour(edit self, seconds: F32) {
 }
 
 fn Lab.carry(edit self, seconds: F32) {
-  for edit journey in @journeys { journey.progress += seconds / journey.seconds() }
+  pace = @homeward_pace()
+  for edit journey in @journeys {
+    journey.progress += seconds * (if journey.is_homeward() { pace } else { 1 }) / journey.seconds()
+  }
+
   @set_down_arrivals()
+}
+
+// Specks that have to wait set off at once, but so slowly that the first arrives as the wait ends.
+fn Lab.homeward_pace(self) -> F32 {
+  wait = @beats_to_wait * 60 / @felt_rhythm.beats_a_minute()
+  homeward = @journeys.filter(journey => journey.is_homeward())
+  soonest = homeward.map(journey => (1 - journey.progress) * journey.seconds()).min() else return 1
+  if soonest < wait { soonest / wait } else { 1 }
 }
 
 fn Lab.set_down_arrivals(edit self) {
@@ -337,6 +370,22 @@ fn Lab.tick(edit self) {
   claim has_only_fallen(@ledger.entries, old @ledger.entries)
 
   lost = @trap.tick(@felt_rhythm, wand: @wand)
+
+  // An early shake lasts through its wait, so that it takes in all that a later one would.
+  shaken = @journeys.count(journey => journey.from is :pole(_))
+  if @beats_to_wait > 0 and shaken > 0 {
+    for i, speck in lost {
+      invariant every id in 0..@ledger.entries.size {
+        copies(id, @trap.specks, @journeys, @resting) + lost[i..].count(other => other.id == id)
+          == 1
+      }
+
+      @journeys.push(homecoming(landing(speck), shaken + i, is_early: true))
+    }
+
+    return
+  }
+
   for i, speck in lost {
     invariant every id in 0..@ledger.entries.size {
       copies(id, @trap.specks, @journeys, @resting) + lost[i..].count(other => other.id == id) == 1
@@ -351,9 +400,12 @@ fn Lab.tick(edit self) {
     prove copies(speck.id, @trap.specks, @journeys, @resting) == 0
       and lost[i + 1..].count(other => other.id == speck.id) == 0
     @ledger.strand(speck.id)
-
-    // Specks stick at different depths, so that a crust of them can be seen.
-    at = poles.face_near(speck.at, random(speck.id).powi(2) * 0.1)
-    @resting.push(Resting { id: speck.id, kind: speck.kind, spot: :pole(at) })
+    @resting.push(landing(speck))
   }
+}
+
+// Specks stick at different depths, so that a crust of them can be seen.
+fn landing(speck: Speck) -> Resting {
+  at = poles.face_near(speck.at, random(speck.id).powi(2) * 0.1)
+  Resting { id: speck.id, kind: speck.kind, spot: :pole(at) }
 }

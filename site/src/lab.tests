@@ -168,3 +168,56 @@ test "the poles reach a new rhythm within ten beats, and at once if nothing is a
   expect full.felt_rhythm.beats_a_minute().is_near(130, 0.5)
   expect full.felt_rhythm.volts().is_near(400, 1)
 }
+
+// Ruby is aloft and the rest of "Three gems" is on the poles.
+fn with_only_ruby_aloft() -> Lab {
+  var lab = poured(:three_gems)
+  lab.rhythm = Rhythm.tuned(78, 130)
+  run(edit lab, 12)
+  expect lab.kinds_in(:trap) == [:ruby]
+  lab
+}
+
+test "specks that are shaken early set off at once, and arrive as the poles reach the ring" {
+  var lab = with_only_ruby_aloft()
+  (aloft, frame_seconds) = (lab.trap.specks.size, F32(each(0.1, 0.0025)))
+  lab.rhythm = Rhythm.tuned(180, 500)
+  lab.shake_poles()
+  lab.step(frame_seconds)
+  expect lab.journeys[0].progress > 0
+  while lab.trap.specks.size == aloft { lab.step(frame_seconds) }
+  expect 0.005 < lab.felt_rhythm.distance_to(lab.rhythm) < 0.0105
+}
+
+test "specks that are shaken early arrive even if the ring never rests" {
+  var lab = with_only_ruby_aloft()
+  lab.rhythm = Rhythm.tuned(180, 500)
+  lab.shake_poles()
+  for frame in 0..8 * 20 {
+    lab.rhythm = if frame % 2 == 0 { Rhythm.tuned(150, 400) } else { Rhythm.tuned(210, 600) }
+    lab.step(0.05)
+  }
+
+  expect lab.journeys.is_empty()
+}
+
+test "a shake has no wait once the poles have reached the ring, or if nothing is aloft" {
+  var lab = with_only_ruby_aloft()
+  if each(true, false) {
+    lab.fill_jar(:ruby)
+    lab.rhythm = Mixture.three_gems.first_rhythm()
+  }
+
+  // The first of the 160 takes 0.9 seconds, and the last 1.43 more.
+  lab.shake_poles()
+  for _ in 0..47 { lab.step(0.05) }
+  expect lab.journeys.is_empty()
+}
+
+test "a kind that isn't held still ends on the poles after an early shake" {
+  var lab = with_only_ruby_aloft()
+  lab.rhythm = Rhythm.tuned(72, 300)
+  lab.shake_poles()
+  run(edit lab, 15)
+  expect lab.kinds_in(:trap) == [:orchid] and lab.ledger.count(:poles) == 140
+}

@@ -1,5 +1,5 @@
 // The two things that the student sets: how fast the poles alternate, and how strongly.
-import shading { mix }
+import shading { mix, vec2 }
 
 const slowest_beat: F32 = 30.0
 const fastest_beat: F32 = 360.0
@@ -30,6 +30,10 @@ pub fn Rhythm.volts(self) -> F32 { least_volts * (most_volts / least_volts).pow(
 // The rhythm that's a share of the way across the chart to another.
 pub fn Rhythm.toward(self, other: Rhythm, share: F32) -> Rhythm {
   Rhythm(mix(@pace, other.pace, share), mix(@strength, other.strength, share))
+}
+
+pub fn Rhythm.distance_to(self, other: Rhythm) -> F32 {
+  vec2(other.pace - @pace, other.strength - @strength).length()
 }
 
 expect Rhythm.tuned(120.0, 250.0).beats_a_minute().is_near(120.0, 0.01)

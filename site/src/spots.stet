@@ -26,3 +26,6 @@ pub data Journey { id: Size, kind: Kind, from: Spot, to: Spot, progress: F32 }
 pub fn Journey.seconds(self) -> F32 {
   if @from is :jar(_, _) or @to is :jar(_, _) { 1.4 } else { 0.9 }
 }
+
+// Whether the speck is on its way back to the trap, having been shaken or tipped.
+pub fn Journey.is_homeward(self) -> Bool { @from is :pole(_) | :jar(_, _) }
