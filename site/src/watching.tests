@@ -9,9 +9,10 @@ const window_width = 960
 const window_height = 600
 
 // The GPU here is slow, so it only draws when a test looks.
-pub fn open_bench() -> BrowserTab {
+pub fn open_bench(has_touch_screen: Bool = false) -> BrowserTab {
   tab = open_blank_tab()
   tab.add_gpu()
+  if has_touch_screen { tab.add_touch_screen() }
   tab.resize(window_width, window_height)
   tab.set_frame_rate(10)
   tab.visit("/")
@@ -35,9 +36,11 @@ pub fn color_at(tab: BrowserTab, at: Vec2) -> TestColor {
   tab.color_at(css("canvas"), F64(at.x + 1.65) * 150, F64(at.y + 2.05) * 150)
 }
 
-// The kind that a place has the color of, if any. Where two colors blend, it's too gray to count.
-pub fn kind_at(tab: BrowserTab, at: Vec2) -> Kind? {
-  TestColor { r, g, b, .. } = color_at(tab, at)
+pub fn kind_at(tab: BrowserTab, at: Vec2) -> Kind? { kind_of(color_at(tab, at)) }
+
+// The kind that has this color, if any. Where two colors blend, it's too gray to count.
+pub fn kind_of(color: TestColor) -> Kind? {
+  TestColor { r, g, b, .. } = color
   (most, least) = (max(r, max(g, b)), min(r, min(g, b)))
   if most - least < 85 { return none }
   Kind.all.max_by(

@@ -1,6 +1,8 @@
 // These tests open the bench in windows of many shapes.
-import test_tabs { wait }
-import ./watching { open_bench }
+import test_tabs { BoundingBox, BrowserTab, TestColor, css, role, wait }
+import ./kinds { Kind }
+import ./mixtures { Mixture }
+import ./watching { accounts, drag_to, is_white, kind_of, look, open_bench }
 
 with test_tabs
 
@@ -12,4 +14,184 @@ test "a finger can pick Fill on a phone that's held sideways" {
   (fill, tip) = (tab.bounding_box("Fill the Jade jar"), tab.bounding_box("Tip the Jade jar back"))
   expect min(fill.width, fill.height) >= 24 and min(tip.width, tip.height) >= 24
   expect tip.x - (fill.x + fill.width) >= 8
+}
+
+// ## Room for everything
+
+// These include the ticket's phones, and both sides of each size at which the bench is rearranged.
+const widths = [568, 640, 800, 844, 899, 900, 959, 960, 1280, 1920]
+const heights = [320, 360, 390, 400, 599, 600, 800, 1200]
+
+const around_chart = "h1, .trap-window, .placed button, .advice, .jar p, .accounts :is(th, td)"
+
+fn turn(tab: BrowserTab, width: Int, height: Int) {
+  tab.set_gpu_drawing(false)
+  tab.resize(width, height)
+  wait(100ms)
+}
+
+fn start_rainbow(tab: BrowserTab) {
+  tab.click("Start a mixture")
+  tab.click(role(:menuitemradio, "The whole rainbow"))
+}
+
+// Boxes that only touch can seem to overlap by a rounding error.
+fn inset(box: BoundingBox) -> BoundingBox {
+  BoundingBox { x: box.x + 0.1, y: box.y + 0.1, width: box.width - 0.2, height: box.height - 0.2 }
+}
+
+fn is_inside(box: BoundingBox, outer: BoundingBox) -> Bool {
+  outer.x <= box.x <= outer.x + outer.width - box.width
+    and outer.y <= box.y <= outer.y + outer.height - box.height
+}
+
+fn check_apart(tab: BrowserTab, selector: Str) {
+  page = tab.bounding_box(css("canvas"))
+  boxes = tab.bounding_boxes(css(selector)).map(inset)
+  for i, box in boxes {
+    expect is_inside(box, page)
+    expect boxes[..i].filter(other => other.overlaps(box)) == []
+  }
+}
+
+fn check_buttons(tab: BrowserTab) {
+  expect tab.bounding_boxes(css("button")).filter(box => min(box.width, box.height) < 24) == []
+}
+
+test "in any window of at least 568 by 320, five jars and all the rest have room" {
+  set_time_limit(240s)
+  tab = open_bench(has_touch_screen: each(true, false))
+
+  // This gives a jar its figures, and brings out the longest advice and the longest fate.
+  start_rainbow(tab)
+  tab.click("Pour")
+  wait(1s)
+  tab.click("Stop pouring")
+  wait(1s)
+  tab.click("Fill the Cobalt jar")
+  tab.click("Slow")
+  tab.click("Pour")
+  drag_to(tab, 1, 0.62)
+  expect tab.has_text(css(".advice"), "go wider") and tab.has_text(css(".legend"), "loosely held")
+
+  for width in widths {
+    for height in heights {
+      turn(tab, width, height)
+      check_buttons(tab)
+      check_apart(tab, "{around_chart}, .chart")
+      check_apart(tab, "{around_chart}, .chart > *")
+      expect not tab.overflows_horizontally(css("html, .legend, {around_chart}"))
+
+      (trap, chart) = (tab.bounding_box(css(".trap-window")), tab.bounding_box(css(".chart")))
+      span = max(trap.y + trap.height, chart.y + chart.height) - min(trap.y, chart.y)
+      if width > height { expect span <= F64(height) }
+    }
+  }
+}
+
+test "the menu, the help and the question about the jars fit the smallest window" {
+  set_time_limit(240s)
+  tab = open_bench(has_touch_screen: true)
+  wait(3s)
+  tab.click("Fill the Jade jar")
+  turn(tab, 568, 320)
+  window = BoundingBox { x: 0, y: 0, width: 568, height: 320 }
+  for (press, popup) in [
+    ("Start a mixture", role(:menu)),
+    (role(:menuitemradio, "The whole rainbow"), css("dialog")),
+  ] {
+    tab.click(press)
+    wait(500ms)
+    check_buttons(tab)
+    expect is_inside(tab.bounding_box(popup), window) and not tab.overflows_horizontally(popup)
+  }
+
+  tab.click("Keep sorting")
+  tab.click("Help")
+  wait(500ms)
+  expect is_inside(tab.bounding_box(css(".help")), window)
+  expect not tab.overflows_horizontally(css(".help"))
+  tab.click("Back to the bench")
+  expect tab.count(css("dialog")) == 0
+}
+
+// ## Lining up with the picture
+
+// `x` and `y` are pixels from the window's top left corner.
+fn drawn_at(tab: BrowserTab, x: F64, y: F64) -> TestColor {
+  canvas = tab.bounding_box(css("canvas"))
+  tab.color_at(css("canvas"), x - canvas.x, y - canvas.y)
+}
+
+fn scrolled(tab: BrowserTab) -> F64 { -tab.bounding_box(css("canvas")).y }
+
+// Each jar's colored band is 0.57 of the trap's radius above its label.
+fn kinds_over_labels(tab: BrowserTab) -> List<Kind?> {
+  look(tab)
+  radius = tab.bounding_box(css(".trap-window")).width / 2.56
+  tab.bounding_boxes(css(".jar"))
+    .map(label => kind_of(drawn_at(tab, label.x + label.width / 2, label.y - 0.57 * radius)))
+}
+
+fn check_ring_and_wand(tab: BrowserTab) {
+  (chart, trap) = (tab.bounding_box(css(".chart")), tab.bounding_box(css(".trap-window")))
+  below = tab.bounding_box(css(".beat-tick", text: "90"))
+  beside = tab.bounding_box(css(".volt-tick", text: "400"))
+  (x, y) = (below.x + below.width / 2, beside.y + beside.height / 2)
+  tab.finger_down(css(".chart"), x - chart.x, y - chart.y)
+  tab.finger_up()
+  reading = tab.texts(css(".reading b")).map(text => text.to_float() else panic("not a number"))
+  expect (reading[0] / 90).is_near(1, 0.01) and (reading[1] / 400).is_near(1, 0.01)
+
+  tab.finger_down(css(".trap-window"), trap.width * 0.2, trap.height * 0.6)
+  look(tab)
+  expect is_white(drawn_at(tab, x, y))
+  expect is_white(drawn_at(tab, trap.x + trap.width * 0.2, trap.y + trap.height * 0.6))
+  tab.finger_up()
+}
+
+test "the labels, the ring and the wand line up with the picture, wherever it's scrolled to" {
+  set_time_limit(240s)
+  tab = open_bench(has_touch_screen: true)
+  start_rainbow(tab)
+  (width, height) = each((800, 360), (568, 320), (1280, 400), (920, 1000))
+  turn(tab, width, height)
+  tab.scroll_by(css(".trap-window"), 0, 60)
+  wait(500ms)
+  expect scrolled(tab) == (if width > height { 60 } else { 0 })
+  check_ring_and_wand(tab)
+  expect kinds_over_labels(tab) == Mixture.rainbow.kinds().map(kind => some(kind))
+}
+
+test "a finger scrolls a short window, except on the chart, where it moves the ring" {
+  set_time_limit(240s)
+  tab = open_bench(has_touch_screen: true)
+  turn(tab, 800, 360)
+  tab.finger_down(css(".chart"), 100, 120)
+  pressed = tab.texts(css(".reading b"))
+  tab.finger_move(css(".chart"), 100, 20)
+  tab.finger_up()
+  expect scrolled(tab) == 0 and tab.texts(css(".reading b"))[1] != pressed[1]
+
+  target = css(each(".trap-window", ".advice"))
+  tab.finger_down(target, 120, 20)
+  tab.finger_move(target, 120, -40)
+  tab.finger_up()
+  expect scrolled(tab) > 20
+}
+
+test "turning the phone and turning it back leaves the jar, the table and the rhythm as they were" {
+  set_time_limit(240s)
+  tab = open_bench(has_touch_screen: true)
+  turn(tab, 390, 800)
+  wait(3s)
+  tab.click("Fill the Jade jar")
+  tab.press_in(css(".chart"), "left")
+  for (width, height) in [(390, 800), (800, 390), (390, 800)] {
+    turn(tab, width, height)
+    expect tab.texts(css(".jar .contents")) == ["empty", "90/90 42% pure", "empty"]
+    expect accounts(tab) == "Mass 0 0 9,480 9,480 Charge 0 0 280 280"
+    expect tab.texts(css(".reading b")) == ["283", "1150"]
+    expect kinds_over_labels(tab) == Mixture.three_gems.kinds().map(kind => some(kind))
+  }
 }
