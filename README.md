@@ -12,7 +12,7 @@ Nothing is saved. So while an unfinished mixture has specks in a jar, the page a
 To run it:
 
     stet run                 # serves it at http://127.0.0.1:8080
-    stet prove && stet test
+    stet prove && stet test --scripts
 
 ## Questions for the owner
 
@@ -62,17 +62,23 @@ To run it:
 
 It's also tested that a held mixture of two kinds cools into shells. The page's tests look in the picture for the specks, poles, chart and glassware. Nothing is proved of the forces or the drawing. The questions before sorting is lost, and the keyboard and touch, are only tested. The choice of notes is tested, but no test hears them.
 
+**Everything can be read, reached and pressed in any window of at least 568 by 320.** No text is under 9 pixels, no button is under 24 by 24, and nothing overlaps or is cut off. The page may scroll down, but never sideways.
+
+- An upright window under 900 pixels wide has the bench in a column. Any other that's under 960 wide or 600 high, such as a sideways phone's, has the trap beside the chart, and scrolls down to the jars. Wherever the window is wider than it's high, the poles and the whole chart can be in view together.
+- A finger scrolls the page, except on the chart, where it moves the ring. Turning the phone loses nothing.
+- This is only tested, in Chromium. The sizes and the room are measured with five jars, in at least 80 windows. That the labels, the ring and the wand line up with the picture is tried in a few, and after a scroll.
+
 ## Liberties
 
 The kinds are made up, and the beat is slow enough to watch. The world is flat, so specks push each other with a force that falls as 1/r. The cooling gas takes a fixed share of their speed in each beat, and not in each second. While anything is aloft, the poles take a few beats to follow the ring, since a sudden change would jolt a held crowd onto them. A stray field, too slight to see, keeps a lone speck from balancing at the very center. A speck that slips out between two poles is drawn onto the nearer one. Between the flask, the trap and the jars, and off the poles, specks are carried along set paths.
 
 ## The code
 
-It's all in site/src.
+It's all in site/src, but for test/text_size.py, which measures the text with Python and Chromium.
 
 - ledger.stet has the record of every speck, forecast.stet the prediction, and trap.stet the motion.
 - lab.stet joins those into a bench, which advice.stet comments on and demonstrator.stet plays.
-- The claims are beside the code that they're about, and conservation.stet draws them together. newton.tests has the separate model, crowds.tests the crowds, and chart.tests measures the picture. hands.tests has the keys and fingers, and keeping.tests the ways to lose work.
+- The claims are beside the code that they're about, and conservation.stet draws them together. newton.tests has the separate model, crowds.tests the crowds, and chart.tests measures the picture. hands.tests has the keys and fingers, keeping.tests the ways to lose work, and windows.tests the shapes of window.
 - layout.stet and scenery.stet say where things are, and draw/ has the shaders, starting from scene.stet.
 - session.stet has the page's state, and panels/ the text and controls that lie over the picture.
 

@@ -69,6 +69,24 @@ dialog, .floating-panel { border: 1px solid #39425f; background: #141a30; }
 .help p { color: #dfe4f5; }
 .help dl.shortcuts { display: grid; grid-template-columns: repeat(auto-fit, minmax(12rem, 1fr)); gap: 0 2rem; }
 
+/* In the smallest windows that it's used for, the wide layout would fall just short of these. */
+.wide .placed small, .wide .accounts thead th { font-size: max(0.86em, 9px); }
+.wide .placed button { min-width: 24px; min-height: 24px; }
+
+/* The window's height shows the trap and the chart. Unlike dvh, svh stays put as a phone scrolls. */
+.stage.short { width: min(100%, max(568px, 178svh)); }
+.short .placed { font-size: min(1.92cqw, 15px); }
+.short h1 { font-size: 2em; }
+.short .placed button { height: 2.4em; }
+.short .placed button.icon { width: 2.4em; }
+.short .advice { margin-top: 0.4em; font-size: 1.05em; line-height: 1.2; }
+.short .toolbar { gap: 0.3em; }
+.short .toolbar > button:not(.icon) { padding: 0 0.55em; }
+.short .buttons > button:not(.icon, .mixture) svg { display: none; }
+.short .jar .buttons { gap: 1em; }
+.short .chart .legend { right: 0; bottom: 0.2em; width: 9.4em; font-size: 0.86em; line-height: 1.05; }
+.short .chart .legend .kind-name { width: 3.6em; }
+
 .stage.tall { width: min(100%, 34rem); }
 .tall .placed { font-size: 3.05cqw; }
 .tall h1 { font-size: 2.6em; }

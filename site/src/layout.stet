@@ -27,7 +27,22 @@ pub data Layout {
   actions: Area,
 }
 
-pub const wide = Layout {
+// The style sheet has a class for each of these.
+pub type Shape = wide | short | tall
+
+// In less than 960 by 600 pixels, the wide layout has no room for text that can be read.
+pub fn Shape.for_window(width: Int, height: Int) -> Shape {
+  if width < min(height, 900) { return :tall }
+  if width < 960 or height < 600 { :short } else { :wide }
+}
+
+pub table layout_for(shape: Shape) -> Layout {
+  :wide  => wide
+  :short => short
+  :tall  => tall
+}
+
+const wide = Layout {
   stage: area(-1.65, -2.05, 6.4, 4),
   title: area(-1.55, -1.96, 1.3, 0.5),
   toolbar: area(1.86, -1.92, 2.76, 0.18),
@@ -39,8 +54,22 @@ pub const wide = Layout {
   actions: area(-1.4, 1.47, 2.8, 0.44),
 }
 
+// For a phone that's held sideways. The page scrolls down to the jars, and all else is in its top
+// 3.6 units.
+const short = Layout {
+  stage: area(-1.6, -2.05, 6.4, 5.95),
+  title: area(-1.5, -1.98, 1.2, 0.5),
+  toolbar: area(0.86, -1.99, 3.86, 0.3),
+  chart: area(2, -1.59, 2.72, 2.05),
+  elbow: vec2(1.6, 1.62),
+  jars: area(-1.48, 1.73, 6.16, 0.52),
+  jar_labels: area(-1.48, 2.32, 6.16, 0.85),
+  accounts: area(-0.6, 3.26, 4.4, 0.52),
+  actions: area(1.72, 0.72, 3, 0.82),
+}
+
 // For a phone that's held upright, where the page scrolls.
-pub const tall = Layout {
+const tall = Layout {
   stage: area(-1.58, -2.42, 3.25, 8.9),
   title: area(-1.48, -1.98, 1.3, 0.5),
   toolbar: area(-1.5, -2.35, 3.09, 0.27),

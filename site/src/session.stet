@@ -5,7 +5,7 @@ import widgets/dialog
 import ./demonstrator { Demonstrator }
 import ./kinds { Kind }
 import ./lab { Lab }
-import ./layout
+import ./layout { Shape, layout_for }
 import ./mixtures { Mixture }
 import ./rhythm { Rhythm }
 
@@ -13,7 +13,7 @@ const slow_motion: F32 = 0.15
 
 pub var bench = opening_lab()
 var demonstration: Demonstrator? = none
-pub var is_tall = is_window_tall()
+pub var shape = window_shape()
 pub var is_slow = false
 
 // A steady view hides the quick swing and the poles' flashing, and leaves the shells standing
@@ -21,17 +21,17 @@ pub var is_slow = false
 pub var is_steady = Window.matches_media("(prefers-reduced-motion: reduce)")
 
 pub live is_demonstrating = @demonstration is not none
-pub live arrangement = if @is_tall { layout.tall } else { layout.wide }
+pub live arrangement = layout_for(@shape)
 
-fn is_window_tall() -> Bool {
+fn window_shape() -> Shape {
   (width, height) = Window.size()
-  width < min(height, 900)
+  Shape.for_window(width, height)
 }
 
 task follow_window {
   loop {
     await Window.wait_for(["resize"])
-    @is_tall = is_window_tall()
+    @shape = window_shape()
   }
 }
 

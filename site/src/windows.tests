@@ -133,6 +133,15 @@ fn kinds_over_labels(tab: BrowserTab) -> List<Kind?> {
     .map(label => kind_of(drawn_at(tab, label.x + label.width / 2, label.y - 0.57 * radius)))
 }
 
+// Between each jar and the next, the pipe's glass is brighter than the wall below it.
+fn check_pipe(tab: BrowserTab) {
+  radius = tab.bounding_box(css(".trap-window")).width / 2.56
+  for label in tab.bounding_boxes(css(".jar"))[1..] {
+    wall = drawn_at(tab, label.x, label.y - 0.55 * radius)
+    expect drawn_at(tab, label.x, label.y - 0.73 * radius).g > wall.g + 8
+  }
+}
+
 fn check_ring_and_wand(tab: BrowserTab) {
   (chart, trap) = (tab.bounding_box(css(".chart")), tab.bounding_box(css(".trap-window")))
   below = tab.bounding_box(css(".beat-tick", text: "90"))
@@ -156,11 +165,14 @@ test "the labels, the ring and the wand line up with the picture, wherever it's 
   start_rainbow(tab)
   (width, height) = each((800, 360), (568, 320), (1280, 400), (920, 1000))
   turn(tab, width, height)
-  tab.scroll_by(css(".trap-window"), 0, 60)
+
+  // Any farther would hide some of the chart, and a test's finger would then scroll back to it.
+  tab.scroll_by(css(".trap-window"), 0, 35)
   wait(500ms)
-  expect scrolled(tab) == (if width > height { 60 } else { 0 })
   check_ring_and_wand(tab)
+  expect scrolled(tab) == (if width > height { 35 } else { 0 })
   expect kinds_over_labels(tab) == Mixture.rainbow.kinds().map(kind => some(kind))
+  check_pipe(tab)
 }
 
 test "a finger scrolls a short window, except on the chart, where it moves the ring" {

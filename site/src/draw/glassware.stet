@@ -15,7 +15,9 @@ const pipe_radius: F32 = 0.04
 // `gleam` is the seconds for which a jar has held all of its kind and nothing else.
 data Jar { base: Vec2, pipe_y: F32, color: Rgb, gleam: F32 }
 data Flask { angle: F32 }
-data Pipe { elbow: Vec2, end_x: F32 }
+
+// The pipe's last stretch runs from `left` to `right`, through its elbow and over every jar.
+data Pipe { elbow: Vec2, left: F32, right: F32 }
 
 pub type Glassware { flask: Flask, pipe: Pipe, jars: List<Jar>, shelf: Area }
 
@@ -28,10 +30,10 @@ pub fn Glassware.new(lab: Lab, scenery: Scenery) -> Glassware {
     gleam: seconds_finished(kind, lab),
   })
 
-  farthest = jars.max_by(jar => abs(jar.base.x - elbow.x)) else panic("a mixture has no kinds")
+  (first, last) = (jars[0].base.x, jars[jars.size - 1].base.x)
   Glassware {
     flask: Flask { angle: scenery.flask_angle },
-    pipe: Pipe { elbow, end_x: farthest.base.x },
+    pipe: Pipe { elbow, left: min(first, elbow.x), right: max(last, elbow.x) },
     jars,
     shelf: Area { ..row, top: row.top + row.height, height: 0.03 },
   }
@@ -108,15 +110,14 @@ fn Flask.color_at(self, at: Vec2, pixel_size: F32) -> Rgba {
 }
 
 fn Pipe.quad(self) -> Quad {
-  (start, end) = (vec2(chamber_radius, 0), vec2(@end_x, @elbow.y))
-  (least, most) = (start.min(end), @elbow.max(end))
+  (least, most) = (vec2(min(chamber_radius, @left), 0), vec2(@right, @elbow.y))
   Quad.rectangle((least + most) / 2, most - least + 0.25, 0)
 }
 
 fn Pipe.color_at(self, at: Vec2, pixel_size: F32) -> Rgba {
   outlet = distance_to_line(at, vec2(chamber_radius + 0.05, 0), vec2(@elbow.x, 0))
   drop = distance_to_line(at, vec2(@elbow.x, 0), @elbow)
-  run = distance_to_line(at, @elbow, vec2(@end_x, @elbow.y))
+  run = distance_to_line(at, vec2(@left, @elbow.y), vec2(@right, @elbow.y))
   collar =
     sleeve(vec2(at.y, at.x - chamber_radius - 0.05), vec2(0.065, 0.068), brass * 0.7, pixel_size)
   over(collar, glass(min(outlet, min(drop, run)) - pipe_radius, pixel_size) * 0.6)

@@ -5,7 +5,7 @@ import ../session
 pub view Stage(children: view()) {
   stage = session.arrangement.stage
 
-  <div class="stage" class.tall={session.is_tall} style.aspect-ratio="{stage.width / stage.height}">
+  <div class="stage {session.shape.name}" style.aspect-ratio="{stage.width / stage.height}">
     children()
   </div>
 }
