@@ -163,7 +163,7 @@ test "the labels, the ring and the wand line up with the picture, wherever it's 
   set_time_limit(240s)
   tab = open_bench(has_touch_screen: true)
   start_rainbow(tab)
-  (width, height) = each((800, 360), (568, 320), (1280, 400), (920, 1000))
+  (width, height) = each((800, 360), (568, 320), (1280, 400), (920, 1000), (600, 1700))
   turn(tab, width, height)
 
   // Any farther would hide some of the chart, and a test's finger would then scroll back to it.
