@@ -20,7 +20,7 @@ test "a finger can pick Fill on a phone that's held sideways" {
 
 // These include the ticket's phones, and both sides of each size at which the bench is rearranged.
 const widths = [568, 640, 800, 844, 899, 900, 959, 960, 1280, 1920]
-const heights = [320, 360, 390, 400, 599, 600, 800, 1200]
+const heights = [320, 360, 390, 400, 599, 600, 800, 1200, 2000]
 
 const around_chart = "h1, .trap-window, .placed button, .advice, .jar p, .accounts :is(th, td)"
 
@@ -81,6 +81,10 @@ test "in any window of at least 568 by 320, five jars and all the rest have room
       check_apart(tab, "{around_chart}, .chart")
       check_apart(tab, "{around_chart}, .chart > *")
       expect not tab.overflows_horizontally(css("html, .legend, {around_chart}"))
+
+      // The picture is as large as the canvas allows, so the labels only line up if their stage is.
+      (stage, canvas) = (tab.bounding_box(css(".stage")), tab.bounding_box(css("canvas")))
+      expect min(canvas.width - stage.width, canvas.height - stage.height).abs() < 0.5
 
       (trap, chart) = (tab.bounding_box(css(".trap-window")), tab.bounding_box(css(".chart")))
       span = max(trap.y + trap.height, chart.y + chart.height) - min(trap.y, chart.y)
