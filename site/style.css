@@ -87,7 +87,8 @@ dialog, .floating-panel { border: 1px solid #39425f; background: #141a30; }
 .short .chart .legend { right: 0; bottom: 0.2em; width: 9.4em; font-size: 0.86em; line-height: 1.05; }
 .short .chart .legend .kind-name { width: 3.6em; }
 
-.stage.tall { width: min(100%, 34rem); }
+/* The picture grows to fill a very tall window, so the stage has to as well. */
+.stage.tall { width: min(100%, max(34rem, 100dvh * 3.25 / 8.9)); }
 .tall .placed { font-size: 3.05cqw; }
 .tall h1 { font-size: 2.6em; }
 .tall .placed button { height: 2.5em; }
