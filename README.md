@@ -7,23 +7,16 @@ An ion trap in the browser, drawn by WebGPU. Four poles squeeze charged specks o
 - **Press on the trap** to stir it with a charged wand. With a keyboard, Tab to the chart or the trap and use the arrow keys.
 - **Show me** sorts one mixture after another while you watch. **Slow** shows each squeeze. **Steady** draws each speck at the middle of its swing and stops the flashing, and starts on if your device asks for less motion. There's sound too, and **?** lists the keys.
 
-Nothing is saved. So while an unfinished mixture has specks in a jar, the page asks before it starts another, and has the browser ask before you leave.
+The bench isn't saved. So while an unfinished mixture has specks in a jar, the page asks before it starts another, and has the browser ask before you leave. A phone that discards the tab loses the sorting without asking.
 
 To run it:
 
     stet run                 # serves it at http://127.0.0.1:8080
     stet prove && stet test --scripts
 
-## Questions for the owner
-
-- **Should the chart show where a crowd parts from it?** It's drawn for a lone speck. Near an edge a crowd can spill, or shelter a kind that "swings out", and the help and the advice say so. The chart could shade those margins.
-- **Should a jar's label wait for its specks?** It counts them as soon as they're sent, so for a second or so a jar that looks empty reads "90/90". Waiting would need a column in the table for the pipe, which the spec doesn't have.
-- **Should the bench be saved?** It isn't, so a phone that discards the tab loses the sorting without asking.
-- **Should the page scroll on a phone that's held sideways?** It shows the whole bench at once, which makes its text about 6 pixels high.
-
 ## Its rules
 
-**Mass and charge in the trap, on the poles and in the jars always equal what was poured.** A speck that's being carried counts as being where it's going, so the table and a jar's label change a few seconds before the picture does.
+**Mass and charge in the trap, on the poles and in the jars always equal what was poured.** A speck that's being carried counts as being where it's going, so the table and a jar's label count specks as soon as they're sent, a few seconds before the picture shows them there.
 
 - Proved, after any moves, at any rhythm and with the wand anywhere: each speck that has left the flask is aloft, carried or resting just once, and the ledger has its kind and place. The figures for the trap, the poles and the jars are the sums over those specks, and they add up to what's gone from the flask, for both mass and charge.
 - Proved of the moves: filling, shaking or tipping back moves all of one place's specks and no others. It does nothing if that place is empty, or has specks still on their way to it. Time alone never takes a speck into a jar, out of one or off a pole, and the motion gives up a speck just when it touches a pole.
@@ -40,13 +33,13 @@ To run it:
 - Proved: a kind counts as sorted exactly when its jar has all of that kind that the mixture had, and nothing else. A mixture counts as finished exactly when every speck is at rest in its own jar, and each jar then has its full count and reads 100%.
 - Only tested: that each mixture can be finished, and that the glow, the rosette and the advice follow.
 
-**The chart predicts stability from each kind's charge and mass.** It uses Mathieu's equation. It's proved that the specks' motion never calls the two formulas that make the prediction, and the rest is only tested.
+**The chart predicts stability from each kind's charge and mass.** It uses Mathieu's equation, and leaves out that equation's further regions of stability. It's proved that the specks' motion never calls the two formulas that make the prediction, and the rest is only tested.
 
 - The forecast and the motion share one formula for the poles' force, so each is compared with a separate model of Newton's law. The forecast's edges are within 1% of the model's beat, for each kind at 11 strengths. Paths agree within 2% of the widest swing over three beats, for a lone speck and for five together, with the wand and without. With no drag, the edges also match published values at five points.
-- On a grid over the whole chart, a lone speck of each kind stays aloft just where the forecast says, leaving out a thin strip along each edge. One that has cooled for a minute still leaves soon. But the forecast leaves out the equation's further regions of stability, so a cold speck can stay in a sliver under 1% of the beat wide, as Jade does at 72.5 beats and 1500 volts.
+- On a grid over the whole chart, a lone speck of each kind stays aloft just where the forecast says, leaving out a thin strip along each edge. One that has cooled for a minute still leaves soon. But a cold speck can stay in one of those further regions, in a sliver under 1% of the beat wide, as Jade does at 72.5 beats and 1500 volts.
 - Along eight rows of the wide layout's picture, each kind's edges are within 2 pixels of the forecast's, and its stripes are bold where it's "held" and faint where it's "loosely held". Along one, the legend changes at the edges that are drawn. A press in line with a number on an axis sets that number within 1%, on a phone too.
 
-**The forecast is for a lone speck, and a crowd follows it only away from the edges.** This is only tested. The tests have no wand. Those of the first two rules start with a whole mixture at its first rhythm, and count the specks 40 seconds after the change.
+**The forecast is for a lone speck, and a crowd follows it only away from the edges.** The chart is drawn for a lone speck too, with no shaded margins for crowds. How a crowd behaves is only tested. The tests have no wand. Those of the first two rules start with a whole mixture at its first rhythm, and count the specks 40 seconds after the change.
 
 - A kind keeps every speck if it would still be "held" at beats 10% slower and 10% faster, whether you jump there, drag there over 3 seconds, or shake it in from the poles.
 - A kind loses every speck if no beat within 15% would hold it even loosely, whether you jump, drag or shake.
