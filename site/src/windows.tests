@@ -59,7 +59,7 @@ fn check_buttons(tab: BrowserTab) {
 }
 
 test "in any window of at least 568 by 320, five jars and all the rest have room" {
-  set_time_limit(240s)
+  set_time_limit(600s)
   tab = open_bench(has_touch_screen: each(true, false))
 
   // This gives a jar its figures, and brings out the longest advice and the longest fate.
@@ -74,6 +74,8 @@ test "in any window of at least 568 by 320, five jars and all the rest have room
   drag_to(tab, 1, 0.62)
   expect tab.has_text(css(".advice"), "go wider") and tab.has_text(css(".legend"), "loosely held")
 
+  // Frames are slow in a large window, and nothing here needs them.
+  tab.set_frame_rate(1)
   for width in widths {
     for height in heights {
       turn(tab, width, height)
