@@ -39,27 +39,28 @@ To run it:
 - On a grid over the whole chart, a lone speck of each kind stays aloft just where the forecast says, leaving out a thin strip along each edge. One that has cooled for a minute still leaves soon. But a cold speck can stay in one of those further regions, in a sliver under 1% of the beat wide, as Jade does at 72.5 beats and 1500 volts.
 - Along eight rows of the wide layout's picture, each kind's edges are within 2 pixels of the forecast's, and its stripes are bold where it's "held" and faint where it's "loosely held". Along one, the legend changes at the edges that are drawn. A press in line with a number on an axis sets that number within 1%, on a phone too.
 
-**The forecast is for a lone speck, and a crowd follows it only away from the edges.** The chart is drawn for a lone speck too, with no shaded margins for crowds. How a crowd behaves is only tested. The tests have no wand. Those of the first two rules start with a whole mixture at its first rhythm, and count the specks 40 seconds after the change.
+**The forecast is for a lone speck, and a crowd follows it only away from the edges.** The chart is drawn for a lone speck too, with no shaded margins for crowds. How a crowd behaves is only tested. The tests have no wand. Those of the first two rules below start with a whole mixture at its first rhythm, and count the specks 40 seconds after the change.
 
 - A kind keeps every speck if it would still be "held" at beats 10% slower and 10% faster, whether you jump there, drag there over 3 seconds, or shake it in from the poles.
 - A kind loses every speck if no beat within 15% would hold it even loosely, whether you jump, drag or shake.
 - Those two are tried at just those distances, for each kind of each mixture, at three or four strengths. The first is also tried on generated runs of jumps and quick drags that stay that far inside. Nothing is promised in between, and each of the following is tested too.
-- At that very margin and under about 400 volts, a crowd now and then spills a few specks, whether or not you wait before a shake. Between 300 and 1500 volts, about one shake in a thousand did.
 - Even a drag spills a crowd where the hold is loose, which the chart shows by fading its stripes, or very near where it swings out.
 - A held kind can shelter the whole of another. In "Three gems" at 159 beats and 954 volts, Jade "swings out", and all 90 stay aloft.
+
+The first rule has a limit, which was measured and has no test. At that very margin and under about 400 volts, a crowd now and then spills a few specks, however long you wait before a shake. From 300 volts up, about one shake in a thousand did, and just under 300, a few in a hundred.
 
 **There's no need to wait between a click and a shake.** A kind that's held with 10% of the beat to spare keeps every speck that's shaken in or tipped back straight after a click, in "Slow" too. This is only tested, on generated clicks at that margin, from 300 volts up.
 
 - The press is taken at once, and the table changes. If the poles are still following the ring, the specks set off slowly and twice as far apart, and the first arrives as the poles get there. Moving the ring again doesn't add beats to that wait.
 - A shake lasts through the wait. A speck that hits a pole meanwhile is shaken in with the rest, and counts as being in the trap all along.
 
-It's also tested that a held mixture of two kinds cools into shells. The page's tests look in the picture for the specks, poles, chart and glassware. Nothing is proved of the forces or the drawing. The questions before sorting is lost, and the keyboard and touch, are only tested. The choice of notes is tested, but no test hears them.
-
 **Everything can be read, reached and pressed in any window of at least 568 by 320.** No text is under 9 pixels, no button is under 24 by 24, and nothing overlaps or is cut off. The page may scroll down, but never sideways.
 
 - An upright window under 900 pixels wide has the bench in a column. Any other that's under 960 wide or 600 high, such as a sideways phone's, has the trap beside the chart, and scrolls down to the jars. Wherever the window is wider than it's high, the poles and the whole chart can be in view together.
 - A finger scrolls the page, except on the chart, where it moves the ring. Turning the phone loses nothing.
 - This is only tested, in Chromium. The sizes and the room are measured with five jars, in at least 80 windows. That the labels, the ring and the wand line up with the picture is tried in a few, and after a scroll.
+
+It's also tested that a held mixture of two kinds cools into shells. The page's tests look in the picture for the specks, poles, chart and glassware. Nothing is proved of the forces or the drawing. The questions before sorting is lost, and the keyboard and touch, are only tested. The choice of notes is tested, but no test hears them.
 
 ## Liberties
 
