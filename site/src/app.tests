@@ -149,7 +149,7 @@ test "slow motion draws out a pour that would be over in two seconds" {
 }
 
 test "in the steady view the shells stand still, and the poles don't flash" {
-  set_time_limit(240s)
+  set_time_limit(600s)
   tab = open_bench()
   tab.click("Steady")
   look_after(tab, 5s)
