@@ -1,9 +1,11 @@
 # Dancing Between the Poles
 
-An ion trap in the browser, drawn by WebGPU. Four poles squeeze charged specks one way and then the other, faster than they can escape. Specks of the wrong weight for their charge go wider until they hit a pole, and the rest cool into shells. The task is to get each kind into its own jar, through five mixtures.
+An ion trap in the browser, drawn by WebGPU. Four poles squeeze charged specks one way and then the other, faster than they can escape. Specks of the wrong weight for their charge go wider until they hit a pole, and the rest cool into shells. The task is to get each kind into its own jar, through five mixtures and any number of unknowns.
 
 - **Pour** a mixture in, and **drag across the chart** to set the beat and the strength. Each color covers the rhythms that hold that kind.
 - When one kind is left, **fill** its jar. Then choose another rhythm, and **shake the poles** to bring the rest back. A jar with strays in it can be **tipped back**.
+- **Scan** to find out what's in the trap. The beat slows until every speck has hit a pole, and each adds its mass per charge to a spectrum.
+- **An unknown**, at the end of the menu, is a sample of gray specks. Scan it, work out its kinds from the jars' labels, and sort it.
 - **Press on the trap** to stir it with a charged wand. With a keyboard, Tab to the chart or the trap and use the arrow keys.
 - **Show me** sorts one mixture after another while you watch. **Slow** shows each squeeze. **Steady** draws each speck at the middle of its swing and stops the flashing, and starts on if your device asks for less motion. There's sound too, and **?** lists the keys.
 
@@ -53,6 +55,19 @@ The first rule has a limit, which was measured and has no test. At that very mar
 
 - The press is taken at once, and the table changes. If the poles are still following the ring, the specks set off slowly and twice as far apart, and the first arrives as the poles get there. Moving the ring again doesn't add beats to that wait.
 - A shake lasts through the wait. A speck that hits a pole meanwhile is shaken in with the rest, and counts as being in the trap all along.
+
+**A scan's spectrum comes from actual hits.** Scan takes the ring to 335 beats and 1400 volts, lets the poles get there, and then slows the beat until the trap is empty. That takes 75 seconds at most, or longer in "Slow". It's off while the trap is empty, or specks are on their way to it.
+
+- Each speck that hits a pole during the sweep adds one reading, which is worked out from the poles' rhythm and never from the speck's kind. Each of the marks 12, 17, 24, 34 and 48 counts the readings that are nearest to it by ratio.
+- If the cloud had been held for five seconds, and the wand isn't used, a whole scan counts each kind exactly. What the wand knocks out counts where it's read.
+- Scan again, moving the ring, pouring, shaking, filling, tipping back or Show me stops it, and that move still happens. The spectrum then says "stopped early", and stays until the next scan or mixture.
+
+**An unfinished unknown gives away its kinds only by how its specks move, the spectrum, the table and what's in the jars.** Each has two to four of the five kinds, with 10 to 60 specks of each. All five jars are on the shelf, and no speck goes to a jar that isn't.
+
+- Its specks have one gray, one size and one note, except while they rest in a jar.
+- A jar's label gives how many specks it has and its purity. Until she finishes, no jar glows, no region fades and no Fill button lights up.
+- The advice never depends on which kinds are in the flask, in the trap or on the poles.
+- It's finished when every speck rests in its own jar. The page then names its kinds and counts, and offers another. Show me is off for an unknown, and never starts one.
 
 **Everything can be read, reached and pressed in any window of at least 568 by 320.** No text is under 9 pixels, no button is under 24 by 24, and nothing overlaps or is cut off. The page may scroll down, but never sideways.
 
