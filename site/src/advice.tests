@@ -10,13 +10,13 @@ test "the advice follows a student through a mixture, and through a mistake" {
     expect advise(bench) == :narrow
   }
 
-  bench.rhythm = Rhythm.tuned(140, 300)
+  bench.tune(Rhythm.tuned(140, 300))
   expect advise(bench) == :watch
   run(edit bench, 15)
   expect advise(bench) == :fill(:amber)
   bench.fill_jar(:amber)
   expect advise(bench) == :retune
-  bench.rhythm = Rhythm.tuned(130, 540)
+  bench.tune(Rhythm.tuned(130, 540))
   expect advise(bench) == :shake
   bench.shake_poles()
   run(edit bench, 4)

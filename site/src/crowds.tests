@@ -16,14 +16,14 @@ fn brought_to(rhythm: Rhythm, take bench: Lab, approach: Approach) -> Lab {
     :jump => {}
     :drag => drag(edit bench, rhythm, 60)
     :shake => {
-      bench.rhythm = Rhythm(0, 1)
+      bench.tune(Rhythm(0, 1))
       run(edit bench, 10)
       expect bench.trap.specks.is_empty()
       bench.shake_poles()
     }
   }
 
-  bench.rhythm = rhythm
+  bench.tune(rhythm)
   bench
 }
 
@@ -32,7 +32,7 @@ fn drag(edit bench: Lab, to: Rhythm, frames: Size) {
   from = bench.rhythm
   for frame in 1..=frames {
     part = F32(frame) / F32(frames)
-    bench.rhythm = Rhythm(mix(from.pace, to.pace, part), mix(from.strength, to.strength, part))
+    bench.tune(Rhythm(mix(from.pace, to.pace, part), mix(from.strength, to.strength, part)))
     bench.step(0.05)
   }
 }
@@ -54,7 +54,7 @@ fn band(volts: F32, passes: fn(Rhythm) -> Bool) -> (F32, F32)? {
 }
 
 // The beats at which a kind would still be held if they were 10% slower or faster.
-fn safe_band(kind: Kind, volts: F32) -> (F32, F32) {
+pub fn safe_band(kind: Kind, volts: F32) -> (F32, F32) {
   (slowest, fastest) = band(volts, rhythm => fate(kind, rhythm) == :held) else panic("never held")
   expect slowest / 0.9 < fastest / 1.1
   (slowest / 0.9, fastest / 1.1)
@@ -137,7 +137,7 @@ test "a shake straight after a click keeps all of the Orchid" {
 
   var bench = brought_to(first, poured(mixture), :jump)
   run(edit bench, 12)
-  bench.rhythm = Rhythm.tuned(72, 300)
+  bench.tune(Rhythm.tuned(72, 300))
   for _ in 0..frames { bench.step(0.05) }
   bench.shake_poles()
   expect bench.ledger.count(:poles) == 0
@@ -152,7 +152,7 @@ test "a shake straight after a click also saves the specks that were still spill
   var bench = brought_to(Rhythm.tuned(330, 920), poured(:same_weight), :jump)
   run(edit bench, 12)
   expect 0 < bench.ledger.count_of(:cobalt, :poles) < 140
-  bench.rhythm = Rhythm.tuned(82, 313)
+  bench.tune(Rhythm.tuned(82, 313))
   bench.shake_poles()
   expect survivors(bench, :cobalt) == 140
 }
@@ -174,7 +174,7 @@ data Click { is_fast: Bool, up: u8, frames: u8, is_slow_motion: Bool }
 fn Click.make(self, edit bench: Lab, kind: Kind) {
   volts = mix(300, 1500, (F32(@up) / 255).powi(4))
   (slowest, fastest) = safe_band(kind, volts)
-  bench.rhythm = Rhythm.tuned(if @is_fast { fastest } else { slowest }, volts)
+  bench.tune(Rhythm.tuned(if @is_fast { fastest } else { slowest }, volts))
   for _ in 0..@frames % 20 {
     bench.step(if @is_slow_motion { 0.0075 } else { 0.05 })
   }
@@ -217,7 +217,7 @@ test "wherever the ring was, a jar that's tipped back soon after a click loses n
   run(edit bench, 1)
   bench.fill_jar(kind)
   (bottled, wanted) = (bench.ledger.count(:jar(kind)), bench.ledger.count_of(kind, :jar(kind)))
-  bench.rhythm = perch.rhythm(mixture)
+  bench.tune(perch.rhythm(mixture))
   bench.set_pouring(true)
   run(edit bench, 6)
 

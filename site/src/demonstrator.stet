@@ -41,7 +41,7 @@ pub fn Demonstrator.step(edit self, edit lab: Lab, seconds: F32) {
 
 fn Demonstrator.follow(edit self, plan: Plan, edit lab: Lab, seconds: F32) {
   if lab.rhythm != plan.rhythm {
-    lab.rhythm = glide(lab.rhythm, plan.rhythm, glide_speed * seconds)
+    lab.tune(glide(lab.rhythm, plan.rhythm, glide_speed * seconds))
     if lab.rhythm == plan.rhythm { @pause = 1 }
   } else if not plan.has_shaken and lab.kinds_in(:poles).has(plan.kind) {
     lab.shake_poles()

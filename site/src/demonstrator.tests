@@ -24,7 +24,7 @@ test "every mixture can be sorted to the last speck" {
 
 test "a muddle can be sorted too" {
   var bench = poured(:rainbow)
-  bench.rhythm = Rhythm(0.6, 0.6)
+  bench.tune(Rhythm(0.6, 0.6))
   lab.run(edit bench, 2)
   bench.fill_jar(:amber)
   expect bench.impure_jar() == :amber and bench.ledger.count(:poles) > 0

@@ -8,6 +8,7 @@ import ./ledger { Entry, Ledger, Place }
 import ./mixtures { Mixture }
 import ./poles
 import ./rhythm { Rhythm }
+import ./scan { Scan }
 import ./spots { Journey, Resting, Spot }
 import ./trap { Speck, Trap, ticks_per_beat }
 
@@ -29,13 +30,14 @@ const spacing: F32 = 0.01
 // Specks are let go this near the trap's center, where the field is too weak to fling them.
 const release_radius: F32 = 0.14
 
-// `rhythm` is the one that the student has set, and `felt_rhythm` the one that the poles have
-// reached. Specks that were shaken or tipped back before then have `beats_to_wait` until they may
-// arrive. `tilt` goes from 0 for an upright flask to 1 for one that pours. The two debts are the
-// parts of a speck and of a tick that earlier steps left over.
+// `rhythm` is the one that the student or a scan has set, and `felt_rhythm` the one that the poles
+// have reached. Specks that were shaken or tipped back before then have `beats_to_wait` until they
+// may arrive. `tilt` goes from 0 for an upright flask to 1 for one that pours. The two debts are
+// the parts of a speck and of a tick that earlier steps left over. `scan` is the latest one, which
+// may be over.
 pub type Lab {
   pub readonly mixture: Mixture,
-  pub rhythm: Rhythm,
+  pub readonly rhythm: Rhythm,
   pub readonly felt_rhythm: Rhythm,
   beats_to_wait: F32 = 0,
   pub wand: Vec2? = none,
@@ -48,6 +50,7 @@ pub type Lab {
   pub readonly tilt: F32 = 0,
   pour_debt: F32 = 0,
   pub readonly tick_debt: F32 = 0,
+  pub readonly scan: Scan? = none,
 }
   // Whatever the ledger hasn't got of the mixture is still in the flask.
   claim every kind: Kind {
@@ -66,6 +69,12 @@ pub type Lab {
   claim every speck in @journeys { @ledger.records(speck.id, speck.kind, speck.to.place()) }
   claim every speck in @resting { @ledger.records(speck.id, speck.kind, speck.spot.place()) }
   claim every speck in @resting { speck.spot is :pole(_) | :jar(_, _) }
+  claim every speck in @journeys { not speck.is_homeward() or speck.to is :trap(_) }
+
+  // Nothing joins the cloud during a scan.
+  claim if @scan is some(latest) and latest.is_running() {
+    not @is_pouring and every speck in @journeys { speck.to is not :trap(_) }
+  }
 
 // How many of these specks have this id.
 spec fn copies(id: Int, aloft: [Speck], carried: [Journey], resting: [Resting]) -> Int {
@@ -142,8 +151,19 @@ spec fn Lab.has_stray(self, jar: Kind) -> Bool {
 
 // ## What the student does
 
+pub fn Lab.tune(edit self, rhythm: Rhythm) {
+  claim identical(@rhythm, rhythm) and @has_stopped_scan(old self)
+
+  @stop_scan()
+  @rhythm = rhythm
+}
+
 pub fn Lab.set_pouring(edit self, is_pouring: Bool) {
-  @is_pouring = is_pouring and not @flask.is_empty()
+  claim if @is_pouring { @has_stopped_scan(old self) } else { identical(@scan, old @scan) }
+
+  starts = is_pouring and not @flask.is_empty()
+  if starts { @stop_scan() }
+  @is_pouring = starts
 }
 
 pub fn Lab.is_busy(self) -> Bool { @is_pouring or not @journeys.is_empty() }
@@ -160,7 +180,7 @@ pub fn Lab.can_empty(self, place: Place) -> Bool {
 // Whether all that was in one place has gone to another. If it couldn't yet, nothing has changed.
 spec fn Lab.has_emptied(self, earlier: Lab, from: Place, to: Place) -> Bool {
   if earlier.can_empty(from) {
-    @ledger.has_moved(earlier.ledger, from, to)
+    @ledger.has_moved(earlier.ledger, from, to) and @has_stopped_scan(earlier)
   } else {
     identical(self, earlier)
   }
@@ -171,6 +191,7 @@ pub fn Lab.fill_jar(edit self, jar: Kind) {
   claim @has_emptied(old self, :trap, :jar(jar))
 
   if not @can_empty(:trap) { return }
+  @stop_scan()
   first_slot = @ledger.count(:jar(jar))
   @ledger.transfer(:trap, :jar(jar))
 
@@ -203,6 +224,7 @@ fn Lab.return_to_trap(edit self, from: Place) {
   claim @has_emptied(old self, from, :trap)
 
   if not @can_empty(from) { return }
+  @stop_scan()
 
   // The wait is set now, so that a ring that never rests can't keep them out.
   @beats_to_wait = @beats_to_settle()
@@ -251,6 +273,63 @@ fn release_spot(id: Size) -> Spot {
   :trap(direction(random(2 * id) * tau) * (release_radius * random(2 * id + 1).sqrt()))
 }
 
+// ## Scanning
+
+pub fn Lab.is_scanning(self) -> Bool { @scan is some(latest) and latest.is_running() }
+
+pub fn Lab.is_sweeping(self) -> Bool { @scan?.stage is some(:sweeping) }
+
+// Specks that are being poured are on their way, even while the flask is still tipping.
+pub fn Lab.can_scan(self) -> Bool { @can_empty(:trap) and not @is_pouring }
+
+pub fn Lab.start_scan(edit self) {
+  claim if (old self).can_scan() {
+    identical(self, Lab { ..old self, scan: Scan(), rhythm: scan.first_rhythm })
+  } else {
+    identical(self, old self)
+  }
+
+  if not @can_scan() { return }
+  @scan = Scan()
+  @rhythm = scan.first_rhythm
+}
+
+pub fn Lab.stop_scan(edit self) {
+  claim @has_stopped_scan(old self)
+
+  if edit @scan is some(latest) { latest.stop() }
+}
+
+// Whether a scan that was running has stopped early, and the spectrum is otherwise as it was.
+spec fn Lab.has_stopped_scan(self, earlier: Lab) -> Bool {
+  if earlier.is_scanning() {
+    @scan?.stage is some(:stopped_early) and identical(@readings(), earlier.readings())
+  } else {
+    identical(@scan, earlier.scan)
+  }
+}
+
+spec fn Lab.readings(self) -> [F32] {
+  if @scan is some(latest) { latest.readings } else { [] }
+}
+
+// Whether the spectrum has gained one reading of the poles' rhythm for each speck that has stuck to
+// them, if it was sweeping, and otherwise none.
+spec fn Lab.has_read_hits(self, earlier: Lab) -> Bool {
+  hits = @ledger.count(:poles) - earlier.ledger.count(:poles)
+  @readings().size == earlier.readings().size + (if earlier.is_sweeping() { hits } else { 0 })
+    and every i, reading in @readings() {
+      identical(
+        reading,
+        if i < earlier.readings().size {
+          earlier.readings()[i]
+        } else {
+          scan.reading_at(@felt_rhythm)
+        },
+      )
+    }
+}
+
 // ## What time does
 
 // Time only takes specks from the flask to the trap, and from there to the poles.
@@ -273,8 +352,14 @@ pub fn Lab.step(edit self, seconds: F32) {
   claim forecast.Drive.calm never called and forecast.Drive.grip never called
   claim Trap.take_all never called
 
+  // The spectrum comes from actual hits, and a scan runs until the trap is empty.
+  claim @has_read_hits(old self)
+  claim @is_scanning() == ((old self).is_scanning() and not @trap.specks.is_empty())
+  claim if not (old self).is_scanning() { identical(@scan, old @scan) }
+
   for edit speck in @resting { speck.age += seconds }
   beats = seconds * @felt_rhythm.beats_a_minute() / 60
+  if @is_sweeping() { @rhythm = scan.swept(@rhythm, beats) }
   @felt_rhythm = @eased_rhythm(beats)
   @pour(seconds)
   @carry(seconds)
@@ -284,6 +369,9 @@ pub fn Lab.step(edit self, seconds: F32) {
     @tick_debt -= 1
     @tick()
   }
+
+  are_poles_there = @felt_rhythm.distance_to(@rhythm) <= near_enough
+  if edit @scan is some(latest) { latest.advance(@trap.specks.is_empty(), are_poles_there) }
 }
 
 fn Lab.eased_rhythm(self, beats: F32) -> Rhythm {
@@ -402,6 +490,8 @@ fn Lab.tick(edit self) {
     @ledger.strand(speck.id)
     @resting.push(landing(speck))
   }
+
+  if edit @scan is some(latest) { latest.record(lost.size, @felt_rhythm) }
 }
 
 // Specks stick at different depths, so that a crust of them can be seen.

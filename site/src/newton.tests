@@ -154,7 +154,7 @@ test "specks push each other by their charges, and so does the wand" {
 test "the poles beat as often in a minute as the rhythm says, however long the frames are" {
   (beats, frames_a_second) = (each(30, 104, 360), each(10, 60, 144))
   var bench = Lab(:three_gems)
-  bench.rhythm = Rhythm.tuned(F32(beats), 500)
+  bench.tune(Rhythm.tuned(F32(beats), 500))
   for _ in 0..60 * frames_a_second { bench.step(1 / F32(frames_a_second)) }
   expect (bench.trap.ticks - beats * ticks_per_beat).abs() <= 1
 }

@@ -13,7 +13,7 @@ fn pitches_heard(edit bench: Lab) -> List<F64> {
 
 test "specks ring with their own notes as they land, and not while they lie still" {
   var bench = poured(:same_weight)
-  bench.rhythm = Rhythm.tuned(140, 300)
+  bench.tune(Rhythm.tuned(140, 300))
   expect pitches_heard(edit bench) == [440.0]
   expect pitches_heard(edit bench) == []
   bench.fill_jar(:amber)

@@ -89,7 +89,7 @@ pub type Move = tune(Rhythm) | toggle_pouring | shake_poles | fill_jar(Kind) | t
 pub fn make(move: Move) {
   @demonstration = none
   match move {
-    :tune(rhythm) => @bench.rhythm = rhythm
+    :tune(rhythm) => @bench.tune(rhythm)
     :toggle_pouring => @bench.set_pouring(not @bench.is_pouring)
     :shake_poles => @bench.shake_poles()
     :fill_jar(jar) => @bench.fill_jar(jar)
