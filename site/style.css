@@ -34,6 +34,20 @@ h1 span { display: block; margin-top: 0.25em; font-size: 0.46em; letter-spacing:
 .chart .beat-axis { top: 101.5%; right: 0; }
 .chart .volt-axis { top: 0; right: 101.2%; }
 
+.spectrum { position: absolute; inset: 0; }
+.spectrum > *, .spectrum .mark > * { position: absolute; margin: 0; white-space: nowrap; }
+.spectrum .scan-stage { left: 1em; top: 0.7em; }
+.spectrum .mark { top: 0; bottom: 0; }
+.spectrum .mark b { bottom: 69%; translate: -50%; font-size: 1.3em; font-weight: 500; line-height: 1; }
+.spectrum .mark small { top: 101.5%; translate: -50%; color: inherit; }
+.spectrum .count-axis { bottom: 69%; right: 79%; }
+.spectrum .mark-axis { top: 101.5%; right: 79%; }
+
+.placed [role="tablist"] { height: 100%; gap: 0.3em; border: 0; box-shadow: none; overflow: visible; }
+.stage .placed button[role="tab"] { height: 100%; margin: 0; border-radius: 0; color: #9aa5c7; }
+.stage .placed button[role="tab"][aria-selected="true"] { color: #f0cf94; }
+.placed [role="tabpanel"] { height: 100%; margin: 0; padding: 0; }
+
 .placed button { min-height: 0; min-width: 0; height: 2.2em; padding: 0 0.85em; gap: 0.45em; border-radius: 0.5em; font-size: 1em; white-space: nowrap; }
 .placed button:not(.primary, [role]) { border: 1px solid #39425f; background: #1a2038; color: inherit; }
 .placed button:not(.primary, [role], :disabled):hover { background: #2a3354; }
@@ -80,8 +94,9 @@ dialog, .floating-panel { border: 1px solid #39425f; background: #141a30; }
 .short .placed button { height: 2.4em; }
 .short .placed button.icon { width: 2.4em; }
 .short .advice { margin-top: 0.4em; font-size: 1.05em; line-height: 1.2; }
-.short .toolbar { gap: 0.3em; }
+.short .toolbar, .short .moves { gap: 0.3em; }
 .short .toolbar > button:not(.icon) { padding: 0 0.55em; }
+.short .moves.finished > button { padding: 0 0.4em; }
 .short .buttons > button:not(.icon, .mixture) svg { display: none; }
 .short .jar .buttons { gap: 1em; }
 .short .chart .legend { right: 0; bottom: 0.2em; width: 9.4em; font-size: 0.86em; line-height: 1.05; }
@@ -94,7 +109,7 @@ dialog, .floating-panel { border: 1px solid #39425f; background: #141a30; }
 .tall .placed button { height: 2.5em; }
 .tall .advice { margin-top: 0.4em; font-size: 1.1em; line-height: 1.2; }
 .tall .buttons { gap: 0.3em; }
-.tall .toolbar > button:not(.icon, .mixture) svg, .tall .volt-axis span, .tall .jar span + span::before { display: none; }
+.tall .toolbar > button:not(.icon, .mixture) svg, .tall .moves.finished svg, .tall .volt-axis span, .tall .jar span + span::before { display: none; }
 .tall .toolbar > button:not(.icon), .tall .jar button:not(.icon) { padding: 0 0.6em; }
 .tall .jar { line-height: 1.2; }
 .tall .jar span { display: block; }

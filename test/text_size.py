@@ -93,7 +93,7 @@ class QuietFiles(http.server.SimpleHTTPRequestHandler):
 
 def find_small_text(browser):
     browser.run("click('.mixture').then(() => click('[role=menuitemradio]:last-of-type'))")
-    for opener in [".mixture", "[aria-label=Help]"]:
+    for opener in [".mixture", "[role=tab]:last-of-type", "[aria-label=Help]"]:
         browser.run(f"click('{opener}')")
         for width, height in itertools.product(WIDTHS, HEIGHTS):
             browser.resize(width, height)

@@ -12,10 +12,12 @@ pub type Advice =
   | shake
   | tip_back(Kind)
   | wait
+  | read_spectrum
   | finished
 
 pub fn advise(lab: Lab) -> Advice {
   if lab.is_finished() { return :finished }
+  if lab.is_scanning() { return :read_spectrum }
 
   // During a pour, every kind is about to be in the trap.
   trapped = if lab.is_pouring { lab.mixture.kinds() } else { lab.kinds_in(:trap) }
@@ -42,6 +44,8 @@ pub fn Advice.sentence(self) -> Text {
     :shake => "Shake the poles, and this rhythm will catch some of what falls."
     :tip_back(jar) => "The {jar.label} jar has strays in it. Tip it back, and sort it again."
     :wait => "Down the pipe they go."
+    :read_spectrum =>
+      "As the beat slows, each speck that hits a pole adds its mass ÷ charge to the spectrum."
     :finished => "Every kind is in its own jar, and not a speck was lost."
   }
 }

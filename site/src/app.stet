@@ -6,8 +6,8 @@ import widgets/dialog
 import widgets/tooltips
 import ./draw/scene
 import ./panels/accounts { Accounts }
+import ./panels/board { Board }
 import ./panels/controls { JarLabels, TrapActions }
-import ./panels/chart_labels { Chart }
 import ./panels/help { Help }
 import ./panels/stage { Placed, Stage }
 import ./panels/toolbar { Toolbar }
@@ -44,7 +44,7 @@ task play {
     last_frame = now
     sound.follow(session.bench)
     graphics.resize_to_display(canvas)
-    scene.draw(canvas, session.bench, session.arrangement, session.is_steady)
+    scene.draw(canvas, session.bench, session.arrangement, session.sheet, session.is_steady)
   }
 }
 
@@ -73,7 +73,7 @@ view Panels() {
       <h1>"Dancing " <span>"between the poles"</span></h1>
     </Placed>
     <Placed area={session.arrangement.toolbar}><Toolbar/></Placed>
-    <Placed area={session.arrangement.chart}><Chart/></Placed>
+    <Board/>
     <Placed area={session.arrangement.actions}><TrapActions/></Placed>
     <Placed area={session.arrangement.jar_labels}><JarLabels/></Placed>
     <Placed area={session.arrangement.accounts}><Accounts/></Placed>

@@ -309,7 +309,7 @@ spec fn Lab.has_stopped_scan(self, earlier: Lab) -> Bool {
   }
 }
 
-spec fn Lab.readings(self) -> [F32] {
+pub fn Lab.readings(self) -> [F32] {
   if @scan is some(latest) { latest.readings } else { [] }
 }
 

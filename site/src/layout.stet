@@ -19,12 +19,19 @@ pub data Layout {
   stage: Area,
   title: Area,
   toolbar: Area,
+  tabs: Area,
   chart: Area,
   elbow: Vec2,
   jars: Area,
   jar_labels: Area,
   accounts: Area,
   actions: Area,
+}
+
+// What can be shown in the chart's area.
+pub table Sheet | title: Str {
+  chart         | "Chart"
+  spectrum      | "Spectrum"
 }
 
 // The style sheet has a class for each of these.
@@ -45,7 +52,8 @@ pub table layout_for(shape: Shape) -> Layout {
 const wide = Layout {
   stage: area(-1.65, -2.05, 6.4, 4),
   title: area(-1.55, -1.96, 1.3, 0.5),
-  toolbar: area(1.86, -1.92, 2.76, 0.18),
+  toolbar: area(1.86, -2.01, 2.76, 0.18),
+  tabs: area(1.86, -1.83, 2.76, 0.165),
   chart: area(1.86, -1.66, 2.76, 1.62),
   elbow: vec2(1.56, 0.3),
   jars: area(1.62, 0.41, 3, 0.52),
@@ -60,12 +68,13 @@ const short = Layout {
   stage: area(-1.6, -2.05, 6.4, 5.95),
   title: area(-1.5, -1.98, 1.2, 0.5),
   toolbar: area(0.86, -1.99, 3.86, 0.3),
-  chart: area(2, -1.59, 2.72, 2.05),
+  tabs: area(2, -1.67, 2.72, 0.28),
+  chart: area(2, -1.38, 2.72, 1.84),
   elbow: vec2(1.6, 1.62),
   jars: area(-1.48, 1.73, 6.16, 0.52),
   jar_labels: area(-1.48, 2.32, 6.16, 0.85),
   accounts: area(-0.6, 3.26, 4.4, 0.52),
-  actions: area(1.72, 0.72, 3, 0.82),
+  actions: area(1.68, 0.72, 3.08, 0.82),
 }
 
 // For a phone that's held upright, where the page scrolls.
@@ -73,12 +82,13 @@ const tall = Layout {
   stage: area(-1.58, -2.42, 3.25, 8.9),
   title: area(-1.48, -1.98, 1.3, 0.5),
   toolbar: area(-1.5, -2.35, 3.09, 0.27),
-  chart: area(-1.22, 2.25, 2.62, 1.7),
+  tabs: area(-1.22, 2.16, 2.62, 0.25),
+  chart: area(-1.22, 2.42, 2.62, 1.6),
   elbow: vec2(1.54, 4.28),
   jars: area(-1.52, 4.39, 3.05, 0.52),
   jar_labels: area(-1.52, 4.99, 3.05, 0.9),
   accounts: area(-1.48, 5.96, 3.05, 0.45),
-  actions: area(-1.5, 1.46, 2.96, 0.75),
+  actions: area(-1.5, 1.46, 2.96, 0.7),
 }
 
 // The middle of the bottom of a jar, which is one of `kinds` in a row.

@@ -5,7 +5,7 @@ import widgets/dialog
 import ./demonstrator { Demonstrator }
 import ./kinds { Kind }
 import ./lab { Lab }
-import ./layout { Shape, layout_for }
+import ./layout { Shape, Sheet, layout_for }
 import ./mixtures { Mixture }
 import ./rhythm { Rhythm }
 
@@ -14,6 +14,7 @@ const slow_motion: F32 = 0.15
 pub var bench = opening_lab()
 var demonstration: Demonstrator? = none
 pub var shape = window_shape()
+pub var sheet = Sheet.chart
 pub var is_slow = false
 
 // A steady view hides the quick swing and the poles' flashing, and leaves the shells standing
@@ -55,7 +56,11 @@ pub fn toggle_slow() { @is_slow = not @is_slow }
 
 pub fn toggle_steady() { @is_steady = not @is_steady }
 
+pub fn show(chosen: Sheet) { @sheet = chosen }
+
 pub fn toggle_demonstration() {
+  // The demonstrator works on the chart, but a scan that it cuts short should be seen to stop.
+  if @bench.is_scanning() { @bench.stop_scan() } else if not @is_demonstrating { show(:chart) }
   @demonstration = if @is_demonstrating { none } else { Demonstrator() }
 }
 
@@ -75,6 +80,7 @@ pub action start(mixture: Mixture) {
 
   @demonstration = none
   @bench = Lab(mixture)
+  show(:chart)
 }
 
 task ask_before_leaving {
@@ -83,7 +89,13 @@ task ask_before_leaving {
   await router.ask_before_leaving("Leave, and lose what you've sorted so far?")
 }
 
-pub type Move = tune(Rhythm) | toggle_pouring | shake_poles | fill_jar(Kind) | tip_back(Kind)
+pub type Move =
+  | tune(Rhythm)
+  | toggle_pouring
+  | toggle_scan
+  | shake_poles
+  | fill_jar(Kind)
+  | tip_back(Kind)
 
 // Any move of the student's takes the controls back from the demonstrator.
 pub fn make(move: Move) {
@@ -91,8 +103,14 @@ pub fn make(move: Move) {
   match move {
     :tune(rhythm) => @bench.tune(rhythm)
     :toggle_pouring => @bench.set_pouring(not @bench.is_pouring)
+    :toggle_scan => toggle_scan()
     :shake_poles => @bench.shake_poles()
     :fill_jar(jar) => @bench.fill_jar(jar)
     :tip_back(jar) => @bench.tip_back(jar)
   }
+}
+
+fn toggle_scan() {
+  if @bench.is_scanning() { @bench.stop_scan() } else { @bench.start_scan() }
+  if @bench.is_scanning() { show(:spectrum) }
 }

@@ -80,6 +80,10 @@ pub fn is_white(color: TestColor) -> Bool { min(color.r, min(color.g, color.b)) 
 
 pub fn accounts(tab: BrowserTab) -> Text { tab.texts(css(".accounts tbody :is(th, td)")).join(" ") }
 
+pub fn counts(tab: BrowserTab) -> Text { tab.texts(css(".spectrum .mark b")).join(" ") }
+
+pub fn scan_stage(tab: BrowserTab) -> Text { tab.texts(css(".scan-stage")).join(" ") }
+
 // The kinds that lie at the bottom of one of three jars.
 pub fn kinds_in_jar(tab: BrowserTab, position: F32) -> List<Kind> {
   kinds_along(tab, vec2(1.96 + position, 0.89), vec2(2.28 + position, 0.89))

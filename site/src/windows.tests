@@ -2,7 +2,7 @@
 import test_tabs { BoundingBox, BrowserTab, TestColor, css, role, wait }
 import ./kinds { Kind }
 import ./mixtures { Mixture }
-import ./watching { accounts, drag_to, is_white, kind_of, look, open_bench }
+import ./watching { accounts, counts, drag_to, is_white, kind_of, look, open_bench }
 
 with test_tabs
 
@@ -22,6 +22,7 @@ test "a finger can pick Fill on a phone that's held sideways" {
 const widths = [568, 640, 800, 844, 899, 900, 959, 960, 1280, 1920]
 const heights = [320, 360, 390, 400, 599, 600, 800, 1200, 2000]
 
+const on_spectrum = ".spectrum > :not(.mark), .mark > *"
 const around_chart = "h1, .trap-window, .placed button, .advice, .jar p, .accounts :is(th, td)"
 
 fn turn(tab: BrowserTab, width: Int, height: Int) {
@@ -52,6 +53,14 @@ fn check_apart(tab: BrowserTab, selector: Str) {
     expect is_inside(box, page)
     expect boxes[..i].filter(other => other.overlaps(box)) == []
   }
+}
+
+// How much of the page's height these take, from the top of the highest to the bottom of the
+// lowest.
+fn span_of(tab: BrowserTab, selector: Str) -> F64 {
+  boxes = tab.bounding_boxes(css(selector))
+  edges = boxes.flat_map(box => [box.y, box.y + box.height]).sorted_by(y => y)
+  edges[edges.size - 1] - edges[0]
 }
 
 fn check_buttons(tab: BrowserTab) {
@@ -88,9 +97,38 @@ test "in any window of at least 568 by 320, five jars and all the rest have room
       (stage, canvas) = (tab.bounding_box(css(".stage")), tab.bounding_box(css("canvas")))
       expect min(canvas.width - stage.width, canvas.height - stage.height).abs() < 0.5
 
-      (trap, chart) = (tab.bounding_box(css(".trap-window")), tab.bounding_box(css(".chart")))
-      span = max(trap.y + trap.height, chart.y + chart.height) - min(trap.y, chart.y)
-      if width > height { expect span <= F64(height) }
+      if width > height { expect span_of(tab, ".trap-window, .chart") <= F64(height) }
+    }
+  }
+}
+
+fn check_spectrum(tab: BrowserTab) {
+  check_buttons(tab)
+  check_apart(tab, "{around_chart}, .spectrum")
+  check_apart(tab, "{around_chart}, {on_spectrum}")
+  expect not tab.overflows_horizontally(css("html, {around_chart}"))
+}
+
+test "in any window of at least 568 by 320, the spectrum has room too" {
+  set_time_limit(600s)
+  tab = open_bench()
+  tab.click("Start a mixture")
+  tab.click(role(:menuitemradio, "A pinch of amber"))
+  tab.click("Pour")
+  wait(7s)
+  tab.click("Scan")
+
+  // These are the widest counts that stand side by side.
+  wait(50s)
+  expect counts(tab) == "0 7 100 150 0"
+  tab.set_frame_rate(1)
+  for width in widths {
+    for height in heights {
+      turn(tab, width, height)
+      check_spectrum(tab)
+      if width > height {
+        expect span_of(tab, ".trap-window, {on_spectrum}") <= F64(height)
+      }
     }
   }
 }

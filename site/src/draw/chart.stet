@@ -55,7 +55,7 @@ fn brightness_of(kind: Kind, lab: Lab) -> F32 {
 }
 
 // A dark board with a brass edge, and hairlines that cross at the handle.
-fn board(at: Vec2, area: Area, handle: Vec2, pixel_size: F32) -> Rgba {
+pub fn board(at: Vec2, area: Area, handle: Vec2, pixel_size: F32) -> Rgba {
   dots = cover(((at * 10).map(fract) - 0.5).length() / 10 - 0.003, pixel_size)
   hairlines = cover(min(abs(at.x - handle.x), abs(at.y - handle.y)) - 0.001, pixel_size)
   edge = cover(-distance_to_box(at - area.center(), area.size() / 2, 0) - 0.006, pixel_size)

@@ -3,7 +3,7 @@ import browser
 import graphics { Frame }
 import shading { Rgb, Vec2, black, noise, rgb, tanh, transparent, vec2 }
 import ../lab { Lab }
-import ../layout { Layout }
+import ../layout { Layout, Sheet }
 import ../scenery { Scenery }
 import ../trap { ticks_per_beat }
 import ./chamber { Chamber }
@@ -12,9 +12,10 @@ import ./glassware { Glassware }
 import ./paint { glow }
 import ./rosette
 import ./specks { Specks }
+import ./spectrum
 import ./wand
 
-pub fn draw(canvas: HTMLCanvasElement, lab: Lab, layout: Layout, is_steady: Bool) {
+pub fn draw(canvas: HTMLCanvasElement, lab: Lab, layout: Layout, sheet: Sheet, is_steady: Bool) {
   var frame = Frame(canvas)
   camera = layout.camera(F32(frame.width) / F32(frame.height))
   pixel_size = camera.size.y / F32(frame.height)
@@ -22,7 +23,11 @@ pub fn draw(canvas: HTMLCanvasElement, lab: Lab, layout: Layout, is_steady: Bool
   light = frame.render_to_texture(frame.width, frame.height, transparent, (edit pass) => {
     pass.camera = camera
     pass.fill(pixel => wall(pixel.position_2d()))
-    chart.draw(edit pass, layout.chart, lab, pixel_size)
+    match sheet {
+      :chart => chart.draw(edit pass, layout.chart, lab, pixel_size)
+      :spectrum => spectrum.draw(edit pass, layout.chart, lab, pixel_size)
+    }
+
     Chamber(lab, is_steady, pixel_size).draw(edit pass)
     rosette.draw(edit pass, lab, pixel_size)
     Specks(lab, scenery, is_steady).draw(edit pass, pixel_size)

@@ -8,7 +8,7 @@ live mixture = session.bench.mixture
 live next_step = advise(session.bench)
 
 pub view TrapActions() {
-  <div class="buttons">
+  <div class="buttons moves" class.finished={session.bench.is_finished()}>
     <button
       class.primary={session.bench.ledger.entries.is_empty()}
       disabled={session.bench.flask.is_empty()}
@@ -19,6 +19,13 @@ pub view TrapActions() {
     </button>
     <button disabled={not session.bench.can_empty(:poles)} on.click={session.make(:shake_poles)}>
       <Icon name={icons.sparkles}/>"Shake the poles"
+    </button>
+    <button
+      aria-pressed={session.bench.is_scanning()}
+      disabled={not session.bench.can_scan()}
+      on.click={session.make(:toggle_scan)}
+    >
+      <Icon name={icons.activity}/>"Scan"
     </button>
     if @next_step == :finished {
       <button class="primary" on.click={session.start(@mixture.next())}>

@@ -21,6 +21,7 @@ live jar_commands = List.filled_by(@kinds.size, i => Command {
 live commands = @jar_commands + [
   Command { id: Action.make(:toggle_pouring), label: "Pour, or stop", keys: "p" },
   Command { id: Action.make(:shake_poles), label: "Shake the poles", keys: "s" },
+  Command { id: Action.make(:toggle_scan), label: "Scan, or stop", keys: "c" },
   Command { id: Action.demonstrate, label: "Show me", keys: "d" },
   Command { id: Action.slow, label: "Slow motion", keys: "z" },
   Command { id: Action.steady, label: "Steady view", keys: "v" },
@@ -67,5 +68,10 @@ view Explanation() {
     "Hold one kind, fill its jar, and shake the rest off the poles for another turn. You can also "
     "press on the trap, to stir it with a charged wand. With a keyboard, Tab to the chart or the "
     "trap and use the arrow keys. Escape lifts the wand."
+  </p>
+  <p>
+    "A " <b>"scan"</b> " slows the beat until every speck has swung out, the lightest for its "
+    "charge first. The beat at which each one hits tells its mass ÷ charge, so each kind makes a "
+    "peak in the spectrum. The jars' labels say which kind that is."
   </p>
 }

@@ -1,0 +1,113 @@
+// These tests scan on the page, and read the spectrum's words and its picture.
+import shading { vec2 }
+import test_tabs { BrowserTab, css, role, wait }
+import ./watching {
+  accounts, color_at, counts, drag_to, kinds_along, look_after, on_chart, open_bench, scan_stage,
+}
+
+with test_tabs
+
+fn open_in_mid_scan() -> BrowserTab {
+  tab = open_bench()
+  wait(3s)
+  tab.click("Scan")
+  wait(18s)
+  expect counts(tab) == "50 0 0 0 0" and scan_stage(tab).starts_with("sweeping at")
+  tab
+}
+
+// How many pixels high the peak is that's within 18 pixels of a mark's number.
+fn peak_height(tab: BrowserTab, mark: Int) -> Int {
+  label = tab.bounding_box(css(".mark small", text: "{mark}"))
+  x = F32(label.x + label.width / 2) / 150 - 1.65
+  var height = 0
+  for row in 0..160 by 5 {
+    y = -0.1 - F32(row) / 150
+    pixels = List.filled_by(36, column => color_at(tab, vec2(x + F32(column - 18) / 150, y)))
+    if pixels.any(pixel => pixel.g > 100) { height = row + 5 }
+  }
+
+  height
+}
+
+test "a scan of Three gems grows three gray peaks, and counts each" {
+  set_time_limit(600s)
+  tab = open_bench()
+  expect tab.is_disabled("Scan")
+  wait(8s)
+  tab.click("Scan")
+  expect scan_stage(tab) == "going to 335 beats, 1400 volts" and counts(tab) == "0 0 0 0 0"
+  expect tab.texts(css(".mark small")) == ["12", "17", "24", "34", "48"]
+  look_after(tab, 18s)
+  expect counts(tab) == "50 0 0 0 0" and peak_height(tab, 12) > 100 and peak_height(tab, 24) == 0
+
+  look_after(tab, 56s)
+  expect counts(tab) == "50 0 90 0 70" and scan_stage(tab) == "finished"
+  expect accounts(tab) == "Mass 0 9,480 0 9,480 Charge 0 280 0 280" and tab.is_disabled("Scan")
+  heights = [12, 17, 24, 34, 48].map(mark => peak_height(tab, mark))
+  expect heights[2] > heights[4] > heights[0] > 60 and heights[1] == 0 and heights[3] == 0
+  expect kinds_along(tab, on_chart(0.02, 0.1), on_chart(0.98, 0.1), steps: 200) == []
+}
+
+test "each of her moves stops a scan, and the spectrum says so" {
+  set_time_limit(240s)
+  tab = open_in_mid_scan()
+  move = each("Scan", "c", "ring", "Shake the poles", "Fill the Jade jar", "Show me")
+  match move {
+    "c" => tab.press("c")
+    "ring" => {
+      tab.click("Chart")
+      expect tab.attribute("Scan", "aria-pressed") == "true"
+      drag_to(tab, 0.5, 1.0 / 3.0)
+      wait(3s)
+      expect tab.texts(css(".reading b")) == ["104", "278"]
+      tab.click("Spectrum")
+    }
+    else => tab.click(move)
+  }
+
+  expect scan_stage(tab) == "stopped early" and tab.attribute("Scan", "aria-pressed") == "false"
+  expect accounts(tab).starts_with("Mass 9,480 0 0") == (move == "Shake the poles")
+  expect accounts(tab).starts_with("Mass 0 600 8,880") == (move == "Fill the Jade jar")
+  expect (tab.attribute("Show me", "aria-pressed") == "true") == (move == "Show me")
+  wait(3s)
+  expect counts(tab) == "50 0 0 0 0" and scan_stage(tab) == "stopped early"
+}
+
+test "the spectrum stays until the next scan or mixture" {
+  set_time_limit(240s)
+  tab = open_in_mid_scan()
+  tab.click("Scan")
+  tab.click("Chart")
+  tab.click("Spectrum")
+  expect counts(tab) == "50 0 0 0 0"
+  if each(true, false) {
+    tab.click("Scan")
+  } else {
+    tab.click("Start a mixture")
+    tab.click(role(:menuitemradio, "The same weight"))
+    expect tab.count(css(".chart")) == 1
+    tab.click("Spectrum")
+    expect scan_stage(tab) == "no scan yet"
+  }
+
+  expect counts(tab) == "0 0 0 0 0"
+}
+
+test "the scan's key does nothing while it's off, and otherwise takes over from the demonstrator" {
+  set_time_limit(240s)
+  tab = open_bench()
+  tab.press("c")
+  expect tab.count(css(".spectrum")) == 0 and tab.is_visible("Stop pouring")
+  wait(3s)
+  tab.click("Show me")
+  tab.press_in(css(".chart"), "c")
+  wait(3s)
+  expect scan_stage(tab).starts_with("sweeping")
+    and tab.attribute("Show me", "aria-pressed") == "false"
+
+  // The chart had the focus when it went, and the keys still work.
+  tab.press("c")
+  tab.press("d")
+  expect tab.count(css(".chart")) == 1
+}
