@@ -195,7 +195,8 @@ pub fn Lab.fill_jar(edit self, jar: Kind) {
   first_slot = @ledger.count(:jar(jar))
   @ledger.transfer(:trap, :jar(jar))
 
-  // The shells peel away from the outside.
+  // The shells peel away from the outside, behind any specks that have yet to leave for this jar.
+  waiting = @journeys.count(journey => journey.to.place() == :jar(jar) and journey.progress <= 0)
   leaving = @trap.take_all().sorted_by(speck => -speck.at.length())
   for turn, speck in leaving {
     invariant every id in 0..@ledger.entries.size {
@@ -203,7 +204,7 @@ pub fn Lab.fill_jar(edit self, jar: Kind) {
     }
 
     @journeys.push(
-      departure(speck.id, speck.kind, :trap(speck.at), :jar(jar, first_slot + turn), turn)
+      departure(speck.id, speck.kind, :trap(speck.at), :jar(jar, first_slot + turn), waiting + turn)
     )
   }
 }

@@ -136,6 +136,20 @@ test "whatever is done and however hastily, the specks on the bench are those in
   }
 }
 
+test "a jar that's filled twice in quick succession still fills from the bottom" {
+  var lab = poured(:pinch_of_amber)
+  lab.rhythm = Rhythm.tuned(81, 233)
+  while lab.ledger.count(:poles) == 0 { lab.step(0.05) }
+  lab.fill_jar(:cobalt)
+  lab.shake_poles()
+  while not lab.can_empty(:trap) { lab.step(0.05) }
+  lab.fill_jar(:cobalt)
+  while lab.is_busy() {
+    lab.step(0.05)
+    check_positions(lab)
+  }
+}
+
 test "specks that the wand sweeps onto a pole are counted there" {
   // The wand only knocks specks out of a loose hold, where the cloud reaches nearly to the poles.
   var lab = poured(:rainbow)
