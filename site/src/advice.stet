@@ -20,7 +20,7 @@ pub fn advise(lab: Lab) -> Advice {
   if lab.is_scanning() { return :read_spectrum }
 
   // During a pour, every kind is about to be in the trap.
-  trapped = if lab.is_pouring { lab.mixture.kinds() } else { lab.kinds_in(:trap) }
+  trapped = if lab.is_pouring { lab.sample.kinds() } else { lab.kinds_in(:trap) }
   if trapped.is_empty() { return advise_on_empty_trap(lab) }
   held = trapped.filter(kind => forecast.holds(kind, lab.rhythm))
   if held.size > 1 { :narrow } else if held == trapped { :fill(held[0]) } else { :watch }

@@ -60,7 +60,7 @@ spec fn share(kind: Kind, place: Place?, column: Column, measure: Measure) -> In
 
 spec fn gone_from_flask(lab: Lab, measure: Measure) -> Int {
   Kind.all.sum(
-    kind => (lab.mixture.count_of(kind) - lab.flask.count_of(kind)) * measured(kind, measure)
+    kind => (lab.sample.count_of(kind) - lab.flask.count_of(kind)) * measured(kind, measure)
   )
 }
 

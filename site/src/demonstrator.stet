@@ -20,6 +20,14 @@ pub fn Demonstrator.step(edit self, edit lab: Lab, seconds: F32) {
   // It never clears the bench of a mixture that the student hasn't finished.
   claim if not (old lab).is_finished() { lab.ledger.entries.size == (old lab).ledger.entries.size }
 
+  // It leaves an unknown to her, and never starts one.
+  claim if (old lab).sample.is_unknown() {
+    identical(lab, old lab)
+  } else {
+    not lab.sample.is_unknown()
+  }
+
+  :known(mixture) = lab.sample else return
   if lab.is_busy() { return }
   @pause = max(@pause - seconds, 0)
   if @pause > 0 { return }
@@ -30,7 +38,7 @@ pub fn Demonstrator.step(edit self, edit lab: Lab, seconds: F32) {
   } else if lab.impure_jar() is some(jar) {
     lab.tip_back(jar)
   } else if lab.is_finished() {
-    lab = Lab(lab.mixture.next())
+    lab = Lab(mixture.next())
     @pause = 1
   } else if @plan is some(plan) {
     @follow(plan, edit lab, seconds)

@@ -1,5 +1,6 @@
 import ./lab { poured }
 import ./mixtures { Mixture }
+import ./samples { amber_and_orchid }
 
 fn finishes(edit lab: Lab, seconds: Size) -> Bool {
   var demonstrator = Demonstrator()
@@ -36,4 +37,9 @@ test "whichever kinds are loose, some rhythm singles one out" {
   loose = Kind.all.filter(kind => ((chosen >> Int(kind)) & 1) == 1)
   plan = choose_plan(loose) else panic("no plan")
   expect loose.filter(kind => forecast.holds(kind, plan.rhythm)) == [plan.kind]
+}
+
+test "the demonstrator leaves an unknown alone" {
+  var bench = Lab.with_sample(amber_and_orchid)
+  expect not finishes(edit bench, 10) and bench.flask.size == 65
 }

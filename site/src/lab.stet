@@ -8,6 +8,7 @@ import ./ledger { Entry, Ledger, Place }
 import ./mixtures { Mixture }
 import ./poles
 import ./rhythm { Rhythm }
+import ./samples { Sample }
 import ./scan { Scan }
 import ./spots { Journey, Resting, Spot }
 import ./trap { Speck, Trap, ticks_per_beat }
@@ -36,7 +37,7 @@ const release_radius: F32 = 0.14
 // the parts of a speck and of a tick that earlier steps left over. `scan` is the latest one, which
 // may be over.
 pub type Lab {
-  pub readonly mixture: Mixture,
+  pub readonly sample: Sample,
   pub readonly rhythm: Rhythm,
   pub readonly felt_rhythm: Rhythm,
   beats_to_wait: F32 = 0,
@@ -52,10 +53,10 @@ pub type Lab {
   pub readonly tick_debt: F32 = 0,
   pub readonly scan: Scan? = none,
 }
-  // Whatever the ledger hasn't got of the mixture is still in the flask.
+  // Whatever the ledger hasn't got of the sample is still in the flask.
   claim every kind: Kind {
     @flask.count_of(kind) + @ledger.entries.count(entry => entry.kind == kind)
-      == @mixture.count_of(kind)
+      == @sample.count_of(kind)
   }
 
   // Pouring stops by itself, so it never keeps a sorted mixture from being finished.
@@ -71,6 +72,11 @@ pub type Lab {
   claim every speck in @resting { speck.spot is :pole(_) | :jar(_, _) }
   claim every speck in @journeys { not speck.is_homeward() or speck.to is :trap(_) }
 
+  // No speck goes to a jar that isn't on the shelf.
+  claim every entry in @ledger.entries {
+    if entry.place is :jar(jar) { @sample.shelf().has(jar) }
+  }
+
   // Nothing joins the cloud during a scan.
   claim if @scan is some(latest) and latest.is_running() {
     not @is_pouring and every speck in @journeys { speck.to is not :trap(_) }
@@ -83,18 +89,20 @@ spec fn copies(id: Int, aloft: [Speck], carried: [Journey], resting: [Resting]) 
     + resting.count(speck => speck.id == id)
 }
 
-pub fn Lab.new(mixture: Mixture) -> Lab {
-  claim result.mixture == mixture and result.ledger.entries.is_empty()
+pub fn Lab.new(mixture: Mixture) -> Lab { Lab.with_sample(:known(mixture)) }
 
-  rhythm = mixture.first_rhythm()
-  Lab { mixture, rhythm, felt_rhythm: rhythm, flask: mixture.specks() }
+pub fn Lab.with_sample(sample: Sample) -> Lab {
+  claim result.sample == sample and result.ledger.entries.is_empty() and result.scan is none
+
+  rhythm = sample.first_rhythm()
+  Lab { sample, rhythm, felt_rhythm: rhythm, flask: sample.specks() }
 }
 
 // ## The task
 
 pub fn Lab.is_sorted(self, kind: Kind) -> Bool {
-  // Its jar has as many of the kind as the mixture did, and nothing else.
-  spec whole = @mixture.count_of(kind)
+  // Its jar has as many of the kind as the sample did, and nothing else.
+  spec whole = @sample.count_of(kind)
   claim result
     == (@ledger.count_of(kind, :jar(kind)) == whole and @ledger.count(:jar(kind)) == whole)
 
@@ -111,14 +119,14 @@ pub fn Lab.is_finished(self) -> Bool {
 
   // Then every jar is full and pure, so not a speck was lost.
   claim if result {
-    every portion in @mixture.portions() {
+    every portion in @sample.portions() {
       @ledger.count(:jar(portion.kind)) == portion.count and @ledger.purity(portion.kind) == 100
     }
   }
 
   proof all_sorted_in_ledger(self)
   proof all_jarred_on_bench(self)
-  not @is_busy() and @mixture.kinds().all(kind => @is_sorted(kind))
+  not @is_busy() and @sample.kinds().all(kind => @is_sorted(kind))
 }
 
 // Whether starting over would throw away some sorting.
@@ -132,17 +140,17 @@ pub fn Lab.kinds_in(self, place: Place) -> List<Kind> {
     result.has(kind) == any entry in @ledger.entries { entry.kind == kind and entry.place == place }
   }
 
-  @mixture.kinds().filter(kind => @ledger.count_of(kind, place) > 0)
+  @sample.kinds().filter(kind => @ledger.count_of(kind, place) > 0)
 }
 
 pub fn Lab.impure_jar(self) -> Kind? {
-  // It names a jar that has a stray in it, if any on the shelf does.
+  // It names a jar that has a stray in it, if any does.
   claim if result is some(jar) { @has_stray(jar) }
   claim if result is none {
-    every jar in @mixture.kinds() { not @has_stray(jar) }
+    every jar: Kind { not @has_stray(jar) }
   }
 
-  @mixture.kinds().first_where(jar => @ledger.purity(jar) is some(percent) and percent < 100)
+  @sample.shelf().first_where(jar => @ledger.purity(jar) is some(percent) and percent < 100)
 }
 
 spec fn Lab.has_stray(self, jar: Kind) -> Bool {
@@ -188,9 +196,13 @@ spec fn Lab.has_emptied(self, earlier: Lab, from: Place, to: Place) -> Bool {
 
 // Empties the trap into a jar, on top of whatever is there.
 pub fn Lab.fill_jar(edit self, jar: Kind) {
-  claim @has_emptied(old self, :trap, :jar(jar))
+  claim if @sample.shelf().has(jar) {
+    @has_emptied(old self, :trap, :jar(jar))
+  } else {
+    identical(self, old self)
+  }
 
-  if not @can_empty(:trap) { return }
+  if not @sample.shelf().has(jar) or not @can_empty(:trap) { return }
   @stop_scan()
   first_slot = @ledger.count(:jar(jar))
   @ledger.transfer(:trap, :jar(jar))

@@ -4,8 +4,10 @@ pub fn run(edit lab: Lab, seconds: Size) {
   for _ in 0..seconds * 20 { lab.step(0.05) }
 }
 
-pub fn poured(mixture: Mixture) -> Lab {
-  var lab = Lab(mixture)
+pub fn poured(mixture: Mixture) -> Lab { poured_sample(:known(mixture)) }
+
+pub fn poured_sample(sample: Sample) -> Lab {
+  var lab = Lab.with_sample(sample)
   lab.set_pouring(true)
   run(edit lab, 9)
   lab
@@ -65,7 +67,7 @@ test "a jar that was filled too soon is impure, and can be tipped back" {
   expect lab.ledger.purity(:amber) is none and lab.trap.specks.size == 210
 }
 
-type Move =
+pub type Move =
   | pour(Bool)
   | tune(u8, u8)
   | stir(u8, u8)
@@ -73,6 +75,7 @@ type Move =
   | shake
   | fill(Kind)
   | tip_back(Kind)
+  | scan
 
 // A ledger's entries, made afresh from the specks that would be drawn.
 fn census(lab: Lab) -> List<(Size, Kind, Place?)> {
@@ -85,16 +88,17 @@ fn census(lab: Lab) -> List<(Size, Kind, Place?)> {
 // How far across its range a generated number is.
 fn fraction(number: u8) -> F32 { F32(number) / 255 }
 
-fn make(move: Move, edit lab: Lab) {
+pub fn make(move: Move, edit lab: Lab) {
   match move {
     :pour(is_pouring) => lab.set_pouring(is_pouring)
-    :tune(pace, strength) => lab.rhythm = Rhythm(fraction(pace), fraction(strength))
+    :tune(pace, strength) => lab.tune(Rhythm(fraction(pace), fraction(strength)))
     :stir(x, y) =>
       lab.wand = poles.within_wall((vec2(fraction(x), fraction(y)) * 2 - 1) * poles.chamber_radius)
     :lift_wand => lab.wand = none
     :shake => lab.shake_poles()
     :fill(jar) => lab.fill_jar(jar)
     :tip_back(jar) => lab.tip_back(jar)
+    :scan => if lab.is_scanning() { lab.stop_scan() } else { lab.start_scan() }
   }
 }
 
@@ -112,17 +116,18 @@ fn check_positions(lab: Lab) {
   spots = lab.resting.map(speck => speck.spot) + lab.journeys.map(speck => speck.to)
   for jar in Kind.all {
     inside = spots.filter(spot => spot.place() == Place.jar(jar))
+    expect inside.is_empty() or lab.sample.shelf().has(jar)
     expect inside == List.filled_by(inside.size, slot => Spot.jar(jar, slot))
   }
 }
 
 test "whatever is done and however hastily, the specks on the bench are those in the ledger" (
-  mixture: Mixture,
+  sample: Sample,
   moves: [(Move, u8); 24],
 ) {
   set_time_limit(120s)
-  var lab = Lab(mixture)
-  sample = lab.flask
+  var lab = Lab.with_sample(sample)
+  specks = lab.flask
   lab.set_pouring(true)
   for (move, pause) in moves {
     for _ in 0..pause % 32 { lab.step(0.05) }
@@ -130,7 +135,7 @@ test "whatever is done and however hastily, the specks on the bench are those in
 
     seen = census(lab)
     expect seen.size == lab.ledger.entries.size
-    expect lab.flask + seen.map(speck => speck.1).reversed() == sample
+    expect lab.flask + seen.map(speck => speck.1).reversed() == specks
     for id, entry in lab.ledger.entries { expect seen[id] == (id, entry.kind, some(entry.place)) }
     check_positions(lab)
   }

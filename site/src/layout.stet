@@ -93,7 +93,7 @@ const tall = Layout {
 
 // The middle of the bottom of a jar, which is one of `kinds` in a row.
 pub fn Layout.jar_base(self, jar: Kind, kinds: [Kind]) -> Vec2 {
-  position = kinds.find(jar) else panic("the mixture has no jar for this kind")
+  position = kinds.find(jar) else panic("the shelf has no jar for this kind")
   vec2(@jars.left + @jars.width * (F32(position) + 0.5) / F32(kinds.size), @jars.top + @jars.height)
 }
 

@@ -1,5 +1,4 @@
 // The mixtures that there are to sort, from the easiest to the hardest.
-import random
 import ./kinds { Kind }
 import ./rhythm { Rhythm }
 
@@ -34,35 +33,16 @@ pub fn Mixture.portions(self) -> List<Portion> {
 }
 
 pub fn Mixture.kinds(self) -> List<Kind> {
-  claim every kind: Kind { result.has(kind) == (@count_of(kind) > 0) }
+  claim every kind: Kind { result.has(kind) == (total(@portions(), kind) > 0) }
 
   @portions().map(portion => portion.kind)
 }
 
-// How many specks of a kind the mixture has.
-pub spec fn Mixture.count_of(self, kind: Kind) -> Int { total(@portions(), kind) }
-
-spec fn total(portions: [Portion], kind: Kind) -> Int {
+// How many specks of a kind these portions have.
+pub spec fn total(portions: [Portion], kind: Kind) -> Int {
   portions.sum(portion => if portion.kind == kind { portion.count } else { 0 })
 }
 
 pub fn Mixture.first_rhythm(self) -> Rhythm { Rhythm.tuned(@beat, @volts) }
 
 pub fn Mixture.next(self) -> Mixture { Mixture.all[(Int(self) + 1) % Mixture.all.size] }
-
-// Every speck of the mixture, well stirred.
-pub fn Mixture.specks(self) -> List<Kind> {
-  claim every kind: Kind { result.count_of(kind) == @count_of(kind) }
-
-  var specks = List<Kind>()
-  portions = @portions()
-  for i, portion in portions {
-    invariant every kind: Kind { specks.count_of(kind) == total(portions[..i], kind) }
-
-    specks.append(List.filled(portion.count, portion.kind))
-  }
-
-  var generator = random.new(Int(self))
-  generator.shuffle(edit specks)
-  specks
-}

@@ -4,6 +4,7 @@ import ./kinds { Kind }
 import ./lab { Lab }
 import ./layout { Layout }
 import ./mixtures { Mixture }
+import ./samples { Sample, Unknown }
 import ./spots { Journey, Spot }
 
 pub const flask_center = vec2(0.53, -1.73)
@@ -22,7 +23,7 @@ pub data Scenery { layout: Layout, kinds: List<Kind>, flask_angle: F32 }
 pub fn Scenery.new(lab: Lab, layout: Layout) -> Scenery {
   Scenery {
     layout,
-    kinds: lab.mixture.kinds(),
+    kinds: lab.sample.shelf(),
     flask_angle: mix(1.15, 1.92, smoothstep(0, 1, lab.tilt)),
   }
 }
@@ -39,7 +40,7 @@ pub fn Scenery.locate(self, spot: Spot) -> Vec2 {
 
 // Points that fill the bulb as evenly as a sunflower's seeds, with the lowest first.
 const flask_slots: List<Vec2> =
-  sunflower(Mixture.all.map(mixture => mixture.specks().size).max() else 0)
+  sunflower(Mixture.all.map(mixture => Sample.known(mixture).specks().size).max() else 0)
 
 fn sunflower(count: Size) -> List<Vec2> {
   golden_angle: F32 = 2.39996
@@ -113,6 +114,10 @@ pub fn along(route: [Vec2], progress: F32) -> Vec2 {
 
 expect along([vec2(0, 0), vec2(1, 0), vec2(1, 3)], 0.5) == vec2(1, 1)
 expect along([vec2(0, 0), vec2(1, 0)], -2) == vec2(0, 0)
+
+test "any unknown fits in the flask" (unknown: Unknown) {
+  expect Sample.unknown(unknown).specks().size <= flask_slots.size
+}
 
 test "the largest mixture fits in one jar" {
   for slot in 0..flask_slots.size {

@@ -15,7 +15,7 @@ const hatch_spacing: F32 = 0.06
 data Region { charge_over_mass: F32, color: Rgb, hatch_offset: F32, brightness: F32 }
 
 pub fn draw(edit pass: RenderPass, area: Area, lab: Lab, pixel_size: F32) {
-  (kinds, rhythm) = (lab.mixture.kinds(), lab.rhythm)
+  (kinds, rhythm) = (lab.sample.shelf(), lab.rhythm)
   quad = Quad.rectangle(area.center(), area.size(), 0)
   handle = gpu.Buffer.of([
     vec2(area.left, area.top) + area.size() * vec2(rhythm.pace, 1 - rhythm.strength),

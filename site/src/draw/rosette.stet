@@ -14,7 +14,7 @@ data Braid { radius: F32, width: F32, turn: F32, color: Rgb }
 pub fn draw(edit pass: RenderPass, lab: Lab, pixel_size: F32) {
   if not lab.is_finished() { return }
   seconds = lab.resting.last()?.age else return
-  kinds = lab.mixture.kinds()
+  kinds = lab.sample.kinds()
   growth = smoothstep(-0.1, 2, seconds)
   spacing = 0.85 * growth / (F32(kinds.size) + 0.5)
   braids = List.filled_by(kinds.size, i => Braid {

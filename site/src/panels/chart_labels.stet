@@ -6,7 +6,7 @@ import ../session
 const key_step: F32 = 0.01
 
 live current = session.bench.rhythm
-live mixture = session.bench.mixture
+live kinds = session.bench.sample.shelf()
 
 fn drag(event: PointerEvent) {
   session.make(
@@ -50,7 +50,7 @@ pub view Chart() {
 
 view Legend() {
   <ul class="legend">
-    for kind in @mixture.kinds() {
+    for kind in @kinds {
       <li class={kind.name} class.lost={not forecast.holds(kind, @current)}>
         <span class="kind-name">{kind.label}</span> " {forecast.fate(kind, @current).label}"
       </li>

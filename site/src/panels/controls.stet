@@ -4,7 +4,7 @@ import ../advice { advise }
 import ../mixtures { Portion }
 import ../session
 
-live mixture = session.bench.mixture
+live sample = session.bench.sample
 live next_step = advise(session.bench)
 
 pub view TrapActions() {
@@ -27,8 +27,8 @@ pub view TrapActions() {
     >
       <Icon name={icons.activity}/>"Scan"
     </button>
-    if @next_step == :finished {
-      <button class="primary" on.click={session.start(@mixture.next())}>
+    if @next_step == :finished and @sample is :known(mixture) {
+      <button class="primary" on.click={session.start(mixture.next())}>
         "Next mixture"<Icon name={icons.arrow_right}/>
       </button>
     }
@@ -38,7 +38,7 @@ pub view TrapActions() {
 
 pub view JarLabels() {
   <div class="jars">
-    for portion in @mixture.portions() key portion.kind { <JarLabel portion={portion}/> }
+    for portion in @sample.portions() key portion.kind { <JarLabel portion={portion}/> }
   </div>
 }
 

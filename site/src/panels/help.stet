@@ -10,7 +10,7 @@ const jar_keys: [shortcuts.Keys; _] = ["1", "2", "3", "4", "5"]
 var is_open = false
 var listener = shortcuts.Listener()
 
-live kinds = session.bench.mixture.kinds()
+live kinds = session.bench.sample.shelf()
 
 live jar_commands = List.filled_by(@kinds.size, i => Command {
   id: Action.make(:fill_jar(@kinds[i])),

@@ -48,10 +48,10 @@ pub view Toolbar() {
 view MixtureMenu() {
   <menus.Menu aria-label="Start a mixture" class="mixture">
     view label() {
-      {session.bench.mixture.title} <Icon name={icons.chevron_down}/>
+      {session.bench.sample.title()} <Icon name={icons.chevron_down}/>
     }
     for mixture in Mixture.all {
-      <menus.RadioItem checked={mixture == session.bench.mixture} on.click={session.start(mixture)}>
+      <menus.RadioItem checked={session.bench.sample == :known(mixture)} on.click={session.start(mixture)}>
         {mixture.title}
         <span class="swatches">
           for kind in mixture.kinds() { <i class={kind.name}></i> }

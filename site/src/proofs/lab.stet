@@ -3,16 +3,16 @@ part of lab
 
 // Once every kind is sorted, the flask is empty and the ledger has each speck in its own jar.
 proof fn all_sorted_in_ledger(lab: Lab) {
-  claim lab.mixture.kinds().all(kind => lab.is_sorted(kind))
+  claim lab.sample.kinds().all(kind => lab.is_sorted(kind))
     == (lab.flask.is_empty() and lab.ledger.entries.all(entry => entry.place == :jar(entry.kind)))
 
   prove every kind in lab.flask {
-    lab.flask.count_of(kind) > 0 and lab.mixture.kinds().has(kind)
+    lab.flask.count_of(kind) > 0 and lab.sample.kinds().has(kind)
   }
 
   prove every entry in lab.ledger.entries {
     lab.ledger.entries.count(other => other.kind == entry.kind) > 0
-      and lab.mixture.kinds().has(entry.kind)
+      and lab.sample.kinds().has(entry.kind)
   }
 
   prove if not lab.flask.is_empty() { not lab.is_sorted(lab.flask[0]) }

@@ -1,0 +1,84 @@
+import ./lab { Lab, poured, poured_sample, run }
+import ./scan { scan_all }
+
+pub const amber_and_orchid = Sample.unknown([0, 25, 0, 0, 40])
+pub const ruby_and_cobalt = Sample.unknown([25, 0, 0, 40, 0])
+
+// The rhythm holds just this one of the five kinds, with room for a crowd.
+pub table rhythm_for(kind: Kind) -> Rhythm {
+  :orchid => Rhythm.tuned(72, 300)
+  :cobalt => Rhythm.tuned(82, 270)
+  :jade   => Rhythm.tuned(98, 270)
+  :amber  => Rhythm.tuned(116, 270)
+  :ruby   => Rhythm.tuned(138, 270)
+}
+
+// Takes a kind from the trap or the poles to its jar.
+pub fn bottle(edit bench: Lab, kind: Kind) {
+  bench.tune(rhythm_for(kind))
+  run(edit bench, 2)
+  bench.shake_poles()
+  run(edit bench, 25)
+  bench.fill_jar(kind)
+  run(edit bench, 3)
+}
+
+test "the unknowns that are drawn have every set of two to four kinds, and every count allowed" {
+  drawn = List.filled_by(1000, seed => draw_unknown(seed))
+  sets = Set.of(drawn.map(unknown => Sample.unknown(unknown).kinds()))
+  expect sets.size == 25 and sets.all(kinds => 2 <= kinds.size <= 4)
+
+  portions = drawn.flat_map(unknown => Sample.unknown(unknown).portions())
+  counts = Set.of(portions.map(portion => portion.count))
+  expect counts.size == 51 and counts.all(count => 10 <= count <= 60)
+}
+
+test "an unknown starts in the flask, with all five jars" {
+  bench = Lab.with_sample(amber_and_orchid)
+  expect bench.flask.size == 65 and not bench.is_pouring and bench.rhythm == Rhythm.tuned(335, 1400)
+  expect bench.sample.shelf() == [:orchid, :cobalt, :jade, :amber, :ruby]
+}
+
+test "two unknowns of 65 specks differ in the table and the spectrum" {
+  (sample, mass, charge, counts) = each(
+    (amber_and_orchid, 4690, 130, [0, 25, 0, 0, 40]),
+    (ruby_and_cobalt, 1660, 65, [25, 0, 0, 40, 0]),
+  )
+
+  var bench = poured_sample(sample)
+  expect bench.ledger.balance(:mass).trap == mass and bench.ledger.balance(:charge).trap == charge
+  expect scan_all(edit bench) == counts
+}
+
+test "any unknown is counted exactly by a scan" (seed: u32) {
+  set_time_limit(240s)
+  unknown = draw_unknown(seed)
+  var bench = poured_sample(:unknown(unknown))
+  expect scan_all(edit bench) == unknown.map(count => Size(count))
+}
+
+test "a jar that an unknown has none of is impure once it's filled" {
+  var bench = poured_sample(amber_and_orchid)
+  bench.fill_jar(:ruby)
+  expect bench.ledger.purity(:ruby) == 0 and bench.impure_jar() == :ruby
+  run(edit bench, 4)
+  expect not bench.is_finished()
+  bench.tip_back(:ruby)
+  run(edit bench, 4)
+  bench.fill_jar(:amber)
+  expect bench.ledger.count(:jar(:amber)) == 65 and bench.ledger.purity(:amber) == 38
+}
+
+test "an unknown is finished once every speck rests in its own jar" {
+  var bench = poured_sample(amber_and_orchid)
+  bottle(edit bench, :amber)
+  expect bench.ledger.count(:jar(:amber)) == 25 and not bench.is_finished()
+  bottle(edit bench, :orchid)
+  expect bench.is_finished()
+}
+
+test "a jar that isn't on the shelf can't be filled" {
+  var bench = poured(:three_gems)
+  bench.fill_jar(:amber)
+  expect bench.ledger.count(:trap) == 210
+}
