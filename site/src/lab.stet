@@ -157,6 +157,32 @@ spec fn Lab.has_stray(self, jar: Kind) -> Bool {
   any entry in @ledger.entries { entry.place == :jar(jar) and entry.kind != jar }
 }
 
+// ## What an unknown gives away
+
+// The kind that a speck looks and sounds like, or none for the plain gray that hides it.
+// `resting_at` is none while it's in the flask, aloft or carried.
+pub fn Lab.guise(self, kind: Kind, resting_at: Spot? = none) -> Kind? {
+  claim result is none or result == kind
+  claim (result is none) == (@sample.is_unknown() and resting_at is not some(:jar(_, _)))
+
+  if @sample.is_unknown() and resting_at is not some(:jar(_, _)) { none } else { kind }
+}
+
+// Whether a jar may glow and its region fade. For an unknown, that would tell her that she has all
+// of a kind, or that there's none to find.
+pub fn Lab.looks_sorted(self, kind: Kind) -> Bool {
+  claim if @sample.is_unknown() and not @is_finished() { not result }
+
+  @is_sorted(kind) and (not @sample.is_unknown() or @is_finished())
+}
+
+// Whether a kind's Fill button may light up.
+pub fn Lab.looks_alone(self, kind: Kind) -> Bool {
+  claim if @sample.is_unknown() { not result }
+
+  not @sample.is_unknown() and @kinds_in(:trap) == [kind]
+}
+
 // ## What the student does
 
 pub fn Lab.tune(edit self, rhythm: Rhythm) {

@@ -14,6 +14,9 @@ table pitch(kind: Kind) -> F64 {
   :ruby   => 783.99
 }
 
+// Specks that hide their kind all have the scale's one other note.
+const plain_pitch = 587.33
+
 // This grows by one at each squeeze, of which a beat has two.
 pub fn squeezes(lab: Lab) -> Size { lab.trap.ticks / (ticks_per_beat / 2) }
 
@@ -26,5 +29,6 @@ pub fn for_landing(lab: Lab) -> Note? {
   speck = try lab.resting.last()
   if speck.age > 0 { return none }
   octave = if speck.spot is :jar(_, _) { 2.0 } else { 1.0 }
-  Note { hertz: pitch(speck.kind) * octave, volume: 0.06, seconds: 0.7 }
+  hertz = lab.guise(speck.kind, resting_at: speck.spot).map(pitch) else plain_pitch
+  Note { hertz: hertz * octave, volume: 0.06, seconds: 0.7 }
 }

@@ -1,5 +1,6 @@
-import ./lab { poured }
+import ./lab { poured, poured_sample }
 import ./rhythm { Rhythm }
+import ./samples { amber_and_orchid, ruby_and_cobalt }
 
 fn pitches_heard(edit bench: Lab) -> List<F64> {
   var heard = List<F64>()
@@ -18,4 +19,13 @@ test "specks ring with their own notes as they land, and not while they lie stil
   expect pitches_heard(edit bench) == []
   bench.fill_jar(:amber)
   expect pitches_heard(edit bench) == [1318.5]
+}
+
+test "an unknown's specks all ring with one note on the poles, and with their own only in a jar" {
+  (sample, in_jar) = each((amber_and_orchid, [784.0, 1318.5]), (ruby_and_cobalt, [880.0, 1567.98]))
+  var bench = poured_sample(sample), bottled = copy bench
+  bench.tune(Rhythm(0, 1))
+  expect pitches_heard(edit bench) == [587.33] and bench.ledger.count(:poles) == 65
+  bottled.fill_jar(:jade)
+  expect pitches_heard(edit bottled).sorted_by(hertz => hertz) == in_jar
 }

@@ -73,8 +73,9 @@ test "an unknown is finished once every speck rests in its own jar" {
   var bench = poured_sample(amber_and_orchid)
   bottle(edit bench, :amber)
   expect bench.ledger.count(:jar(:amber)) == 25 and not bench.is_finished()
+  expect not Kind.all.any(kind => bench.looks_sorted(kind))
   bottle(edit bench, :orchid)
-  expect bench.is_finished()
+  expect bench.is_finished() and bench.looks_sorted(:amber) and bench.looks_sorted(:orchid)
 }
 
 test "a jar that isn't on the shelf can't be filled" {

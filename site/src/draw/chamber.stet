@@ -28,7 +28,7 @@ pub fn Chamber.new(lab: Lab, is_steady: Bool, pixel_size: F32) -> Chamber {
   // Fast flashing is hard on the eyes, so the colors alternate less as the beat quickens.
   contrast = mix(1, 0.4, smoothstep(90, 180, lab.felt_rhythm.beats_a_minute()))
   var cloud_light = black
-  for speck in lab.trap.specks { cloud_light += color_of(speck.kind) / 200 }
+  for speck in lab.trap.specks { cloud_light += color_of(lab.guise(speck.kind)) / 200 }
   Chamber {
     swing: if is_steady { 0 } else { trap.polarity(beats) * contrast },
     brightness: 0.7 + lab.felt_rhythm.strength * 0.6,

@@ -50,7 +50,7 @@ pub fn draw(edit pass: RenderPass, area: Area, lab: Lab, pixel_size: F32) {
 // A kind that's safe in its jar fades, so that the ones still to be sorted stand out.
 fn brightness_of(kind: Kind, lab: Lab) -> F32 {
   if lab.is_finished() { return 1 }
-  if lab.is_sorted(kind) { return 0.1 }
+  if lab.looks_sorted(kind) { return 0.1 }
   if forecast.holds(kind, lab.rhythm) { 1 } else { 0.5 }
 }
 

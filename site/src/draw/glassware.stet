@@ -40,7 +40,7 @@ pub fn Glassware.new(lab: Lab, scenery: Scenery) -> Glassware {
 }
 
 fn seconds_finished(jar: Kind, lab: Lab) -> F32 {
-  if not lab.is_sorted(jar) or not lab.can_empty(:jar(jar)) { return 0 }
+  if not lab.looks_sorted(jar) or not lab.can_empty(:jar(jar)) { return 0 }
   lab.resting.last_where(speck => speck.kind == jar)?.age else 0
 }
 

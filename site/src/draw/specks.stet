@@ -9,6 +9,9 @@ import ../spots { Journey, Resting }
 import ../trap { Speck, ticks_per_beat }
 import ./paint { color_of, cover, distance_to_line, glow }
 
+// A speck that hides its kind is the size of one with this mass.
+const middling_mass = 30
+
 const tail_pieces = 10
 const halo_radius: F32 = 0.13
 const flash_radius: F32 = 0.15
@@ -26,51 +29,66 @@ pub type Specks { beads: List<Bead> = [], streaks: List<Streak> = [], flashes: L
 pub fn Specks.new(lab: Lab, scenery: Scenery, is_steady: Bool) -> Specks {
   var specks = Specks {}
   for slot, kind in lab.flask {
-    specks.beads.push(Bead(kind, scenery.locate(:flask(slot)), 0))
+    specks.beads.push(Bead(lab.guise(kind), scenery.locate(:flask(slot)), 0))
   }
 
-  for speck in lab.resting { specks.add_resting(speck, scenery.locate(speck.spot)) }
-  for journey in lab.journeys { specks.add_carried(journey, scenery.route(journey)) }
+  for speck in lab.resting {
+    specks.add_resting(
+      speck,
+      lab.guise(speck.kind, resting_at: speck.spot),
+      scenery.locate(speck.spot),
+    )
+  }
+
+  for journey in lab.journeys {
+    specks.add_carried(journey, lab.guise(journey.kind), scenery.route(journey))
+  }
 
   // Drawing a moment between the last two ticks keeps a slow beat smooth.
   lag = 1 - lab.tick_debt
   for speck in lab.trap.specks {
-    if is_steady { specks.add_steadied(speck, lag) } else { specks.add_aloft(speck, lag) }
+    guise = lab.guise(speck.kind)
+    if is_steady {
+      specks.add_steadied(speck, guise, lag)
+    } else {
+      specks.add_aloft(speck, guise, lag)
+    }
   }
 
   specks
 }
 
 // A heavier speck looks larger.
-fn Bead.new(kind: Kind, at: Vec2, shine: F32) -> Bead {
-  Bead { at, radius: 0.0074 * F32(kind.mass).pow(0.22), color: color_of(kind), shine }
+fn Bead.new(guise: Kind?, at: Vec2, shine: F32) -> Bead {
+  mass = guise?.mass else middling_mass
+  Bead { at, radius: 0.0074 * F32(mass).pow(0.22), color: color_of(guise), shine }
 }
 
-fn Specks.add_resting(edit self, speck: Resting, at: Vec2) {
-  @beads.push(Bead(speck.kind, at, (-speck.age).exp()))
+fn Specks.add_resting(edit self, speck: Resting, guise: Kind?, at: Vec2) {
+  @beads.push(Bead(guise, at, (-speck.age).exp()))
   if speck.spot is :pole(_) and speck.age < flash_seconds {
-    @flashes.push(Flash { at, color: color_of(speck.kind), age: speck.age / flash_seconds })
+    @flashes.push(Flash { at, color: color_of(guise), age: speck.age / flash_seconds })
   }
 }
 
-fn Specks.add_carried(edit self, journey: Journey, route: [Vec2]) {
+fn Specks.add_carried(edit self, journey: Journey, guise: Kind?, route: [Vec2]) {
   is_lit = journey.progress > 0 or journey.from is :trap(_)
-  bead = Bead(journey.kind, along(route, journey.progress), if is_lit { 1 } else { 0 })
+  bead = Bead(guise, along(route, journey.progress), if is_lit { 1 } else { 0 })
   @beads.push(bead)
   if journey.progress > 0 {
     @add_tail(bead, age => along(route, journey.progress - age * 0.06))
   }
 }
 
-fn Specks.add_aloft(edit self, speck: Speck, lag: F32) {
-  bead = Bead(speck.kind, speck.was_at(lag), 1)
+fn Specks.add_aloft(edit self, speck: Speck, guise: Kind?, lag: F32) {
+  bead = Bead(guise, speck.was_at(lag), 1)
   @beads.push(bead)
   @add_tail(bead, age => speck.was_at(lag + age * 10))
 }
 
 // This is like a long exposure: the whole swing is a faint streak, with the bead at its middle.
-fn Specks.add_steadied(edit self, speck: Speck, lag: F32) {
-  bead = Bead(speck.kind, speck.mean_position(lag), 1)
+fn Specks.add_steadied(edit self, speck: Speck, guise: Kind?, lag: F32) {
+  bead = Bead(guise, speck.mean_position(lag), 1)
   @beads.push(bead)
   for tick in 0..ticks_per_beat by 2 {
     @streaks.push(Streak {

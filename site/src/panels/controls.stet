@@ -46,7 +46,7 @@ view JarLabel(portion: Portion) {
   live purity = session.bench.ledger.purity(portion.kind)
   live collected = session.bench.ledger.count_of(portion.kind, :jar(portion.kind))
   live can_fill = session.bench.can_empty(:trap)
-  live is_alone = session.bench.kinds_in(:trap) == [portion.kind]
+  live is_alone = session.bench.looks_alone(portion.kind)
 
   kind = portion.kind
 
