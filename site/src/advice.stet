@@ -2,6 +2,8 @@
 import ./forecast
 import ./kinds { Kind }
 import ./lab { Lab }
+import ./ledger { Place }
+import ./mixtures { Portion }
 
 pub type Advice =
   | pour
@@ -14,10 +16,22 @@ pub type Advice =
   | wait
   | read_spectrum
   | finished
+  // The rest are only for an unknown.
+  | pour_unknown
+  | scan
+  | gather
+  | choose_peak
+  | shake_for_peak
+  | fill_peak
+  | identified(List<Portion>)
 
 pub fn advise(lab: Lab) -> Advice {
-  if lab.is_finished() { return :finished }
+  if lab.is_finished() {
+    return if lab.sample.is_unknown() { :identified(lab.sample.portions()) } else { :finished }
+  }
+
   if lab.is_scanning() { return :read_spectrum }
+  if lab.sample.is_unknown() { return advise_on_unknown(lab) }
 
   // During a pour, every kind is about to be in the trap.
   trapped = if lab.is_pouring { lab.sample.kinds() } else { lab.kinds_in(:trap) }
@@ -34,6 +48,40 @@ fn advise_on_empty_trap(lab: Lab) -> Advice {
   if stranded.any(kind => forecast.holds(kind, lab.rhythm)) { :shake } else { :retune }
 }
 
+// This goes by the ring, the jars and which places are empty. It doesn't even read the spectrum.
+fn advise_on_unknown(lab: Lab) -> Advice {
+  if lab.impure_jar() is some(jar) { return :tip_back(jar) }
+  if lab.is_pouring { return :scan }
+  if not lab.flask.is_empty() { return :pour_unknown }
+
+  has_scanned = lab.scan?.stage is some(:whole)
+  could_hold = Kind.all.any(kind => forecast.holds(kind, lab.rhythm))
+  if lab.ledger.count(:trap) > 0 {
+    return if not has_scanned { :scan } else if could_hold { :fill_peak } else { :choose_peak }
+  }
+
+  if lab.ledger.count(:poles) == 0 { return :wait }
+  if not has_scanned { return :gather }
+
+  // Where a scan or a fill left the ring, it has already lost all that's on the poles.
+  if could_hold and lab.is_rhythm_untried { :shake_for_peak } else { :choose_peak }
+}
+
+// Two unfinished unknowns get the same advice, whichever kinds they have outside their jars.
+pub proof fn gives_nothing_away(one: Lab, other: Lab) {
+  require one.sample.is_unknown() and other.sample.is_unknown()
+  require not one.is_finished() and not other.is_finished()
+  require identical(one.rhythm, other.rhythm) and one.is_rhythm_untried == other.is_rhythm_untried
+  require one.scan?.stage == other.scan?.stage
+  require one.is_pouring == other.is_pouring and one.flask.size == other.flask.size
+  require every place: Place { one.ledger.count(place) == other.ledger.count(place) }
+  require every jar: Kind {
+    one.ledger.count_of(jar, :jar(jar)) == other.ledger.count_of(jar, :jar(jar))
+  }
+
+  claim advise(one) == advise(other)
+}
+
 pub fn Advice.sentence(self) -> Text {
   match self {
     :pour => "Pour in the mixture. Each kind belongs in its own jar."
@@ -47,5 +95,20 @@ pub fn Advice.sentence(self) -> Text {
     :read_spectrum =>
       "As the beat slows, each speck that hits a pole adds its mass ÷ charge to the spectrum."
     :finished => "Every kind is in its own jar, and not a speck was lost."
+    :pour_unknown =>
+      "These specks hide their kinds. Pour them all in, and a scan will tell you what they are."
+    :scan => "Let the cloud settle for five seconds, and then scan it to find out what's in it."
+    :gather => "Drag the ring on the chart to where all five colors are held, and shake the poles for a scan."
+    :choose_peak => "Match each peak to a jar's mass ÷ charge. Drag the ring on the chart to where only one of those colors is held."
+    :shake_for_peak =>
+      "Once the ring holds just one of the peaks that you have left to sort, shake the poles."
+    :fill_peak =>
+      "Keep just one of your peaks held. Once the other specks have fallen, fill that kind's jar."
+    :identified(portions) => "It was {listed(portions)}. Every speck is in its own jar."
   }
+}
+
+fn listed(portions: [Portion]) -> Text {
+  names = portions.map(portion => "{portion.count} {portion.kind.label}")
+  [names[..names.size - 1].join(", "), names[names.size - 1]].join(" and ")
 }

@@ -1,5 +1,7 @@
-import ./lab { run }
+import ./lab { poured_sample, run }
 import ./rhythm { Rhythm }
+import ./samples { Sample, amber_and_orchid, ruby_and_cobalt }
+import ./scan { latest }
 
 test "the advice follows a student through a mixture, and through a mistake" {
   var bench = Lab(:same_weight)
@@ -30,3 +32,89 @@ test "the advice follows a student through a mixture, and through a mistake" {
   run(edit bench, 4)
   expect advise(bench) == :finished
 }
+
+// ## Unknowns
+
+// This holds the kind, and every lighter one swings out.
+table rhythm_for(kind: Kind) -> Rhythm {
+  :orchid => Rhythm.tuned(93, 600)
+  :cobalt => Rhythm.tuned(111, 600)
+  :jade   => Rhythm.tuned(132, 600)
+  :amber  => Rhythm.tuned(157, 600)
+  :ruby   => Rhythm.tuned(186, 600)
+}
+
+fn heaviest_unsorted_peak(bench: Lab) -> Kind {
+  counts = latest(bench).counts()
+  Kind.all.last_where(kind => bench.ledger.count(:jar(kind)) < counts[Int(kind)])
+    else panic("every peak is in its jar")
+}
+
+// She does only what she's told, and sees only the spectrum and the jars.
+fn obey(advice: Advice, edit bench: Lab) {
+  match advice {
+    :pour_unknown => bench.set_pouring(true)
+    :scan => {
+      run(edit bench, 5)
+      bench.start_scan()
+    }
+    :choose_peak => bench.tune(rhythm_for(heaviest_unsorted_peak(bench)))
+    :shake_for_peak => bench.shake_poles()
+    :fill_peak => {
+      run(edit bench, 20)
+      bench.fill_jar(heaviest_unsorted_peak(bench))
+    }
+    :tip_back(jar) => bench.tip_back(jar)
+    :read_spectrum | :wait => {}
+    else => panic("that advice is out of place")
+  }
+}
+
+test "a student who follows the advice finishes any unknown" (seed: u32) {
+  set_time_limit(240s)
+  var bench = Lab.with_sample(:unknown(samples.draw_unknown(seed)))
+  for _ in 0..200 {
+    if bench.is_finished() { break }
+    obey(advise(bench), edit bench)
+    run(edit bench, 1)
+  }
+
+  expect advise(bench) == :identified(bench.sample.portions())
+}
+
+test "two unknowns get the same advice, though their scans leave the ring in different places" {
+  var bench = Lab.with_sample(each(amber_and_orchid, ruby_and_cobalt))
+  expect advise(bench) == :pour_unknown
+  bench.set_pouring(true)
+  expect advise(bench) == :scan
+  run(edit bench, 8)
+  bench.start_scan()
+  expect advise(bench) == :read_spectrum
+  run(edit bench, 75)
+  expect advise(bench) == :choose_peak
+
+  // Neither has any Jade, which is all that this holds.
+  bench.tune(Rhythm.tuned(64, 150))
+  expect advise(bench) == :shake_for_peak
+  bench.shake_poles()
+  expect advise(bench) == :fill_peak
+  run(edit bench, 20)
+  expect advise(bench) == :choose_peak
+}
+
+test "the advice brings an unknown back from the poles for a scan, and from an impure jar" {
+  var bench = poured_sample(amber_and_orchid)
+  bench.tune(Rhythm(0, 1))
+  run(edit bench, 10)
+  expect advise(bench) == :gather
+  bench.tune(Rhythm.tuned(335, 1400))
+  bench.shake_poles()
+  run(edit bench, 3)
+  expect advise(bench) == :scan
+  jar = each(Kind.all)
+  bench.fill_jar(jar)
+  expect advise(bench) == :tip_back(jar)
+}
+
+expect Advice.identified(Sample.unknown([10, 0, 33, 60, 12]).portions()).sentence()
+  == "It was 10 Ruby, 33 Jade, 60 Cobalt and 12 Orchid. Every speck is in its own jar."

@@ -52,6 +52,9 @@ pub type Lab {
   pour_debt: F32 = 0,
   pub readonly tick_debt: F32 = 0,
   pub readonly scan: Scan? = none,
+
+  // Whether the ring has been moved since a speck was last aloft.
+  pub readonly is_rhythm_untried: Bool = false,
 }
   // Whatever the ledger hasn't got of the sample is still in the flask.
   claim every kind: Kind {
@@ -190,6 +193,7 @@ pub fn Lab.tune(edit self, rhythm: Rhythm) {
 
   @stop_scan()
   @rhythm = rhythm
+  @is_rhythm_untried = true
 }
 
 pub fn Lab.set_pouring(edit self, is_pouring: Bool) {
@@ -397,6 +401,7 @@ pub fn Lab.step(edit self, seconds: F32) {
   claim if not (old self).is_scanning() { identical(@scan, old @scan) }
 
   for edit speck in @resting { speck.age += seconds }
+  if not @trap.specks.is_empty() { @is_rhythm_untried = false }
   beats = seconds * @felt_rhythm.beats_a_minute() / 60
   if @is_sweeping() { @rhythm = scan.swept(@rhythm, beats) }
   @felt_rhythm = @eased_rhythm(beats)

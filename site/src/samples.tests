@@ -4,18 +4,9 @@ import ./scan { scan_all }
 pub const amber_and_orchid = Sample.unknown([0, 25, 0, 0, 40])
 pub const ruby_and_cobalt = Sample.unknown([25, 0, 0, 40, 0])
 
-// The rhythm holds just this one of the five kinds, with room for a crowd.
-pub table rhythm_for(kind: Kind) -> Rhythm {
-  :orchid => Rhythm.tuned(72, 300)
-  :cobalt => Rhythm.tuned(82, 270)
-  :jade   => Rhythm.tuned(98, 270)
-  :amber  => Rhythm.tuned(116, 270)
-  :ruby   => Rhythm.tuned(138, 270)
-}
-
 // Takes a kind from the trap or the poles to its jar.
-pub fn bottle(edit bench: Lab, kind: Kind) {
-  bench.tune(rhythm_for(kind))
+fn bottle(edit bench: Lab, kind: Kind, rhythm: Rhythm) {
+  bench.tune(rhythm)
   run(edit bench, 2)
   bench.shake_poles()
   run(edit bench, 25)
@@ -71,10 +62,10 @@ test "a jar that an unknown has none of is impure once it's filled" {
 
 test "an unknown is finished once every speck rests in its own jar" {
   var bench = poured_sample(amber_and_orchid)
-  bottle(edit bench, :amber)
+  bottle(edit bench, :amber, Rhythm.tuned(116, 270))
   expect bench.ledger.count(:jar(:amber)) == 25 and not bench.is_finished()
   expect not Kind.all.any(kind => bench.looks_sorted(kind))
-  bottle(edit bench, :orchid)
+  bottle(edit bench, :orchid, Rhythm.tuned(72, 300))
   expect bench.is_finished() and bench.looks_sorted(:amber) and bench.looks_sorted(:orchid)
 }
 
