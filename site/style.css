@@ -19,6 +19,7 @@ h1 span { display: block; margin-top: 0.25em; font-size: 0.46em; letter-spacing:
 .jade { --kind: #35e8a0; }
 .cobalt { --kind: #62abff; }
 .orchid { --kind: #d786ff; }
+.gray { --kind: #aaa; }
 .kind-name { color: var(--kind); font-weight: 600; }
 
 .chart { position: absolute; inset: 0; cursor: crosshair; touch-action: none; user-select: none; }
@@ -62,6 +63,12 @@ h1 span { display: block; margin-top: 0.25em; font-size: 0.46em; letter-spacing:
 .jar .kind-name { font-size: 1.1em; }
 .jar span + span::before { content: "· "; }
 .jar .buttons { margin-top: 0.4em; }
+
+/* An unknown's figures are too long for one line. */
+.unknown .jar p { line-height: 1.1; }
+.unknown .contents { height: 2.2em; }
+.unknown .contents span { display: block; }
+.unknown .contents span + span::before { display: none; }
 .jar button.primary { border-color: var(--kind); background: var(--kind); color: #0a0d19; box-shadow: 0 0 1.2em -0.2em var(--kind); }
 
 .accounts, .accounts :is(div, table, thead, tr) { border: 0; background: none; box-shadow: none; font-size: 1em; }

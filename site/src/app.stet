@@ -14,6 +14,9 @@ import ./panels/toolbar { Toolbar }
 import ./panels/trap_window { TrapWindow }
 import ./session
 import ./sound
+import ./stockroom { RandomStockroom, Stockroom }
+
+with Stockroom = RandomStockroom {}
 
 // A hidden tab gets no frames, so the time that one frame can cover is limited.
 const longest_frame_ms = 100.0

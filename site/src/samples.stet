@@ -7,7 +7,7 @@ import ./rhythm { Rhythm }
 const fewest_of_a_kind = 10
 const most_of_a_kind = 60
 
-type Count = Size where it == 0 or fewest_of_a_kind <= it <= most_of_a_kind
+pub type Count = Size where it == 0 or fewest_of_a_kind <= it <= most_of_a_kind
 
 // How many specks there are of each kind, in the order of `Kind.all`.
 pub type Unknown = [Count; 5] where 2 <= it.count(count => count > 0) <= 4

@@ -6,8 +6,9 @@ import ./demonstrator { Demonstrator }
 import ./kinds { Kind }
 import ./lab { Lab }
 import ./layout { Shape, Sheet, layout_for }
-import ./mixtures { Mixture }
 import ./rhythm { Rhythm }
+import ./samples { Sample }
+import ./stockroom { Stockroom }
 
 const slow_motion: F32 = 0.15
 
@@ -59,17 +60,21 @@ pub fn toggle_steady() { @is_steady = not @is_steady }
 pub fn show(chosen: Sheet) { @sheet = chosen }
 
 pub fn toggle_demonstration() {
+  if @bench.sample.is_unknown() { return }
+
   // The demonstrator works on the chart, but a scan that it cuts short should be seen to stop.
   if @bench.is_scanning() { @bench.stop_scan() } else if not @is_demonstrating { show(:chart) }
   @demonstration = if @is_demonstrating { none } else { Demonstrator() }
 }
 
-pub action start(mixture: Mixture) {
+pub fn start_unknown() { start(:unknown(Stockroom.fetch())) }
+
+pub action start(sample: Sample) {
   skip if running
 
   if @bench.is_half_sorted() {
     is_sure = await dialog.confirm(
-      "Start “{mixture.title}” from the beginning?",
+      "Start “{sample.title()}” from the beginning?",
       detail: "What you've sorted so far will be lost.",
       accept: "Empty the jars",
       decline: "Keep sorting",
@@ -79,7 +84,7 @@ pub action start(mixture: Mixture) {
   }
 
   @demonstration = none
-  @bench = Lab(mixture)
+  @bench = Lab.with_sample(sample)
   show(:chart)
 }
 

@@ -1,14 +1,15 @@
 // The buttons that move specks about, and the labels under the jars.
 import icons { Icon }
 import ../advice { advise }
-import ../mixtures { Portion }
+import ../kinds { Kind }
 import ../session
 
 live sample = session.bench.sample
+live is_finished = session.bench.is_finished()
 live next_step = advise(session.bench)
 
 pub view TrapActions() {
-  <div class="buttons moves" class.finished={session.bench.is_finished()}>
+  <div class="buttons moves" class.finished={@is_finished}>
     <button
       class.primary={session.bench.ledger.entries.is_empty()}
       disabled={session.bench.flask.is_empty()}
@@ -27,35 +28,48 @@ pub view TrapActions() {
     >
       <Icon name={icons.activity}/>"Scan"
     </button>
-    if @next_step == :finished and @sample is :known(mixture) {
-      <button class="primary" on.click={session.start(mixture.next())}>
-        "Next mixture"<Icon name={icons.arrow_right}/>
-      </button>
-    }
+    if @is_finished { <NextSample/> }
   </div>
   <p class="advice" role="status">{@next_step.sentence()}</p>
 }
 
+view NextSample() {
+  if @sample is :known(mixture) {
+    <button class="primary" on.click={session.start(:known(mixture.next()))}>
+      "Next mixture"<Icon name={icons.arrow_right}/>
+    </button>
+  } else {
+    <button class="primary" on.click={session.start_unknown()}>
+      "Another unknown"<Icon name={icons.arrow_right}/>
+    </button>
+  }
+}
+
 pub view JarLabels() {
-  <div class="jars">
-    for portion in @sample.portions() key portion.kind { <JarLabel portion={portion}/> }
+  <div class="jars" class.unknown={@sample.is_unknown()}>
+    for kind in @sample.shelf() { <JarLabel kind={kind}/> }
   </div>
 }
 
-view JarLabel(portion: Portion) {
-  live purity = session.bench.ledger.purity(portion.kind)
-  live collected = session.bench.ledger.count_of(portion.kind, :jar(portion.kind))
-  live can_fill = session.bench.can_empty(:trap)
-  live is_alone = session.bench.looks_alone(portion.kind)
+// An unknown's jar says how many specks it has, and not how many there are to find.
+fn tally(jar: Kind) -> Text {
+  ledger = session.bench.ledger
+  if @sample.is_unknown() { return ledger.count(:jar(jar)).with_noun("speck", "specks") }
+  portion = @sample.portions().first_where(other => other.kind == jar) else panic("it has no jar")
+  "{ledger.count_of(jar, :jar(jar))}/{portion.count}"
+}
 
-  kind = portion.kind
+view JarLabel(kind: Kind) {
+  live purity = session.bench.ledger.purity(kind)
+  live can_fill = session.bench.can_empty(:trap)
+  live is_alone = session.bench.looks_alone(kind)
 
   <div class="jar {kind.name}">
     <p class="kind-name">{kind.label}</p>
     <p><small><span>"mass {kind.mass}"</span>" "<span>"charge +{kind.charge}"</span></small></p>
     <p class="contents">
       if @purity is some(percent) {
-        <span>"{@collected}/{portion.count}"</span>" "<span>"{percent}% pure"</span>
+        <span>{tally(kind)}</span>" "<span>"{percent}% pure"</span>
       } else {
         "empty"
       }

@@ -18,7 +18,7 @@ live jar_commands = List.filled_by(@kinds.size, i => Command {
   keys: jar_keys[i],
 })
 
-live commands = @jar_commands + [
+live all_commands = @jar_commands + [
   Command { id: Action.make(:toggle_pouring), label: "Pour, or stop", keys: "p" },
   Command { id: Action.make(:shake_poles), label: "Shake the poles", keys: "s" },
   Command { id: Action.make(:toggle_scan), label: "Scan, or stop", keys: "c" },
@@ -27,6 +27,8 @@ live commands = @jar_commands + [
   Command { id: Action.steady, label: "Steady view", keys: "v" },
   Command { id: Action.help, label: "This page", keys: "?" },
 ]
+
+live commands = @all_commands.filter(command => command.id != :demonstrate or not session.bench.sample.is_unknown())
 
 pub fn open() { @is_open = true }
 
@@ -72,6 +74,7 @@ view Explanation() {
   <p>
     "A " <b>"scan"</b> " slows the beat until every speck has swung out, the lightest for its "
     "charge first. The beat at which each one hits tells its mass ÷ charge, so each kind makes a "
-    "peak in the spectrum. The jars' labels say which kind that is."
+    "peak in the spectrum. The jars' labels say which kind that is. An " <b>"unknown"</b> " shows "
+    "its colors only in the jars, so scan it first."
   </p>
 }

@@ -11,6 +11,7 @@ pub view Toolbar() {
     <MixtureMenu/>
     <button
       aria-pressed={session.is_demonstrating}
+      disabled={session.bench.sample.is_unknown()}
       data-tip="Watch the bench sort itself"
       on.click={session.toggle_demonstration()}
     >
@@ -51,12 +52,15 @@ view MixtureMenu() {
       {session.bench.sample.title()} <Icon name={icons.chevron_down}/>
     }
     for mixture in Mixture.all {
-      <menus.RadioItem checked={session.bench.sample == :known(mixture)} on.click={session.start(mixture)}>
+      <menus.RadioItem checked={session.bench.sample == :known(mixture)} on.click={session.start(:known(mixture))}>
         {mixture.title}
         <span class="swatches">
           for kind in mixture.kinds() { <i class={kind.name}></i> }
         </span>
       </menus.RadioItem>
     }
+    <menus.RadioItem checked={session.bench.sample.is_unknown()} on.click={session.start_unknown()}>
+      "An unknown" <span class="swatches"><i class="gray"></i></span>
+    </menus.RadioItem>
   </menus.Menu>
 }

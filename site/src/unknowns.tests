@@ -1,0 +1,182 @@
+// These tests sort unknowns on the page, and look for anything that would give one away.
+import shading { Vec2, vec2 }
+import test_tabs { BrowserTab, TestColor, css, role, wait }
+import ./kinds { Kind }
+import ./rhythm { Rhythm }
+import ./samples { Unknown }
+import ./stockroom { Stockroom }
+import ./watching {
+  accounts, color_at, counts, drag_to, kind_of, kinds_along, look, look_after, on_chart, open_bench,
+}
+
+// It gives out these unknowns, from the last to the first.
+pub data FakeStockroom { unknowns: List<Unknown> }
+
+pub FakeStockroom is Stockroom {
+  fn fetch(edit self) -> Unknown { @unknowns.pop() else panic("the stockroom is empty") }
+}
+
+fn two_of_65() -> FakeStockroom {
+  FakeStockroom { unknowns: [[25, 0, 0, 40, 0], [0, 25, 0, 0, 40]] }
+}
+
+pub fn pick_unknown(tab: BrowserTab) {
+  tab.click("Start a mixture")
+  tab.click(role(:menuitemradio, "An unknown"))
+}
+
+pub fn tune(tab: BrowserTab, beats: F32, volts: F32) {
+  rhythm = Rhythm.tuned(beats, volts)
+  drag_to(tab, F64(rhythm.pace), F64(rhythm.strength))
+}
+
+fn jars(tab: BrowserTab) -> List<Text> { tab.texts(css(".jar .contents")) }
+
+// A grid of pixels over a part of the picture.
+fn pixels(tab: BrowserTab, from: Vec2, to: Vec2, side: Size) -> List<TestColor> {
+  List.filled_by(side * side, k => {
+    color_at(tab, from + (to - from) * vec2(F32(k % side), F32(k / side)) / F32(side))
+  })
+}
+
+fn jar_middle(position: Int) -> F32 { 1.92 + 0.6 * F32(position) }
+
+// Whether each jar's glass has a color, above where any specks lie.
+fn glows(tab: BrowserTab) -> List<Bool> {
+  List.filled_by(5, position => {
+    TestColor { r, g, b, .. } = color_at(tab, vec2(jar_middle(position) + 0.2, 0.62))
+    max(r, max(g, b)) - min(r, min(g, b)) > 45
+  })
+}
+
+fn kinds_in_jar(tab: BrowserTab, position: Int) -> List<Kind> {
+  middle = jar_middle(position)
+  pixels(tab, vec2(middle - 0.16, 0.7), vec2(middle + 0.16, 0.9), 12).filter_map(kind_of)
+}
+
+fn is_cloud_gray(tab: BrowserTab) -> Bool {
+  cloud = pixels(tab, vec2(-0.2, -0.2), vec2(0.2, 0.2), 12).filter(pixel => pixel.g > 150)
+  not cloud.is_empty() and cloud.all(pixel => (pixel.r - pixel.b).abs() < 12)
+}
+
+test "each pick of the menu's last item draws a fresh unknown" with test_tabs {
+  set_time_limit(240s)
+  tab = open_bench()
+  tab.click("Start a mixture")
+  expect tab.texts(role(:menuitemradio)).last() == "An unknown"
+  tab.press("escape")
+  var poured = Set<Text>()
+  for _ in 0..3 {
+    pick_unknown(tab)
+    expect tab.texts(css(".reading b")) == ["335", "1400"] and accounts(tab).starts_with("Mass 0")
+    tab.click("Pour")
+    wait(6s)
+    poured.add(accounts(tab))
+  }
+
+  expect poured.size == 3
+}
+
+test "two unknowns look alike until they're poured, and then differ in the table and the spectrum"
+    with test_tabs, Stockroom = two_of_65() {
+  set_time_limit(600s)
+  tab = open_bench()
+  var sights = List<(Text, List<TestColor>)>()
+  for (table, spectrum) in [
+    ("Mass 4,690 0 0 4,690 Charge 130 0 0 130", "0 25 0 0 40"),
+    ("Mass 1,660 0 0 1,660 Charge 65 0 0 65", "25 0 0 40 0"),
+  ] {
+    pick_unknown(tab)
+
+    // This stops the poles' flashing.
+    tab.click("Steady")
+    look(tab)
+    flask = pixels(tab, vec2(0.3, -1.75), vec2(0.76, -1.5), 20)
+    sights.push((tab.screen(), flask + pixels(tab, vec2(-1.5, -1.7), vec2(4.7, 1), 30)))
+    expect flask.any(pixel => pixel.g > 150)
+    expect tab.count(css(".legend li")) == 5 and jars(tab) == List.filled(5, "empty")
+
+    tab.click("Steady")
+    tab.click("Pour")
+    look_after(tab, 8s)
+    expect accounts(tab) == table and is_cloud_gray(tab)
+    tab.set_gpu_drawing(false)
+    tab.click("Scan")
+    wait(70s)
+    expect counts(tab) == spectrum
+  }
+
+  expect sights[0] == sights[1]
+}
+
+test "an unknown's specks show their kinds in a jar, and are gray again once it's tipped back"
+    with test_tabs, Stockroom = two_of_65() {
+  set_time_limit(240s)
+  tab = open_bench()
+  pick_unknown(tab)
+  tab.click("Pour")
+  wait(4s)
+  tab.click("Fill the Ruby jar")
+  look_after(tab, 4s)
+  expect jars(tab) == ["empty", "empty", "empty", "empty", "65 specks 0% pure"]
+  expect kinds_in_jar(tab, 4).has(:amber) and kinds_in_jar(tab, 4).has(:orchid)
+  expect tab.is_visible("The Ruby jar has strays in it. Tip it back, and sort it again.")
+
+  tab.click("Tip the Ruby jar back")
+  look(tab)
+  expect kinds_in_jar(tab, 4) == []
+  look_after(tab, 4s)
+  expect is_cloud_gray(tab)
+  tab.press("4")
+  expect jars(tab) == ["empty", "empty", "empty", "65 specks 38% pure", "empty"]
+}
+
+test "nothing glows, fades or lights up until an unknown is finished, and then it's named"
+    with test_tabs, Stockroom = two_of_65() {
+  set_time_limit(600s)
+  tab = open_bench()
+  pick_unknown(tab)
+  tune(tab, 116, 270)
+  look(tab)
+  chart = pixels(tab, on_chart(0.02, 0.98), on_chart(0.98, 0.02), 20)
+  expect kinds_along(tab, on_chart(0.02, 0.02), on_chart(0.4, 0.02), steps: 160).size == 5
+
+  tab.set_gpu_drawing(false)
+  tab.click("Pour")
+  wait(10s)
+  expect accounts(tab).starts_with("Mass 850 3,840") and tab.count(css(".jar .primary")) == 0
+  tab.click("Fill the Amber jar")
+  look_after(tab, 4s)
+  expect jars(tab) == ["empty", "empty", "empty", "25 specks 100% pure", "empty"]
+  expect glows(tab) == [false, false, false, false, false]
+  expect pixels(tab, on_chart(0.02, 0.98), on_chart(0.98, 0.02), 20) == chart
+
+  tab.set_gpu_drawing(false)
+  tune(tab, 72, 300)
+  tab.click("Shake the poles")
+  wait(4s)
+  tab.click("Fill the Orchid jar")
+  expect not tab.is_visible("Another unknown")
+  look_after(tab, 4s)
+  expect tab.is_visible("It was 25 Amber and 40 Orchid. Every speck is in its own jar.")
+  expect glows(tab) == [true, false, false, true, false]
+
+  tab.set_gpu_drawing(false)
+  tab.click("Another unknown")
+  tab.click("Pour")
+  wait(3s)
+  expect accounts(tab) == "Mass 1,660 0 0 1,660 Charge 65 0 0 65"
+}
+
+test "Show me is off for an unknown, and its key doesn't stop a scan" with test_tabs {
+  set_time_limit(240s)
+  tab = open_bench()
+  tab.click("Show me")
+  pick_unknown(tab)
+  tab.click("Pour")
+  wait(7s)
+  tab.click("Scan")
+  tab.press("d")
+  expect tab.is_disabled("Show me") and tab.attribute("Show me", "aria-pressed") == "false"
+  expect tab.attribute("Scan", "aria-pressed") == "true"
+}
