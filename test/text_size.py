@@ -92,6 +92,7 @@ class QuietFiles(http.server.SimpleHTTPRequestHandler):
 
 
 def find_small_text(browser):
+    # That's an unknown, which has all five jars.
     browser.run("click('.mixture').then(() => click('[role=menuitemradio]:last-of-type'))")
     for opener in [".mixture", "[role=tab]:last-of-type", "[aria-label=Help]"]:
         browser.run(f"click('{opener}')")

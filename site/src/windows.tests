@@ -2,6 +2,8 @@
 import test_tabs { BoundingBox, BrowserTab, TestColor, css, role, wait }
 import ./kinds { Kind }
 import ./mixtures { Mixture }
+import ./stockroom { Stockroom }
+import ./unknowns { FakeStockroom, pick_unknown, tune }
 import ./watching { accounts, counts, drag_to, is_white, kind_of, look, open_bench }
 
 with test_tabs
@@ -131,6 +133,55 @@ test "in any window of at least 568 by 320, the spectrum has room too" {
       }
     }
   }
+}
+
+// These are the ticket's three windows, and the most cramped of each layout.
+const tight_windows = [
+  (568, 320), (390, 800), (1280, 800), (960, 600), (959, 599), (1920, 320), (568, 600),
+]
+
+fn check_tight_windows(tab: BrowserTab) {
+  for (width, height) in tight_windows {
+    turn(tab, width, height)
+    check_spectrum(tab)
+
+    // As with the chart, a squat upright window has to scroll from one to the other.
+    expect span_of(tab, ".trap-window, {on_spectrum}") <= F64(height)
+      or (width, height) == (568, 600)
+  }
+
+  turn(tab, 960, 600)
+}
+
+test "an unknown has room at each stage, with the poles and its spectrum in view together"
+    with Stockroom = FakeStockroom { unknowns: [[10, 0, 0, 0, 60]] } {
+  set_time_limit(600s)
+  tab = open_bench(has_touch_screen: true)
+  pick_unknown(tab)
+  tab.click("Pour")
+  wait(8s)
+  tab.click("Scan")
+  wait(20s)
+  expect counts(tab) == "10 0 0 0 0"
+  check_tight_windows(tab)
+
+  // This brings out the longest advice.
+  wait(50s)
+  expect counts(tab) == "10 0 0 0 60" and tab.has_text(css(".advice"), "Match each peak")
+  check_tight_windows(tab)
+
+  tab.click("Chart")
+  for (jar, beats) in [("Orchid", 93), ("Ruby", 186)] {
+    tune(tab, F32(beats), 600)
+    tab.click("Shake the poles")
+    wait(10s)
+    tab.click("Fill the {jar} jar")
+  }
+
+  wait(3s)
+  tab.click("Spectrum")
+  expect tab.is_visible("Another unknown")
+  check_tight_windows(tab)
 }
 
 test "the menu, the help and the question about the jars fit the smallest window" {
