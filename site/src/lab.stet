@@ -360,7 +360,8 @@ pub fn Lab.readings(self) -> [F32] {
 // them, if it was sweeping, and otherwise none.
 spec fn Lab.has_read_hits(self, earlier: Lab) -> Bool {
   hits = @ledger.count(:poles) - earlier.ledger.count(:poles)
-  @readings().size == earlier.readings().size + (if earlier.is_sweeping() { hits } else { 0 })
+  hits >= 0
+    and @readings().size == earlier.readings().size + (if earlier.is_sweeping() { hits } else { 0 })
     and every i, reading in @readings() {
       identical(
         reading,
@@ -409,10 +410,7 @@ pub fn Lab.step(edit self, seconds: F32) {
   @carry(seconds)
   @beats_to_wait = min(max(@beats_to_wait - beats, 0), @beats_to_settle())
   @tick_debt += seconds * @felt_rhythm.beats_a_minute() / 60 * F32(ticks_per_beat)
-  while @tick_debt >= 1 {
-    @tick_debt -= 1
-    @tick()
-  }
+  @pay_tick_debt()
 
   are_poles_there = @felt_rhythm.distance_to(@rhythm) <= near_enough
   if edit @scan is some(latest) { latest.advance(@trap.specks.is_empty(), are_poles_there) }
@@ -433,6 +431,7 @@ fn Lab.beats_to_settle(self) -> F32 {
 fn Lab.pour(edit self, seconds: F32) {
   claim has_only_fallen(@ledger.entries, old @ledger.entries)
   claim if not old @is_pouring { @flask == old @flask }
+  claim identical(@scan, old @scan) and @ledger.count(:poles) == (old @ledger).count(:poles)
 
   // The flask stays tipped until the last speck is clear of its neck.
   is_tipped = @is_pouring or @journeys.any(journey => journey.from is :flask(_))
@@ -463,6 +462,8 @@ fn Lab.pour(edit self, seconds: F32) {
 }
 
 fn Lab.carry(edit self, seconds: F32) {
+  claim identical(@scan, old @scan) and identical(@ledger, old @ledger)
+
   pace = @homeward_pace()
   for edit journey in @journeys {
     journey.progress += seconds * (if journey.is_homeward() { pace } else { 1 }) / journey.seconds()
@@ -498,8 +499,25 @@ fn Lab.set_down_arrivals(edit self) {
   @journeys.retain(journey => journey.progress < 1)
 }
 
+fn Lab.pay_tick_debt(edit self) {
+  claim has_only_fallen(@ledger.entries, old @ledger.entries) and @flask == old @flask
+  claim @has_read_hits(old self) and identical(@felt_rhythm, old @felt_rhythm)
+  claim @scan?.stage == (old @scan)?.stage
+  claim if not (old self).is_sweeping() { identical(@scan, old @scan) }
+
+  while @tick_debt >= 1 {
+    @tick_debt -= 1
+    spec before = self
+    @tick()
+    proof hits_add_up(old self, before, self)
+  }
+}
+
 fn Lab.tick(edit self) {
   claim has_only_fallen(@ledger.entries, old @ledger.entries)
+  claim @has_read_hits(old self) and identical(@felt_rhythm, old @felt_rhythm)
+  claim @scan?.stage == (old @scan)?.stage
+  claim if not (old self).is_sweeping() { identical(@scan, old @scan) }
 
   lost = @trap.tick(@felt_rhythm, wand: @wand)
 
@@ -527,6 +545,7 @@ fn Lab.tick(edit self) {
     invariant every other in @trap.specks { @ledger.records(other.id, other.kind, Place.trap) }
     invariant every other in @journeys { @ledger.records(other.id, other.kind, other.to.place()) }
     invariant every other in @resting { @ledger.records(other.id, other.kind, other.spot.place()) }
+    invariant @ledger.count(:poles) == (old @ledger).count(:poles) + i
 
     // No other speck has this id, so the others still agree with the ledger once it has changed.
     prove copies(speck.id, @trap.specks, @journeys, @resting) == 0

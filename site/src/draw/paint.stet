@@ -9,7 +9,9 @@ const toward_lamp = vec3(-0.42, -0.62, 0.66)
 const kind_colors: List<Rgb> = Kind.all.map(kind => srgb(kind.color))
 
 // A speck that hides its kind is gray.
-pub fn color_of(kind: Kind?) -> Rgb { if kind is some(shown) { kind_colors[Int(shown)] } else { gray } }
+pub fn color_of(kind: Kind?) -> Rgb {
+  if kind is some(shown) { kind_colors[Int(shown)] } else { gray }
+}
 
 // How much of a pixel a shape covers, given the distance to its edge, which is negative inside.
 pub fn cover(distance: F32, pixel_size: F32) -> F32 { saturate(0.5 - distance / pixel_size) }

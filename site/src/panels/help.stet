@@ -28,7 +28,9 @@ live all_commands = @jar_commands + [
   Command { id: Action.help, label: "This page", keys: "?" },
 ]
 
-live commands = @all_commands.filter(command => command.id != :demonstrate or not session.bench.sample.is_unknown())
+live commands = @all_commands.filter(
+  command => command.id != :demonstrate or not session.bench.sample.is_unknown()
+)
 
 pub fn open() { @is_open = true }
 

@@ -52,7 +52,10 @@ view MixtureMenu() {
       {session.bench.sample.title()} <Icon name={icons.chevron_down}/>
     }
     for mixture in Mixture.all {
-      <menus.RadioItem checked={session.bench.sample == :known(mixture)} on.click={session.start(:known(mixture))}>
+      <menus.RadioItem
+        checked={session.bench.sample == :known(mixture)}
+        on.click={session.start(:known(mixture))}
+      >
         {mixture.title}
         <span class="swatches">
           for kind in mixture.kinds() { <i class={kind.name}></i> }

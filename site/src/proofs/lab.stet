@@ -1,4 +1,4 @@
-// Lemmas for the claims about a finished mixture.
+// Lemmas for the claims about a finished mixture, and about a scan.
 part of lab
 
 // Once every kind is sorted, the flask is empty and the ledger has each speck in its own jar.
@@ -29,4 +29,12 @@ proof fn all_jarred_on_bench(lab: Lab) {
   prove if not lab.trap.specks.is_empty() {
     lab.ledger.entries[lab.trap.specks[0].id].place == :trap
   }
+}
+
+// Two stretches of a sweep at one rhythm read the same hits as one stretch.
+proof fn hits_add_up(first: Lab, second: Lab, third: Lab) {
+  require second.has_read_hits(first) and third.has_read_hits(second)
+  require second.is_sweeping() == first.is_sweeping()
+  require identical(second.felt_rhythm, third.felt_rhythm)
+  claim third.has_read_hits(first)
 }
