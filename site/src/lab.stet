@@ -153,6 +153,13 @@ pub fn Lab.impure_jar(self) -> Kind? {
     every jar: Kind { not @has_stray(jar) }
   }
 
+  // A jar with a stray in it is on the shelf, and reads under 100%.
+  prove every jar: Kind {
+    if @has_stray(jar) {
+      @sample.shelf().has(jar) and @ledger.purity(jar) is some(percent) and percent < 100
+    }
+  }
+
   @sample.shelf().first_where(jar => @ledger.purity(jar) is some(percent) and percent < 100)
 }
 

@@ -12,7 +12,7 @@ const sweep_per_beat: F32 = 0.0019
 
 // A speck starts to swing out at a squeeze of about 1, but takes many beats to reach a pole. This
 // is the middle of the squeezes at which specks were measured to hit, in clouds of every size.
-const squeeze_at_hit: F32 = 1.23
+const squeeze_at_hit: F32 = 1.22
 
 pub const marks = [12, 17, 24, 34, 48]
 
