@@ -21,9 +21,9 @@ To run it:
 **Mass and charge in the trap, on the poles and in the jars always equal what was poured.** A speck that's being carried counts as being where it's going, so the table and a jar's label count specks as soon as they're sent, a few seconds before the picture shows them there.
 
 - Proved, after any moves, at any rhythm and with the wand anywhere: each speck that has left the flask is aloft, carried or resting just once, and the ledger has its kind and place. The figures for the trap, the poles and the jars are the sums over those specks, and they add up to what's gone from the flask, for both mass and charge.
-- Proved of the moves: filling, shaking or tipping back moves all of one place's specks and no others. It does nothing if that place is empty, or has specks still on their way to it. Time alone never takes a speck into a jar, out of one or off a pole, and the motion gives up a speck just when it touches a pole.
+- Proved of the moves: filling, shaking or tipping back moves all of one place's specks and no others. It does nothing if that place is empty, or has specks still on their way to it, or if the jar to fill isn't on the shelf. Time alone never takes a speck into a jar, out of one or off a pole, and the motion gives up a speck just when it touches a pole.
 - Proved of the helpers: the list of kinds in a place, which the advice and the glowing Fill button go by, misses no stray, and nor does the search for an impure jar. The demonstrator never clears the bench of an unfinished mixture.
-- Those proofs count specks, and stop short of their paths and of the page. They would also count a jar that isn't on the shelf, which the page has no way to fill. Only tested: that specks do pour and arrive, where the poles are, that specks stay in the chamber or have their own slots in a jar, and that the page's buttons make those moves and its table shows those figures.
+- Those proofs count specks, and stop short of their paths and of the page. Only tested: that specks do pour and arrive, where the poles are, that specks stay in the chamber or have their own slots in a jar, and that the page's buttons make those moves and its table shows those figures.
 
 **A jar's purity comes from its actual contents.**
 
@@ -56,24 +56,32 @@ The first rule has a limit, which was measured and has no test. At that very mar
 - The press is taken at once, and the table changes. If the poles are still following the ring, the specks set off slowly and twice as far apart, and the first arrives as the poles get there. Moving the ring again doesn't add beats to that wait.
 - A shake lasts through the wait. A speck that hits a pole meanwhile is shaken in with the rest, and counts as being in the trap all along.
 
-**A scan's spectrum comes from actual hits.** Scan takes the ring to 335 beats and 1400 volts, lets the poles get there, and then slows the beat until the trap is empty. That takes 75 seconds at most, or longer in "Slow". It's off while the trap is empty, or specks are on their way to it.
+**A scan's spectrum comes from actual hits.** Scan, or the C key, takes the ring to 335 beats and 1400 volts, lets the poles get there, and then slows the beat until the trap is empty. That takes 75 seconds at most, or longer in "Slow", and leaves the ring where it ended. Scan is off while the trap is empty, or specks are on their way to it, as they are from the moment that Pour is pressed.
 
-- Each speck that hits a pole during the sweep adds one reading, which is worked out from the poles' rhythm and never from the speck's kind. Each of the marks 12, 17, 24, 34 and 48 counts the readings that are nearest to it by ratio.
-- If the cloud had been held for five seconds, and the wand isn't used, a whole scan counts each kind exactly. What the wand knocks out counts where it's read.
-- Scan again, moving the ring, pouring, shaking, filling, tipping back or Show me stops it, and that move still happens. The spectrum then says "stopped early", and stays until the next scan or mixture.
+- Each speck that hits a pole during the sweep adds one reading, a mass per charge. Specks leave late, so every reading is divided by the same measured figure. Each of the marks 12, 17, 24, 34 and 48 counts the readings that are nearest to it by ratio. A crowd's peak stands a little below its mark, and a lone speck's a little above.
+- Scan again, moving the ring, pouring, shaking, filling, tipping back or Show me stops it, and that move still happens. The spectrum then says "stopped early". The wand doesn't stop it, and nor does the key of a button that's off.
+- The spectrum stays until the next scan or mixture. It shares the chart's place, and a tab above them switches. A scan brings the spectrum to the front. A new mixture brings the chart back, as does Show me when there's no scan to stop.
+- Proved: as time passes, the spectrum gains one reading for each speck that sticks to a pole during the sweep, and none at any other time. That reading depends on the poles' rhythm alone, and earlier ones don't change. The five counts add up to the readings. Left alone, a scan ends just when the trap is empty. Tuning, pouring, shaking, filling and tipping back each stop it and keep its readings, and nothing is on its way to the trap while it runs.
+- Only tested: the path and the time of the sweep, which mark is nearest, the peaks in the picture, and the page's button, key and words.
 
-**An unfinished unknown gives away its kinds only by how its specks move, the spectrum, the table and what's in the jars.** Each has two to four of the five kinds, with 10 to 60 specks of each. All five jars are on the shelf, and no speck goes to a jar that isn't.
+**If the cloud had been held for five seconds, and the wand isn't used, a whole scan counts each kind exactly.** This is only tested, on each mixture, on generated parts of them that were held at other rhythms, and on generated unknowns. What the wand knocks out counts where it's read.
 
-- Its specks have one gray, one size and one note, except while they rest in a jar.
-- A jar's label gives how many specks it has and its purity. Until she finishes, no jar glows, no region fades and no Fill button lights up.
-- The advice never depends on which kinds are in the flask, in the trap or on the poles.
+That rule has a limit, which was measured and has no test. A cloud that's still slowly leaking, or that fills a weak hold to the brim, can lose a few specks as the poles make for 335 beats. Those hit before the sweep, so they aren't counted. In 8,000 scans, many from rhythms that barely held the cloud, about one in 80 lost up to four specks that way. All of those began with a kind that was less than "held", or under 250 volts. No speck was read at the wrong mark.
+
+**An unfinished unknown gives away its kinds only by how its specks move, the spectrum, the table and what's in the jars.** Each pick draws two to four of the five kinds, with 10 to 60 specks of each. All five jars are on the shelf, and all five regions on the chart.
+
+- Its specks have one gray, one size and one note. While they rest in a jar, they have their kind's.
+- A jar's label gives how many specks it has and its purity. No Fill button lights up, and until she finishes no jar glows and no region fades. Regions that the ring is outside are dimmer, as for any mixture.
+- The advice goes by the ring, the jars, the stage of the scan and which places are empty. So it can't tell her whether the ring is in the right place.
 - It's finished when every speck rests in its own jar. The page then names its kinds and counts, and offers another. Show me is off for an unknown, and never starts one.
+- Proved: the rules above for mass and charge, purity and finishing hold for unknowns and during scans, and no speck goes to a jar that isn't on the shelf. Two unfinished unknowns get the same advice if they differ only in which kinds are outside the jars. The bench's answers to what a speck looks like, which jars may glow and which Fill may light up hide what they should. The demonstrator leaves an unknown alone, and never starts one.
+- Only tested: that the picture, the notes and the labels go by those answers and show nothing else, and that a student who follows the advice can finish.
 
 **Everything can be read, reached and pressed in any window of at least 568 by 320.** No text is under 9 pixels, no button is under 24 by 24, and nothing overlaps or is cut off. The page may scroll down, but never sideways.
 
-- An upright window under 900 pixels wide has the bench in a column. Any other that's under 960 wide or 600 high, such as a sideways phone's, has the trap beside the chart, and scrolls down to the jars. Wherever the window is wider than it's high, the poles and the whole chart can be in view together.
+- An upright window under 900 pixels wide has the bench in a column. Any other that's under 960 wide or 600 high, such as a sideways phone's, has the trap beside the chart, and scrolls down to the jars. Wherever the window is wider than it's high, the poles and the whole chart or spectrum can be in view together.
 - A finger scrolls the page, except on the chart, where it moves the ring. Turning the phone loses nothing.
-- This is only tested, in Chromium. The sizes and the room are measured with five jars, in at least 80 windows. That the labels, the ring and the wand line up with the picture is tried in a few, and after a scroll.
+- This is only tested, in Chromium. The sizes and the room are measured in at least 80 windows, with five jars and the chart, and again with three jars and the spectrum. An unknown's stages are measured in seven. That the labels, the ring and the wand line up with the picture is tried in a few, and after a scroll.
 
 It's also tested that a held mixture of two kinds cools into shells. The page's tests look in the picture for the specks, poles, chart and glassware. Nothing is proved of the forces or the drawing. The questions before sorting is lost, and the keyboard and touch, are only tested. The choice of notes is tested, but no test hears them.
 
@@ -86,9 +94,10 @@ The kinds are made up, and the beat is slow enough to watch. The world is flat, 
 It's all in site/src, but for test/text_size.py, which measures the text with Python and Chromium.
 
 - ledger.stet has the record of every speck, forecast.stet the prediction, and trap.stet the motion.
+- mixtures.stet and samples.stet say what's in the flask, and the page gets its unknowns from stockroom.stet. scan.stet has the sweep and its readings, which peaks.stet lays out.
 - lab.stet joins those into a bench, which advice.stet comments on and demonstrator.stet plays.
-- The claims are beside the code that they're about, and conservation.stet draws them together. newton.tests has the separate model, crowds.tests the crowds, and chart.tests measures the picture. hands.tests has the keys and fingers, keeping.tests the ways to lose work, and windows.tests the shapes of window.
+- The claims are beside the code that they're about, and conservation.stet draws them together. newton.tests has the separate model, crowds.tests the crowds, and chart.tests measures the picture. hands.tests has the keys and fingers, keeping.tests the ways to lose work, and windows.tests the shapes of window. spectrum.tests and unknowns.tests try scans and unknowns on the page.
 - layout.stet and scenery.stet say where things are, and draw/ has the shaders, starting from scene.stet.
 - session.stet has the page's state, and panels/ the text and controls that lie over the picture.
 
-The page uses Stet's look, data table, menu, dialog, tooltips, shortcuts and icons. It leaves out toasts, since its one line of advice has to stay in view, and tabs, since five mixtures fit a phone better in a menu.
+The page uses Stet's look, data table, menu, tabs, dialog, tooltips, shortcuts and icons. It leaves out toasts, since its one line of advice has to stay in view.
