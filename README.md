@@ -3,6 +3,7 @@
 An ion trap in the browser, drawn by WebGPU. Four poles squeeze charged specks one way and then the other, faster than they can escape. Specks of the wrong weight for their charge go wider until they hit a pole, and the rest cool into shells. The task is to get each kind into its own jar, through five mixtures and any number of unknowns.
 
 - **Pour** a mixture in, and **drag across the chart** to set the beat and the strength. Each color covers the rhythms that hold that kind.
+- The chart's **legend** says what the ring should do to each kind, and how many of its specks are in the trap.
 - When one kind is left, **fill** its jar. Then choose another rhythm, and **shake the poles** to bring the rest back. A jar with strays in it can be **tipped back**.
 - **Scan** to find out what's in the trap. The beat slows until every speck has hit a pole, and each adds its mass per charge to a spectrum.
 - **An unknown**, at the end of the menu, is a sample of gray specks. Scan it, work out its kinds from the jars' labels, and sort it.
@@ -24,6 +25,12 @@ To run it:
 - Proved of the moves: filling, shaking or tipping back moves all of one place's specks and no others. It does nothing if that place is empty, or has specks still on their way to it, or if the jar to fill isn't on the shelf. Time alone never takes a speck into a jar, out of one or off a pole, and the motion gives up a speck just when it touches a pole.
 - Proved of the helpers: the list of kinds in a place, which the advice and the glowing Fill button go by, misses no stray, and nor does the search for an impure jar. The demonstrator never clears the bench of an unfinished mixture.
 - Those proofs count specks, and stop short of their paths and of the page. Only tested: that specks do pour and arrive, where the poles are, that specks stay in the chamber or have their own slots in a jar, and that the page's buttons make those moves and its table shows those figures.
+
+**Each number in the legend is a count of actual specks, and agrees with the table.** A speck counts from the moment that it's sent to the trap, until it sticks to a pole or is sent to a jar. A kind with none there shows 0.
+
+- If a kind "swings out" or "drifts out" and still has specks in the trap, its number is bold and on a solid patch, which doesn't blink.
+- The numbers stand in a column, and nothing shifts as they change. A screen reader gets "90 in the trap", and isn't told of each change.
+- The one exception is an unknown that has specks in the trap, as its rule below says.
 
 **A jar's purity comes from its actual contents.**
 
@@ -72,6 +79,7 @@ That rule has a limit, which was measured and has no test. A cloud that's still 
 
 - Its specks have one gray, one size and one note. While they rest in a jar, they have their kind's.
 - A jar's label gives how many specks it has and its purity. No Fill button lights up, and until she finishes no jar glows and no region fades. Regions that the ring is outside are dimmer, as for any mixture.
+- While any of its specks are in the trap, the legend has "?" for all five numbers, and none stands out. Counts would name its kinds as soon as it was poured. With the trap empty they're all 0, which the table shows anyway.
 - The advice goes by the ring, the jars, the stage of the scan and which places are empty. So it can't tell her whether the ring is in the right place.
 - It's finished when every speck rests in its own jar. The page then names its kinds and counts, and offers another. Show me is off for an unknown, and never starts one.
 - Proved: the rules above for mass and charge, purity and finishing hold for unknowns and during scans, and no speck goes to a jar that isn't on the shelf. Two unfinished unknowns get the same advice if they differ only in which kinds are outside the jars. The bench's answers to what a speck looks like, which jars may glow and which Fill may light up hide what they should. The demonstrator leaves an unknown alone, and never starts one.
