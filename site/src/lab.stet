@@ -193,6 +193,25 @@ pub fn Lab.looks_alone(self, kind: Kind) -> Bool {
   not @sample.is_unknown() and @kinds_in(:trap) == [kind]
 }
 
+// The legend's count of a kind's specks in the trap, or none where it would name an unknown's
+// kinds. Anyone can see that an empty trap has none of each.
+pub fn Lab.shown_count(self, kind: Kind) -> Size? {
+  claim (result is none)
+    == (@sample.is_unknown() and any entry in @ledger.entries { entry.place == :trap })
+
+  if @sample.is_unknown() and @ledger.count(:trap) > 0 { return none }
+  @ledger.count_of(kind, :trap)
+}
+
+// Whether a kind's count stands out, as specks that the ring should throw out but hasn't yet.
+pub fn Lab.looks_stray(self, kind: Kind) -> Bool {
+  spec is_trapped = any entry in @ledger.entries { entry.kind == kind and entry.place == :trap }
+  spec is_thrown_out = forecast.fate(kind, @rhythm) is :swings_out | :drifts_out
+  claim result == (not @sample.is_unknown() and is_trapped and is_thrown_out)
+
+  @shown_count(kind) is some(count) and count > 0 and not forecast.holds(kind, @rhythm)
+}
+
 // ## What the student does
 
 pub fn Lab.tune(edit self, rhythm: Rhythm) {

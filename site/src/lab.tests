@@ -121,6 +121,20 @@ fn check_positions(lab: Lab) {
   }
 }
 
+// The legend's numbers, worked out from the specks that would be drawn.
+fn check_legend(lab: Lab) {
+  trapped = census(lab).filter(speck => speck.2 == Place.trap).map(speck => speck.1)
+  for kind in Kind.all {
+    if lab.sample.is_unknown() and not trapped.is_empty() {
+      expect lab.shown_count(kind) is none and not lab.looks_stray(kind)
+    } else {
+      is_thrown_out = forecast.fate(kind, lab.rhythm) is :swings_out | :drifts_out
+      expect lab.shown_count(kind) == trapped.count(other => other == kind)
+      expect lab.looks_stray(kind) == (is_thrown_out and trapped.has(kind))
+    }
+  }
+}
+
 test "whatever is done and however hastily, the specks on the bench are those in the ledger" (
   sample: Sample,
   moves: [(Move, u8); 24],
@@ -138,6 +152,7 @@ test "whatever is done and however hastily, the specks on the bench are those in
     expect lab.flask + seen.map(speck => speck.1).reversed() == specks
     for id, entry in lab.ledger.entries { expect seen[id] == (id, entry.kind, some(entry.place)) }
     check_positions(lab)
+    check_legend(lab)
   }
 }
 

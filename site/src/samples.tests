@@ -69,6 +69,25 @@ test "an unknown is finished once every speck rests in its own jar" {
   expect bench.is_finished() and bench.looks_sorted(:amber) and bench.looks_sorted(:orchid)
 }
 
+fn shown_counts(bench: Lab) -> List<Size?> { Kind.all.map(kind => bench.shown_count(kind)) }
+
+test "an unknown's counts are hidden just while it has specks in the trap" {
+  var bench = Lab.with_sample(amber_and_orchid)
+  expect shown_counts(bench) == [0, 0, 0, 0, 0]
+  bench.set_pouring(true)
+  while bench.ledger.entries.is_empty() { bench.step(0.05) }
+  expect shown_counts(bench) == [none, none, none, none, none]
+
+  // This rhythm holds neither kind.
+  run(edit bench, 4)
+  bench.tune(Rhythm.tuned(40, 1000))
+  expect not Kind.all.any(kind => bench.looks_stray(kind))
+  run(edit bench, 10)
+  expect shown_counts(bench) == [0, 0, 0, 0, 0]
+  bench.shake_poles()
+  expect shown_counts(bench) == [none, none, none, none, none]
+}
+
 test "a jar that isn't on the shelf can't be filled" {
   var bench = poured(:three_gems)
   bench.fill_jar(:amber)
