@@ -23,17 +23,22 @@ h1 span { display: block; margin-top: 0.25em; font-size: 0.46em; letter-spacing:
 .kind-name { color: var(--kind); font-weight: 600; }
 
 .chart { position: absolute; inset: 0; cursor: crosshair; touch-action: none; user-select: none; }
-.chart > * { position: absolute; margin: 0; white-space: nowrap; pointer-events: none; }
+.chart > *, .legend { position: absolute; margin: 0; white-space: nowrap; pointer-events: none; }
 .chart .reading { left: 1em; top: 0.7em; }
 .chart .reading b { font-size: 1.5em; font-weight: 500; }
-.chart .legend { right: 1em; bottom: 0.7em; width: 10em; padding: 0; list-style: none; }
-.chart .legend li { margin: 0; }
-.chart .legend .kind-name { display: inline-block; width: 4em; }
-.chart .legend .lost { color: #8490b5; }
 .chart .beat-tick { top: 101.5%; translate: -50%; }
 .chart .volt-tick { right: 101.2%; translate: 0 50%; }
 .chart .beat-axis { top: 101.5%; right: 0; }
 .chart .volt-axis { top: 0; right: 101.2%; }
+
+/* Five rows reach the faint edge of Ruby's region, so the words have a dark halo. */
+.legend { right: 0.5em; bottom: 0.7em; width: 11.8em; padding: 0; list-style: none; user-select: none; }
+.legend li { display: grid; grid-template-columns: minmax(0, 1fr) 2.1em; margin: 0; }
+.legend .forecast { text-shadow: 0 0 0.15em #0a0d19, 0 0 0.3em #0a0d19, 0 0 0.3em #0a0d19; }
+.legend .kind-name { display: inline-block; width: 3.7em; }
+.legend .lost .forecast { color: #8490b5; }
+.legend .count { padding-right: 0.2em; border-radius: 0.25em; text-align: right; }
+.legend .stray { background: var(--kind); box-shadow: 0 -1px var(--kind); color: #0a0d19; font-weight: 700; }
 
 .spectrum { position: absolute; inset: 0; }
 .spectrum > *, .spectrum .mark > * { position: absolute; margin: 0; white-space: nowrap; }
@@ -106,8 +111,7 @@ dialog, .floating-panel { border: 1px solid #39425f; background: #141a30; }
 .short .moves.finished > button { padding: 0 0.4em; }
 .short .buttons > button:not(.icon, .mixture) svg { display: none; }
 .short .jar .buttons { gap: 1em; }
-.short .chart .legend { right: 0; bottom: 0.2em; width: 9.4em; font-size: 0.86em; line-height: 1.05; }
-.short .chart .legend .kind-name { width: 3.6em; }
+.short .legend { bottom: 0.2em; font-size: 0.86em; line-height: 1.05; }
 
 /* The picture grows to fill a very tall window, so the stage has to as well. */
 .stage.tall { width: min(100%, max(34rem, 100dvh * 3.25 / 8.9)); }
@@ -121,4 +125,8 @@ dialog, .floating-panel { border: 1px solid #39425f; background: #141a30; }
 .tall .jar { line-height: 1.2; }
 .tall .jar span { display: block; }
 .tall .jar .contents { height: 2.4em; }
-.tall .chart .legend { right: 0; bottom: 0.3em; font-size: 0.8em; line-height: 1.1; }
+.tall .legend { bottom: 0.3em; font-size: 0.8em; line-height: 1.1; }
+
+/* On a phone the legend is drawn tight, to cover less of the chart. */
+:is(.short, .tall) .legend { right: 0.2em; width: 11.3em; }
+:is(.short, .tall) .legend .kind-name { width: 3.4em; }

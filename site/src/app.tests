@@ -42,13 +42,13 @@ test "the flask empties in a stream through the funnel" {
 test "a drag on the chart sets the rhythm, and the kinds that it doesn't hold land on the poles" {
   set_time_limit(240s)
   tab = open_bench()
-  expect tab.texts(css(".legend li")) == ["Orchid held", "Jade held", "Ruby held"]
+  expect tab.texts(css(".legend .forecast")) == ["Orchid held", "Jade held", "Ruby held"]
   drag_to(tab, 0.5, 1.0 / 3.0)
 
   // With the button up, the pointer changes nothing.
   tab.point_at(css(".chart"), 10, 10)
   expect tab.texts(css(".reading b")) == ["104", "278"]
-  expect tab.texts(css(".legend li")) == ["Orchid drifts out", "Jade held", "Ruby swings out"]
+  expect tab.texts(css(".legend .forecast")) == ["Orchid drifts out", "Jade held", "Ruby swings out"]
 
   look_after(tab, 8s)
   expect is_white(color_at(tab, on_chart(0.5, 0.333)))

@@ -73,7 +73,7 @@ fn drawn_edges(amounts: [F32]) -> (Int, Int) {
 fn legend_at(tab: BrowserTab, kind: Kind, column: Int, row: Int) -> Text {
   rhythm = rhythm_at(column, row)
   drag_to(tab, F64(rhythm.pace), F64(rhythm.strength))
-  tab.texts(css(".legend .{kind.name}"))[0]
+  tab.texts(css(".legend .{kind.name} .forecast"))[0]
 }
 
 // ## The regions

@@ -109,6 +109,31 @@ test "two unknowns look alike until they're poured, and then differ in the table
   expect sights[0] == sights[1]
 }
 
+fn legend_numbers(tab: BrowserTab) -> List<Text> { tab.texts(css(".legend .count")) }
+
+test "two unknowns have the same legend, with no counts while they're in the trap"
+    with test_tabs, Stockroom = two_of_65() {
+  set_time_limit(240s)
+  tab = open_bench()
+  zeros = List<Text>.filled(5, "0 in the trap")
+  hidden = List<Text>.filled(5, "? an unknown number in the trap")
+  for _ in 0..2 {
+    pick_unknown(tab)
+    expect legend_numbers(tab) == zeros
+    tab.click("Pour")
+    wait(3s)
+    expect legend_numbers(tab) == hidden
+
+    // This rhythm holds no kind, so every speck is a stray.
+    tune(tab, 40, 1000)
+    expect legend_numbers(tab) == hidden and tab.count(css(".stray")) == 0
+    wait(5s)
+    expect legend_numbers(tab) == zeros
+    tab.click("Shake the poles")
+    expect legend_numbers(tab) == hidden and tab.count(css(".stray")) == 0
+  }
+}
+
 test "an unknown's specks show their kinds in a jar, and are gray again once it's tipped back"
     with test_tabs, Stockroom = two_of_65() {
   set_time_limit(240s)

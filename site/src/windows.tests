@@ -92,7 +92,7 @@ test "in any window of at least 568 by 320, five jars and all the rest have room
       turn(tab, width, height)
       check_buttons(tab)
       check_apart(tab, "{around_chart}, .chart")
-      check_apart(tab, "{around_chart}, .chart > *")
+      check_apart(tab, "{around_chart}, .chart > *, .legend")
       expect not tab.overflows_horizontally(css("html, .legend, {around_chart}"))
 
       // The picture is as large as the canvas allows, so the labels only line up if their stage is.

@@ -1,5 +1,6 @@
 // The words on the chart, and the dragging that sets the rhythm. The GPU draws its regions.
 import ../forecast
+import ../kinds { Kind }
 import ../rhythm { Rhythm }
 import ../session
 
@@ -43,19 +44,35 @@ pub view Chart() {
       <b>{@current.beats_a_minute().to_fixed(0)}</b> <small>" beats a minute"</small> <br/>
       <b>{@current.volts().to_fixed(0)}</b> <small>" volts"</small>
     </p>
-    <Legend/>
     <Axes/>
   </div>
+
+  // Some screen readers can't reach text that's inside an application, so this only lies over it.
+  <Legend/>
 }
 
 view Legend() {
   <ul class="legend">
     for kind in @kinds {
       <li class={kind.name} class.lost={not forecast.holds(kind, @current)}>
-        <span class="kind-name">{kind.label}</span> " {forecast.fate(kind, @current).label}"
+        <span class="forecast">
+          <span class="kind-name">{kind.label}</span> " {forecast.fate(kind, @current).label}"
+        </span>
+        " "
+        <Count kind={kind}/>
       </li>
     }
   </ul>
+}
+
+view Count(kind: Kind) {
+  <span class="count" class.stray={session.bench.looks_stray(kind)}>
+    if session.bench.shown_count(kind) is some(count) {
+      "{count}"<span class="sr-only">" in the trap"</span>
+    } else {
+      <span aria-hidden="true">"?"</span><span class="sr-only">"an unknown number in the trap"</span>
+    }
+  </span>
 }
 
 view Axes() {

@@ -66,7 +66,9 @@ view Explanation() {
   <p>
     "Each color on the chart covers the rhythms that hold a lone speck of that kind. Where its "
     "stripes fade the hold is loose, and a crowd can spill. It can also spill near an edge. "
-    "Just outside an edge, the kinds that are held can shelter another."
+    "Just outside an edge, the kinds that are held can shelter another. The legend counts each "
+    "kind's specks in the trap, unless that would give away an unknown, and highlights the strays "
+    "that should leave but haven't yet."
   </p>
   <p>
     "Hold one kind, fill its jar, and shake the rest off the poles for another turn. You can also "
