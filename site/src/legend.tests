@@ -79,8 +79,13 @@ test "a kind that's sheltered is counted against the forecast, and stands out" {
     "Jade swings out 90 in the trap",
     "Ruby swings out 0 in the trap",
   ]
-  expect standing_out(tab) == [90]
   expect accounts(tab) == "Mass 8,880 600 0 9,480 Charge 230 50 0 280"
+
+  // It stands out in every frame, through more than two beats.
+  for _ in 0..10 {
+    expect standing_out(tab) == [90]
+    wait(100ms)
+  }
 }
 
 test "the legend counts what a scan has left, while the scan goes on" {

@@ -1,6 +1,7 @@
 // These tests open the bench in windows of many shapes.
 import test_tabs { BoundingBox, BrowserTab, TestColor, css, role, wait }
 import ./kinds { Kind }
+import ./legend { numbers, pour_all, standing_out }
 import ./mixtures { Mixture }
 import ./stockroom { Stockroom }
 import ./unknowns { FakeStockroom, pick_unknown, tune }
@@ -69,6 +70,17 @@ fn check_buttons(tab: BrowserTab) {
   expect tab.bounding_boxes(css("button")).filter(box => min(box.width, box.height) < 24) == []
 }
 
+const in_legend = ".legend .forecast, .legend .count"
+
+// The words and the numbers are on the chart and clear of each other, with the numbers in a column.
+fn check_legend(tab: BrowserTab) {
+  check_apart(tab, ".chart > *, {in_legend}")
+  expect not tab.overflows_horizontally(css(".legend .kind-name, {in_legend}"))
+  (chart, column) = (tab.bounding_box(css(".chart")), tab.bounding_boxes(css(".legend .count")))
+  expect is_inside(tab.bounding_box(css(".legend")), chart)
+  expect column.all(box => box.x == column[0].x and box.width == column[0].width)
+}
+
 test "in any window of at least 568 by 320, five jars and all the rest have room" {
   set_time_limit(600s)
   tab = open_bench(has_touch_screen: each(true, false))
@@ -94,6 +106,7 @@ test "in any window of at least 568 by 320, five jars and all the rest have room
       check_apart(tab, "{around_chart}, .chart")
       check_apart(tab, "{around_chart}, .chart > *, .legend")
       expect not tab.overflows_horizontally(css("html, .legend, {around_chart}"))
+      check_legend(tab)
 
       // The picture is as large as the canvas allows, so the labels only line up if their stage is.
       (stage, canvas) = (tab.bounding_box(css(".stage")), tab.bounding_box(css("canvas")))
@@ -151,6 +164,47 @@ fn check_tight_windows(tab: BrowserTab) {
   }
 
   turn(tab, 960, 600)
+}
+
+// Checks the legend in each of those windows, and gives the places of its parts on the chart.
+fn legend_in_tight_windows(tab: BrowserTab) -> List<BoundingBox> {
+  var places = List<BoundingBox>()
+  for (width, height) in tight_windows {
+    turn(tab, width, height)
+    check_legend(tab)
+    chart = tab.bounding_box(css(".chart"))
+    for box in tab.bounding_boxes(css(".legend .kind-name, {in_legend}")) {
+      places.push(BoundingBox { ..box, x: box.x - chart.x, y: box.y - chart.y })
+    }
+  }
+
+  turn(tab, 960, 600)
+  places
+}
+
+test "the legend has room for its widest numbers, and doesn't shift as they change" {
+  set_time_limit(600s)
+  (title, full) = each<(Str, List<Int>)>(
+    ("A pinch of amber", [150, 100, 7]),
+    ("The whole rainbow", [60, 72, 66, 40, 37]),
+  )
+
+  tab = open_bench()
+  pour_all(tab, title)
+
+  // In "Slow", and with few frames, nothing has time to spill.
+  tab.click("Slow")
+  tab.set_frame_rate(1)
+  tune(tab, 185, 530)
+  expect tab.texts(css(".legend .cobalt .forecast")) == ["Cobalt loosely held"]
+  boxes = legend_in_tight_windows(tab)
+  expect numbers(tab) == full
+
+  tune(tab, 360, 120)
+  expect legend_in_tight_windows(tab) == boxes and standing_out(tab) == full
+
+  tab.click("Fill the Jade jar")
+  expect legend_in_tight_windows(tab) == boxes and numbers(tab) == full.map(_ => 0)
 }
 
 test "an unknown has room at each stage, with the poles and its spectrum in view together"
