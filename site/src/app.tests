@@ -48,7 +48,8 @@ test "a drag on the chart sets the rhythm, and the kinds that it doesn't hold la
   // With the button up, the pointer changes nothing.
   tab.point_at(css(".chart"), 10, 10)
   expect tab.texts(css(".reading b")) == ["104", "278"]
-  expect tab.texts(css(".legend .forecast")) == ["Orchid drifts out", "Jade held", "Ruby swings out"]
+  expect tab.texts(css(".legend .forecast"))
+    == ["Orchid drifts out", "Jade held", "Ruby swings out"]
 
   look_after(tab, 8s)
   expect is_white(color_at(tab, on_chart(0.5, 0.333)))

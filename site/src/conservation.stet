@@ -1,5 +1,5 @@
-// The proof that the table's figures are the mass and charge of the specks themselves. Nothing in
-// this file runs.
+// The proofs that the table's figures are the mass and charge of the specks themselves, and that
+// the legend counts the same specks. Nothing in this file runs.
 import ./kinds { Kind }
 import ./lab { Lab }
 import ./ledger { Entry, Ledger, Measure, Place, measured }
@@ -113,4 +113,81 @@ proof fn adds_up_by_kind(entries: [Entry], measure: Measure) {
     == Kind.all.sum(kind => entries.count(entry => entry.kind == kind) * measured(kind, measure))
 
   if entries.size > 0 { adds_up_by_kind(entries[..entries.size - 1], measure) }
+}
+
+// ## The legend
+
+// A number in the legend counts the specks of its kind that are aloft or on their way to the trap.
+pub proof fn legend_counts_specks(lab: Lab, kind: Kind) {
+  spec aloft = lab.trap.specks.count(speck => speck.kind == kind)
+  spec coming = lab.journeys.count(speck => speck.kind == kind and speck.to.place() == Place.trap)
+  claim if lab.shown_count(kind) is some(count) { count == aloft + coming }
+
+  first_specks_count_alike(census(lab), lab.ledger, kind, lab.ledger.entries.size)
+  prove trapped(census(lab), kind) == lab.ledger.count_of(kind, :trap)
+  prove lab.resting.count(speck => speck.spot.place() == Place.trap and speck.kind == kind) == 0
+  prove trapped(census(lab), kind) == aloft + coming
+}
+
+// Unless they're hidden, the numbers on the shelf's rows make up the table's figure for the trap.
+pub proof fn legend_agrees_with_table(lab: Lab, measure: Measure) {
+  require every kind: Kind { lab.shown_count(kind) is not none }
+  claim lab.ledger.balance(measure).trap
+    == Kind.all.sum(kind => (lab.shown_count(kind) else 0) * measured(kind, measure))
+  claim every kind: Kind { lab.sample.shelf().has(kind) or lab.shown_count(kind) == 0 }
+
+  trap_adds_up_by_kind(lab.ledger.entries, measure)
+  prove lab.ledger.balance(measure).trap
+    == lab.ledger.entries
+      .filter(entry => entry.place == :trap)
+      .sum(entry => measured(entry.kind, measure))
+  prove every kind: Kind {
+    lab.ledger.count_of(kind, :trap)
+      == lab.ledger.entries.count(entry => entry.place == :trap and entry.kind == kind)
+  }
+
+  prove lab.ledger.balance(measure).trap
+    == Kind.all.sum(kind => lab.ledger.count_of(kind, :trap) * measured(kind, measure))
+  prove every kind: Kind { lab.shown_count(kind) == lab.ledger.count_of(kind, :trap) }
+}
+
+spec fn trapped(specks: [Sighting], kind: Kind) -> Int {
+  specks.count(speck => speck.place == Place.trap and speck.kind == kind)
+}
+
+// Of the first `count` specks to be poured, the bench and the ledger have as many in the trap.
+proof fn first_specks_count_alike(specks: [Sighting], record: Ledger, kind: Kind, count: Size) {
+  require count <= record.entries.size
+  require every id in 0..record.entries.size { specks.count(speck => speck.id == id) == 1 }
+  require every speck in specks { record.records(speck.id, speck.kind, speck.place) }
+  claim trapped(specks.filter(speck => speck.id < count), kind)
+    == record.entries[..count].count(entry => entry.place == :trap and entry.kind == kind)
+
+  if count > 0 {
+    first_specks_count_alike(specks, record, kind, count - 1)
+    next_id_counts(specks, count - 1, record.entries[count - 1], kind)
+  }
+}
+
+proof fn next_id_counts(specks: [Sighting], id: Int, entry: Entry, kind: Kind) {
+  require every speck in specks {
+    speck.id != id or (speck.kind == entry.kind and speck.place == entry.place)
+  }
+
+  spec is_counted = entry.place == :trap and entry.kind == kind
+  claim trapped(specks.filter(speck => speck.id < id + 1), kind)
+    == trapped(specks.filter(speck => speck.id < id), kind)
+      + (if is_counted { specks.count(speck => speck.id == id) } else { 0 })
+
+  if specks.size > 0 { next_id_counts(specks[..specks.size - 1], id, entry, kind) }
+}
+
+proof fn trap_adds_up_by_kind(entries: [Entry], measure: Measure) {
+  claim entries.filter(entry => entry.place == :trap).sum(entry => measured(entry.kind, measure))
+    == Kind.all.sum(
+      kind => entries.count(entry => entry.place == :trap and entry.kind == kind)
+        * measured(kind, measure)
+    )
+
+  if entries.size > 0 { trap_adds_up_by_kind(entries[..entries.size - 1], measure) }
 }

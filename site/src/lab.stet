@@ -199,6 +199,9 @@ pub fn Lab.shown_count(self, kind: Kind) -> Size? {
   claim (result is none)
     == (@sample.is_unknown() and any entry in @ledger.entries { entry.place == :trap })
 
+  // No number ever says that an unknown has a kind.
+  claim if @sample.is_unknown() { result is none or result == 0 }
+
   if @sample.is_unknown() and @ledger.count(:trap) > 0 { return none }
   @ledger.count_of(kind, :trap)
 }

@@ -70,7 +70,8 @@ view Count(kind: Kind) {
     if session.bench.shown_count(kind) is some(count) {
       "{count}"<span class="sr-only">" in the trap"</span>
     } else {
-      <span aria-hidden="true">"?"</span><span class="sr-only">"an unknown number in the trap"</span>
+      <span aria-hidden="true">"?"</span>
+      <span class="sr-only">"an unknown number in the trap"</span>
     }
   </span>
 }
