@@ -31,6 +31,8 @@ To run it:
 - If a kind "swings out" or "drifts out" and still has specks in the trap, its number is bold and on a solid patch, which doesn't blink.
 - The numbers stand in a column, and nothing shifts as they change. A screen reader gets "90 in the trap", and isn't told of each change.
 - The one exception is an unknown that has specks in the trap, as its rule below says.
+- Proved: each number that the bench gives the legend is how many specks of that kind are aloft or on their way to the trap. Times each kind's mass or charge, they add up to the table's figure for the trap, and no kind that lacks a row has any there. A number is withheld only for that exception. In a known mixture, it's marked as a stray just when it's above 0 and the forecast says "swings out" or "drifts out".
+- Only tested: that the page shows those numbers and marks, keeps them in place, and gives a screen reader those words outside any live region. No real screen reader was tried, and the patch's look was only checked in pictures.
 
 **A jar's purity comes from its actual contents.**
 
@@ -82,14 +84,15 @@ That rule has a limit, which was measured and has no test. A cloud that's still 
 - While any of its specks are in the trap, the legend has "?" for all five numbers, and none stands out. Counts would name its kinds as soon as it was poured. With the trap empty they're all 0, which the table shows anyway.
 - The advice goes by the ring, the jars, the stage of the scan and which places are empty. So it can't tell her whether the ring is in the right place.
 - It's finished when every speck rests in its own jar. The page then names its kinds and counts, and offers another. Show me is off for an unknown, and never starts one.
-- Proved: the rules above for mass and charge, purity and finishing hold for unknowns and during scans, and no speck goes to a jar that isn't on the shelf. Two unfinished unknowns get the same advice if they differ only in which kinds are outside the jars. The bench's answers to what a speck looks like, which jars may glow and which Fill may light up hide what they should. The demonstrator leaves an unknown alone, and never starts one.
-- Only tested: that the picture, the notes and the labels go by those answers and show nothing else, and that a student who follows the advice can finish.
+- Proved: the rules above for mass and charge, purity and finishing hold for unknowns and during scans, and no speck goes to a jar that isn't on the shelf. Two unfinished unknowns get the same advice if they differ only in which kinds are outside the jars. The bench's answers to what a speck looks like, which jars may glow and which Fill may light up hide what they should. It gives the legend no number but 0, and marks no strays. The demonstrator leaves an unknown alone, and never starts one.
+- Only tested: that the picture, the notes, the labels and the legend go by those answers and show nothing else, and that a student who follows the advice can finish.
 
 **Everything can be read, reached and pressed in any window of at least 568 by 320.** No text is under 9 pixels, no button is under 24 by 24, and nothing overlaps or is cut off. The page may scroll down, but never sideways.
 
 - An upright window under 900 pixels wide has the bench in a column. Any other that's under 960 wide or 600 high, such as a sideways phone's, has the trap beside the chart, and scrolls down to the jars. Wherever the window is wider than it's high, the poles and the whole chart or spectrum can be in view together.
 - A finger scrolls the page, except on the chart, where it moves the ring. Turning the phone loses nothing.
-- This is only tested, in Chromium. The sizes and the room are measured in at least 80 windows, with five jars and the chart, and again with three jars and the spectrum. An unknown's stages are measured in seven. That the labels, the ring and the wand line up with the picture is tried in a few, and after a scroll.
+- The legend lies over the chart's lower right corner. With five rows, its first names reach the faint edge of Ruby's region, and a dark halo keeps them readable.
+- This is only tested, in Chromium. The sizes and the room are measured in at least 80 windows, with five jars and the chart, and again with three jars and the spectrum. An unknown's stages, and the legend's widest numbers, are measured in seven. That the labels, the ring and the wand line up with the picture is tried in a few, and after a scroll.
 
 It's also tested that a held mixture of two kinds cools into shells. The page's tests look in the picture for the specks, poles, chart and glassware. Nothing is proved of the forces or the drawing. The questions before sorting is lost, and the keyboard and touch, are only tested. The choice of notes is tested, but no test hears them.
 
@@ -104,8 +107,8 @@ It's all in site/src, but for test/text_size.py, which measures the text with Py
 - ledger.stet has the record of every speck, forecast.stet the prediction, and trap.stet the motion.
 - mixtures.stet and samples.stet say what's in the flask, and the page gets its unknowns from stockroom.stet. scan.stet has the sweep and its readings, which peaks.stet lays out.
 - lab.stet joins those into a bench, which advice.stet comments on and demonstrator.stet plays.
-- The claims are beside the code that they're about, and conservation.stet draws them together. newton.tests has the separate model, crowds.tests the crowds, and chart.tests measures the picture. hands.tests has the keys and fingers, keeping.tests the ways to lose work, and windows.tests the shapes of window. spectrum.tests and unknowns.tests try scans and unknowns on the page.
+- The claims are beside the code that they're about, and conservation.stet draws them together. newton.tests has the separate model, crowds.tests the crowds, and chart.tests measures the picture. hands.tests has the keys and fingers, keeping.tests the ways to lose work, and windows.tests the shapes of window. legend.tests, spectrum.tests and unknowns.tests try the legend's numbers, scans and unknowns on the page.
 - layout.stet and scenery.stet say where things are, and draw/ has the shaders, starting from scene.stet.
 - session.stet has the page's state, and panels/ the text and controls that lie over the picture.
 
-The page uses Stet's look, data table, menu, tabs, dialog, tooltips, shortcuts and icons. It leaves out toasts, since its one line of advice has to stay in view.
+The page uses Stet's look, data table, menu, tabs, dialog, tooltips, shortcuts and icons. It leaves out toasts, since its one line of advice has to stay in view. The legend is a plain list and not a data table, since it has no headings or controls, and presses pass through it to the chart.
