@@ -19,19 +19,21 @@ To run it:
 
 ## Its rules
 
+The proofs are about the specks and the figures that are worked out from them. None of them reaches the page, so it's only tested that each button makes its move, and that the words, the picture and the notes follow those figures.
+
 **Mass and charge in the trap, on the poles and in the jars always equal what was poured.** A speck that's being carried counts as being where it's going, so the table and a jar's label count specks as soon as they're sent, a few seconds before the picture shows them there.
 
-- Proved, after any moves, at any rhythm and with the wand anywhere: each speck that has left the flask is aloft, carried or resting just once, and the ledger has its kind and place. The figures for the trap, the poles and the jars are the sums over those specks, and they add up to what's gone from the flask, for both mass and charge.
-- Proved of the moves: filling, shaking or tipping back moves all of one place's specks and no others. It does nothing if that place is empty, or has specks still on their way to it, or if the jar to fill isn't on the shelf. Time alone never takes a speck into a jar, out of one or off a pole, and the motion gives up a speck just when it touches a pole.
-- Proved of the helpers: the list of kinds in a place, which the advice and the glowing Fill button go by, misses no stray, and nor does the search for an impure jar. The demonstrator never clears the bench of an unfinished mixture.
-- Those proofs count specks, and stop short of their paths and of the page. Only tested: that specks do pour and arrive, where the poles are, that specks stay in the chamber or have their own slots in a jar, and that the page's buttons make those moves and its table shows those figures.
+- Proved, after any moves, at any rhythm and with the wand anywhere: no speck that has left the flask is lost or counted twice. Each is aloft, being carried or at rest. The figures for the trap, the poles and the jars are the sums over those specks, and they add up to what's gone from the flask, for both mass and charge.
+- Proved of the moves: filling, shaking or tipping back moves all of one place's specks and no others. It does nothing if that place is empty, or has specks still on their way to it, or if the jar to fill isn't on the shelf. Time alone never puts a speck in a jar, takes one out, or frees one that's stuck to a pole. The forces take a speck out of the cloud exactly when it touches a pole.
+- Proved of the help that she gets: the checks for which kinds are in a place, and for an impure jar, never miss a stray. The advice and the glowing Fill button go by those checks, but what the advice then says is only tested. Show me never throws away the specks of an unfinished mixture.
+- Those proofs count specks, and don't follow their paths. Only tested: that specks do pour and arrive, where the poles are, that a speck sticks to the pole that it touches, and that specks stay in the chamber or have their own slots in a jar.
 
 **Each number in the legend is a count of actual specks, and agrees with the table.** A speck counts from the moment that it's sent to the trap, until it sticks to a pole or is sent to a jar. A kind with none there shows 0.
 
 - If a kind "swings out" or "drifts out" and still has specks in the trap, its number is bold and on a solid patch, which doesn't blink.
 - The numbers stand in a column, and nothing shifts as they change. A screen reader gets "90 in the trap", and isn't told of each change.
 - The one exception is an unknown that has specks in the trap, as its rule below says.
-- Proved: each number that the bench gives the legend is how many specks of that kind are aloft or on their way to the trap. Times each kind's mass or charge, they add up to the table's figure for the trap, and no kind that lacks a row has any there. A number is withheld only for that exception. In a known mixture, it's marked as a stray just when it's above 0 and the forecast says "swings out" or "drifts out".
+- Proved: each number is how many specks of that kind are aloft or on their way to the trap. Multiplied by each kind's mass or charge, the numbers add up to the table's figure for the trap. Every kind in the trap has a row, and only an unknown's numbers are ever hidden. In a known mixture, a number is marked to stand out exactly when it's above 0 and the forecast says "swings out" or "drifts out".
 - Only tested: that the page shows those numbers and marks, keeps them in place, and gives a screen reader those words outside any live region. No real screen reader was tried, and the patch's look was only checked in pictures.
 
 **A jar's purity comes from its actual contents.**
@@ -44,7 +46,7 @@ To run it:
 - Proved: a kind counts as sorted exactly when its jar has all of that kind that the mixture had, and nothing else. A mixture counts as finished exactly when every speck is at rest in its own jar, and each jar then has its full count and reads 100%.
 - Only tested: that each mixture can be finished, and that the glow, the rosette and the advice follow.
 
-**The chart predicts stability from each kind's charge and mass.** It uses Mathieu's equation, and leaves out that equation's further regions of stability. It's proved that the specks' motion never calls the two formulas that make the prediction, and the rest is only tested.
+**The chart predicts stability from each kind's charge and mass.** It uses Mathieu's equation, and leaves out that equation's further regions of stability. It's proved that the specks' motion never consults that prediction. Whether the prediction is right is only tested.
 
 - The forecast and the motion share one formula for the poles' force, so each is compared with a separate model of Newton's law. The forecast's edges are within 1% of the model's beat, for each kind at 11 strengths. Paths agree within 2% of the widest swing over three beats, for a lone speck and for five together, with the wand and without. With no drag, the edges also match published values at five points.
 - On a grid over the whole chart, a lone speck of each kind stays aloft just where the forecast says, leaving out a thin strip along each edge. One that has cooled for a minute still leaves soon. But a cold speck can stay in one of those further regions, in a sliver under 1% of the beat wide, as Jade does at 72.5 beats and 1500 volts.
@@ -70,8 +72,8 @@ The first rule has a limit, which was measured and has no test. At that very mar
 - Each speck that hits a pole during the sweep adds one reading, a mass per charge. Specks leave late, so every reading is divided by the same measured figure. Each of the marks 12, 17, 24, 34 and 48 counts the readings that are nearest to it by ratio. A crowd's peak stands a little below its mark, and a lone speck's a little above.
 - Scan again, moving the ring, pouring, shaking, filling, tipping back or Show me stops it, and that move still happens. The spectrum then says "stopped early". The wand doesn't stop it, and nor does the key of a button that's off.
 - The spectrum stays until the next scan or mixture. It shares the chart's place, and a tab above them switches. A scan brings the spectrum to the front. A new mixture brings the chart back, as does Show me when there's no scan to stop.
-- Proved: as time passes, the spectrum gains one reading for each speck that sticks to a pole during the sweep, and none at any other time. That reading depends on the poles' rhythm alone, and earlier ones don't change. The five counts add up to the readings. Left alone, a scan ends just when the trap is empty. Tuning, pouring, shaking, filling and tipping back each stop it and keep its readings, and nothing is on its way to the trap while it runs.
-- Only tested: the path and the time of the sweep, which mark is nearest, the peaks in the picture, and the page's button, key and words.
+- Proved: the spectrum gains one reading for each speck that sticks to a pole during the sweep, and none at any other time. That reading depends on the poles' rhythm alone, and earlier ones don't change. The five counts add up to the number of readings. Left alone, a scan runs for as long as the trap has specks, and no longer. Tuning, pouring, shaking, filling and tipping back each stop it and keep its readings, and nothing is on its way to the trap while it runs.
+- Only tested: that the sweep begins and empties the trap in that time, that a reading is near the speck's true mass per charge, which mark is nearest, the peaks in the picture, and the page's button, key and words.
 
 **If the cloud had been held for five seconds, and the wand isn't used, a whole scan counts each kind exactly.** This is only tested, on each mixture, on generated parts of them that were held at other rhythms, and on generated unknowns. What the wand knocks out counts where it's read.
 
@@ -84,8 +86,9 @@ That rule has a limit, which was measured and has no test. A cloud that's still 
 - While any of its specks are in the trap, the legend has "?" for all five numbers, and none stands out. Counts would name its kinds as soon as it was poured. With the trap empty they're all 0, which the table shows anyway.
 - The advice goes by the ring, the jars, the stage of the scan and which places are empty. So it can't tell her whether the ring is in the right place.
 - It's finished when every speck rests in its own jar. The page then names its kinds and counts, and offers another. Show me is off for an unknown, and never starts one.
-- Proved: the rules above for mass and charge, purity and finishing hold for unknowns and during scans, and no speck goes to a jar that isn't on the shelf. Two unfinished unknowns get the same advice if they differ only in which kinds are outside the jars. The bench's answers to what a speck looks like, which jars may glow and which Fill may light up hide what they should. It gives the legend no number but 0, and marks no strays. The demonstrator leaves an unknown alone, and never starts one.
-- Only tested: that the picture, the notes, the labels and the legend go by those answers and show nothing else, and that a student who follows the advice can finish.
+- Proved: the rules above for mass and charge, purity and finishing hold for unknowns and during scans, and no speck goes to a jar that isn't on the shelf. Show me leaves an unknown alone, and never starts one.
+- Proved of what's hidden: a speck is gray unless it rests in a jar, no Fill button lights up, and no jar glows until she finishes. The legend gets no number but 0, and none stands out. Two unfinished unknowns get the same advice if they differ only in which kinds are outside the jars.
+- Only tested: that nothing else in the picture, the notes or the labels gives a kind away, and that a student who follows the advice can finish.
 
 **Everything can be read, reached and pressed in any window of at least 568 by 320.** No text is under 9 pixels, no button is under 24 by 24, and nothing overlaps or is cut off. The page may scroll down, but never sideways.
 
@@ -106,7 +109,7 @@ It's all in site/src, but for test/text_size.py, which measures the text with Py
 
 - ledger.stet has the record of every speck, forecast.stet the prediction, and trap.stet the motion.
 - mixtures.stet and samples.stet say what's in the flask, and the page gets its unknowns from stockroom.stet. scan.stet has the sweep and its readings, which peaks.stet lays out.
-- lab.stet joins those into a bench, which advice.stet comments on and demonstrator.stet plays.
+- lab.stet joins those into a bench, which advice.stet comments on and demonstrator.stet plays for Show me.
 - The claims are beside the code that they're about, and conservation.stet draws them together. newton.tests has the separate model, crowds.tests the crowds, and chart.tests measures the picture. hands.tests has the keys and fingers, keeping.tests the ways to lose work, and windows.tests the shapes of window. legend.tests, spectrum.tests and unknowns.tests try the legend's numbers, scans and unknowns on the page.
 - layout.stet and scenery.stet say where things are, and draw/ has the shaders, starting from scene.stet.
 - session.stet has the page's state, and panels/ the text and controls that lie over the picture.
