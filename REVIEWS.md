@@ -28,7 +28,7 @@ Three bugs, none of which loses sorting or breaks a proved rule. Each was seen o
 
 ### For the owner to decide
 
-- **Should a scan say when specks fell before its sweep?** README.md's limit is "a few specks", and it measured up to four. Near an edge it can be far more, and the spectrum still says "finished". Pour "A pinch of amber", click pixel 89, 208 (51 beats and 173 volts), and press Scan after 7 seconds. Cobalt was "held" with 140, and the scan counts 108. In 10,000 scans of the bench, each begun once nothing had fallen for five seconds, 22 lost more than four. One of those was an unknown that lost all 27 of its Ruby, which nothing but the table would tell her.
+- **Should a scan say when specks fell before its sweep?** README.md's limit is "a few specks", and it measured up to four. Near an edge it can be far more, and the spectrum still says "finished". Pour "A pinch of amber", click pixel 89, 208 (51 beats and 173 volts), and press Scan after 7 seconds. Cobalt was "held" with 140, and the scan counts 108. In 10,000 scans of the bench, each begun once nothing had fallen for five seconds, 21 lost more than four. One of those was an unknown that lost all 27 of its Ruby, which nothing but the table would tell her.
 - **Should the page ask before it drops an unknown that has been scanned?** With its jars empty, a pick from the menu replaces it at once, even a pick of the ticked "An unknown". That's as README.md says, but a scan can take over a minute, and that unknown can't be had again.
 - **Should the least sizes hold on a narrow upright phone?** They're promised from 568 pixels wide. At 320 by 568, which is that phone turned upright, all is in view but the smallest button is 21 pixels.
 
