@@ -1,7 +1,7 @@
 import ./lab { poured_sample, run }
 import ./rhythm { Rhythm }
 import ./samples { Sample, amber_and_orchid, ruby_and_cobalt }
-import ./scan { latest }
+import ./scan { latest, scan_all }
 
 test "the advice follows a student through a mixture, and through a mistake" {
   var bench = Lab(:same_weight)
@@ -118,3 +118,68 @@ test "the advice brings an unknown back from the poles for a scan, and from an i
 
 expect Advice.identified(Sample.unknown([10, 0, 33, 60, 12]).portions()).sentence()
   == "It was 10 Ruby, 33 Jade, 60 Cobalt and 12 Orchid. Every speck is in its own jar."
+
+// ## Scans that miss some specks
+
+fn gather(edit bench: Lab) {
+  bench.tune(Rhythm.tuned(335, 1400))
+  bench.shake_poles()
+  run(edit bench, 10)
+}
+
+// This unknown has 27 Ruby, which are on the poles, and 12 Orchid.
+fn with_ruby_spilled() -> Lab {
+  var bench = poured_sample(:unknown([27, 0, 0, 0, 12]))
+  bench.tune(Rhythm.tuned(72, 300))
+  run(edit bench, 15)
+  expect bench.kinds_in(:poles) == [:ruby] and bench.kinds_in(:trap) == [:orchid]
+  bench
+}
+
+test "a kind that's on the poles is gathered before a scan, and after one that missed it" {
+  var bench = with_ruby_spilled()
+  expect advise(bench) == :gather
+  expect scan_all(edit bench) == [0, 0, 0, 0, 12] and advise(bench) == :gather
+  gather(edit bench)
+  expect advise(bench) == :scan
+  expect scan_all(edit bench) == [27, 0, 0, 0, 12] and advise(bench) == :choose_peak
+}
+
+test "once the only peak is in its jar, the rest is gathered, and a scan needn't read that jar" {
+  var bench = with_ruby_spilled()
+  expect scan_all(edit bench) == [0, 0, 0, 0, 12]
+  bench.tune(Rhythm.tuned(72, 300))
+  bench.shake_poles()
+  run(edit bench, 20)
+  bench.fill_jar(:orchid)
+  run(edit bench, 3)
+  expect advise(bench) == :gather
+  gather(edit bench)
+  expect scan_all(edit bench) == [27, 0, 0, 0, 0] and advise(bench) == :choose_peak
+}
+
+test "a scan of part of the flask doesn't stand for the rest" {
+  var bench = Lab.with_sample(:unknown([10, 0, 60, 0, 60]))
+  bench.set_pouring(true)
+  for _ in 0..14 { bench.step(0.05) }
+  bench.set_pouring(false)
+  run(edit bench, 2)
+  expect scan_all(edit bench).sum() < 10 and advise(bench) == :pour_unknown
+  bench.set_pouring(true)
+  run(edit bench, 10)
+  expect bench.ledger.count(:poles) == 130 and advise(bench) == :gather
+  gather(edit bench)
+  expect scan_all(edit bench) == [10, 0, 60, 0, 60] and advise(bench) == :choose_peak
+}
+
+test "a scan that everything fell before has no peaks to match" {
+  var bench = poured_sample(amber_and_orchid)
+  bench.tune(Rhythm.tuned(40, 1400))
+  while bench.trap.specks.size > 20 { bench.step(0.05) }
+  bench.start_scan()
+  run(edit bench, 10)
+  expect latest(bench).stage == :whole and latest(bench).readings.is_empty()
+  expect advise(bench) == :gather
+}
+
+expect Advice.gather.sentence().contains("335 beats and 1400 volts")
