@@ -183,3 +183,115 @@ test "a scan that everything fell before has no peaks to match" {
 }
 
 expect Advice.gather.sentence().contains("335 beats and 1400 volts")
+
+// ## Any muddle
+
+type Step =
+  | pour_a_little
+  | pour_the_rest
+  | hold(Kind)
+  | drop_all
+  | gather
+  | bottle_heaviest
+  | fill(Kind)
+  | tip_back
+  | start_scan
+  | whole_scan
+
+// Looks on at a bench, and keeps its own list of the specks that the latest sweep has seen hit.
+data Onlooker { bench: Lab, seen: List<Size> = [] }
+
+fn Onlooker.watch(edit self, seconds: Size) {
+  for _ in 0..seconds * 10 {
+    @check_advice()
+    (was_sweeping, stuck) = (@bench.is_sweeping(), @bench.resting.size)
+    @bench.step(0.1)
+    for speck in @bench.resting[stuck..] {
+      if was_sweeping and speck.spot is :pole(_) { @seen.push(speck.id) }
+    }
+  }
+}
+
+fn Onlooker.check_advice(self) {
+  if @bench.is_scanning() or @bench.is_finished() { return }
+  (advice, entries) = (advise(@bench), @bench.ledger.entries)
+  loose = List.filled_by(entries.size, id => id).filter(id => entries[id].place is not :jar(_))
+  if @bench.impure_jar() is some(jar) {
+    expect advice == :tip_back(jar)
+  } else if not @bench.flask.is_empty() and not @bench.is_pouring {
+    expect advice == :pour_unknown
+  } else if @bench.flask.is_empty() and loose.is_empty() {
+    expect advice == :wait
+  } else if @bench.flask.is_empty()
+      and @bench.scan?.stage is some(:whole)
+      and loose.all(id => @seen.has(id)) {
+    expect advice is :choose_peak | :shake_for_peak | :fill_peak
+  } else {
+    expect advice == (if loose.any(id => entries[id].place == :poles) { :gather } else { :scan })
+  }
+}
+
+fn Onlooker.follow(edit self, step: Step) {
+  match step {
+    :pour_a_little | :pour_the_rest => {
+      @bench.set_pouring(true)
+      @watch(if step == :pour_a_little { 1 } else { 6 })
+      @bench.set_pouring(false)
+    }
+    :hold(kind) => @bench.tune(rhythm_for(kind))
+    :drop_all => @bench.tune(Rhythm(0, 1))
+    :gather => gather(edit @bench)
+    :bottle_heaviest => {
+      loose = @bench.kinds_in(:trap) + @bench.kinds_in(:poles)
+      if Kind.all.last_where(kind => loose.has(kind)) is some(kind) { bottle(edit @bench, kind) }
+    }
+    :fill(jar) => @bench.fill_jar(jar)
+    :tip_back => for jar in Kind.all { @bench.tip_back(jar) }
+    :start_scan | :whole_scan => {
+      if @bench.can_scan() { @seen = [] }
+      @bench.start_scan()
+      while step == :whole_scan and @bench.is_scanning() { @watch(1) }
+    }
+  }
+
+  @watch(2)
+}
+
+fn bottle(edit bench: Lab, kind: Kind) {
+  bench.tune(rhythm_for(kind))
+  bench.shake_poles()
+  run(edit bench, 20)
+  bench.fill_jar(kind)
+}
+
+// When she's told of peaks, she tries each one that the spectrum has, from the heaviest down.
+fn find_way_out(edit bench: Lab) {
+  for _ in 0..300 {
+    match advise(bench) {
+      :identified(_) => return
+      :gather => gather(edit bench)
+      :choose_peak | :shake_for_peak | :fill_peak => for kind in Kind.all.reversed() {
+        if latest(bench).counts()[Int(kind)] > 0 { bottle(edit bench, kind) }
+      }
+      advice => obey(advice, edit bench)
+    }
+
+    run(edit bench, 1)
+  }
+}
+
+test "whatever is done before and after a scan, the advice is of peaks just when none is missing" (
+  seed: u32,
+  before: [Step; 3],
+  after: [Step; 4],
+) {
+  set_time_limit(240s)
+  var onlooker = Onlooker { bench: Lab.with_sample(:unknown(samples.draw_unknown(seed))) }
+  onlooker.follow(if seed % 4 == 3 { :pour_a_little } else { :pour_the_rest })
+  for step in before { onlooker.follow(step) }
+  onlooker.follow(:whole_scan)
+  for step in after { onlooker.follow(step) }
+
+  find_way_out(edit onlooker.bench)
+  expect onlooker.bench.is_finished()
+}
