@@ -84,11 +84,16 @@ That rule has a limit, which was measured and has no test. A cloud that's still 
 - Its specks have one gray, one size and one note. While they rest in a jar, they have their kind's.
 - A jar's label gives how many specks it has and its purity. No Fill button lights up, and until she finishes no jar glows and no region fades. Regions that the ring is outside are dimmer, as for any mixture.
 - While any of its specks are in the trap, the legend has "?" for all five numbers, and none stands out. Counts would name its kinds as soon as it was poured. With the trap empty they're all 0, which the table shows anyway.
-- The advice goes by the ring, the jars, the stage of the scan and which places are empty. So it can't tell her whether the ring is in the right place.
+- The advice goes by the ring, the jars, the stage of the scan, whether it missed a speck, and which places are empty. So it can't tell her whether the ring is in the right place.
 - It's finished when every speck rests in its own jar. The page then names its kinds and counts, and offers another. Show me is off for an unknown, and never starts one.
 - Proved: the rules above for mass and charge, purity and finishing hold for unknowns and during scans, and no speck goes to a jar that isn't on the shelf. Show me leaves an unknown alone, and never starts one.
-- Proved of what's hidden: a speck is gray unless it rests in a jar, no Fill button lights up, and no jar glows until she finishes. The legend gets no number but 0, and none stands out. Two unfinished unknowns get the same advice if they differ only in which kinds are outside the jars.
-- Only tested: that nothing else in the picture, the notes or the labels gives a kind away, and that a student who follows the advice can finish.
+- Proved of what's hidden: a speck is gray unless it rests in a jar, no Fill button lights up, and no jar glows until she finishes. The legend gets no number but 0, and none stands out. Two unfinished unknowns get the same advice if they differ only in which kinds are outside the jars, and their scans both missed one of those specks or both missed none.
+- Only tested: that nothing else in the picture, the notes or the labels gives a kind away.
+
+**The advice speaks of an unknown's peaks only when the latest scan ran to its end, and read every speck that's now outside the jars.** Otherwise it has her pour what's left, gather what's on the poles at 335 beats and 1400 volts, and only then scan. An impure jar comes first. She may also sort and finish without any scan.
+
+- It goes speck by speck. One that the scan missed doesn't matter while it's in a jar, and does again if that's tipped back. A pour that's under way counts as done.
+- Only tested: that a student who follows the advice can finish, from the flask or from a generated muddle, and that the rhythm for gathering keeps all of the largest unknowns.
 
 **Everything can be read, reached and pressed in any window of at least 568 by 320.** No text is under 9 pixels, no button is under 24 by 24, and nothing overlaps or is cut off. The page may scroll down, but never sideways.
 

@@ -26,6 +26,18 @@ pub type Advice =
   | identified(List<Portion>)
 
 pub fn advise(lab: Lab) -> Advice {
+  // She's never sent after peaks while a speck outside the jars is missing from the spectrum, or
+  // back to scan when none is.
+  spec is_all_read = lab.scan?.stage is some(:whole) and not lab.has_unread_speck()
+  claim if result is :choose_peak | :shake_for_peak | :fill_peak { is_all_read }
+  claim if result is :pour_unknown | :gather | :scan { not is_all_read }
+
+  // She pours what's left, gathers what's on the poles, and only then scans.
+  claim if result is :gather | :scan {
+    (lab.flask.is_empty() or lab.is_pouring)
+      and (result == :gather) == (lab.ledger.count(:poles) > 0)
+  }
+
   if lab.is_finished() {
     return if lab.sample.is_unknown() { :identified(lab.sample.portions()) } else { :finished }
   }
@@ -48,20 +60,22 @@ fn advise_on_empty_trap(lab: Lab) -> Advice {
   if stranded.any(kind => forecast.holds(kind, lab.rhythm)) { :shake } else { :retune }
 }
 
-// This goes by the ring, the jars and which places are empty. It doesn't even read the spectrum.
+// This goes by the ring, the jars, which places are empty and whether the scan missed a speck. It
+// never looks at where the peaks are.
 fn advise_on_unknown(lab: Lab) -> Advice {
   if lab.impure_jar() is some(jar) { return :tip_back(jar) }
-  if lab.is_pouring { return :scan }
-  if not lab.flask.is_empty() { return :pour_unknown }
+  if not lab.flask.is_empty() and not lab.is_pouring { return :pour_unknown }
 
-  has_scanned = lab.scan?.stage is some(:whole)
-  could_hold = Kind.all.any(kind => forecast.holds(kind, lab.rhythm))
-  if lab.ledger.count(:trap) > 0 {
-    return if not has_scanned { :scan } else if could_hold { :fill_peak } else { :choose_peak }
+  (trapped, stranded) = (lab.ledger.count(:trap), lab.ledger.count(:poles))
+  if lab.flask.is_empty() and trapped + stranded == 0 { return :wait }
+  if not lab.is_spectrum_complete() {
+    return if stranded > 0 { :gather } else { :scan }
   }
 
-  if lab.ledger.count(:poles) == 0 { return :wait }
-  if not has_scanned { return :gather }
+  could_hold = Kind.all.any(kind => forecast.holds(kind, lab.rhythm))
+  if trapped > 0 {
+    return if could_hold { :fill_peak } else { :choose_peak }
+  }
 
   // Where a scan or a fill left the ring, it has already lost all that's on the poles.
   if could_hold and lab.is_rhythm_untried { :shake_for_peak } else { :choose_peak }
@@ -73,6 +87,7 @@ pub proof fn gives_nothing_away(one: Lab, other: Lab) {
   require not one.is_finished() and not other.is_finished()
   require identical(one.rhythm, other.rhythm) and one.is_rhythm_untried == other.is_rhythm_untried
   require one.scan?.stage == other.scan?.stage
+  require one.has_unread_speck() == other.has_unread_speck()
   require one.is_pouring == other.is_pouring and one.flask.size == other.flask.size
   require every place: Place { one.ledger.count(place) == other.ledger.count(place) }
   require every jar: Kind {
@@ -98,7 +113,8 @@ pub fn Advice.sentence(self) -> Text {
     :pour_unknown =>
       "These specks hide their kinds. Pour them all in, and a scan will tell you what they are."
     :scan => "Let the cloud settle for five seconds, and then scan it to find out what's in it."
-    :gather => "Drag the ring on the chart to where all five colors are held, and shake the poles for a scan."
+    :gather =>
+      "Drag the ring on the chart to 335 beats and 1400 volts, and shake the poles for a scan."
     :choose_peak => "Match each peak to a jar's mass ÷ charge. Drag the ring on the chart to where only one of those colors is held."
     :shake_for_peak =>
       "Once the ring holds just one of the peaks that you have left to sort, shake the poles."

@@ -1,6 +1,6 @@
 import ./lab { poured_sample, run }
 import ./rhythm { Rhythm }
-import ./samples { Sample, amber_and_orchid, ruby_and_cobalt }
+import ./samples { Count, Sample, amber_and_orchid, ruby_and_cobalt }
 import ./scan { latest, scan_all }
 
 test "the advice follows a student through a mixture, and through a mistake" {
@@ -182,7 +182,31 @@ test "a scan that everything fell before has no peaks to match" {
   expect advise(bench) == :gather
 }
 
-expect Advice.gather.sentence().contains("335 beats and 1400 volts")
+test "a speck that the scan missed is owed a reading just while it's out of its jar" {
+  var bench = with_ruby_spilled()
+  expect scan_all(edit bench) == [0, 0, 0, 0, 12]
+  bench.tune(Rhythm.tuned(147, 300))
+  bench.shake_poles()
+  run(edit bench, 20)
+  bench.fill_jar(:ruby)
+  run(edit bench, 3)
+  expect bench.ledger.count(:jar(:ruby)) == 27 and advise(bench) == :choose_peak
+  bench.tip_back(:ruby)
+  expect advise(bench) == :gather
+}
+
+test "the rhythm that's named for gathering keeps all of the largest unknowns" {
+  set_time_limit(240s)
+  expect Advice.gather.sentence().contains("335 beats and 1400 volts")
+  var counts: [Count; 5] = [60; 5]
+  counts[each(0..5)] = 0
+  var bench = poured_sample(:unknown(counts))
+  bench.tune(Rhythm(0, 1))
+  run(edit bench, 10)
+  gather(edit bench)
+  run(edit bench, 20)
+  expect bench.trap.specks.size == 240
+}
 
 // ## Any muddle
 

@@ -385,6 +385,28 @@ pub fn Lab.readings(self) -> [F32] {
   if @scan is some(latest) { latest.readings } else { [] }
 }
 
+// Whether the latest scan ran to its end, and read every speck that's now outside the jars.
+pub fn Lab.is_spectrum_complete(self) -> Bool {
+  claim result == (@scan?.stage is some(:whole) and not @has_unread_speck())
+
+  latest = @scan else return false
+  if latest.stage != :whole or not @flask.is_empty() { return false }
+  for id, entry in @ledger.entries {
+    if entry.place is not :jar(_) and not latest.read_ids.has(id) { return false }
+  }
+
+  true
+}
+
+pub spec fn Lab.has_unread_speck(self) -> Bool {
+  not @flask.is_empty()
+    or any id, entry in @ledger.entries { entry.place is :trap | :poles and not @has_read(id) }
+}
+
+pub spec fn Lab.has_read(self, id: Int) -> Bool {
+  @scan is some(latest) and any other in latest.read_ids { other == id }
+}
+
 // Whether the spectrum has gained one reading of the poles' rhythm for each speck that has stuck to
 // them, if it was sweeping, and otherwise none.
 spec fn Lab.has_read_hits(self, earlier: Lab) -> Bool {
@@ -583,7 +605,7 @@ fn Lab.tick(edit self) {
     @resting.push(landing(speck))
   }
 
-  if edit @scan is some(latest) { latest.record(lost.size, @felt_rhythm) }
+  if edit @scan is some(latest) { latest.record(lost.map(speck => speck.id), @felt_rhythm) }
 }
 
 // Specks stick at different depths, so that a crust of them can be seen.

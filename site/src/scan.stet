@@ -18,7 +18,12 @@ pub const marks = [12, 17, 24, 34, 48]
 
 pub type Stage = approaching | sweeping | whole | stopped_early
 
-pub type Scan { pub readonly stage: Stage = :approaching, pub readonly readings: List<F32> = [] }
+// `read_ids` are the specks that the readings came from.
+pub type Scan {
+  pub readonly stage: Stage = :approaching,
+  pub readonly readings: List<F32> = [],
+  pub readonly read_ids: List<Size> = [],
+}
 
 pub fn Scan.new() -> Scan { Scan {} }
 
@@ -28,9 +33,11 @@ pub fn Scan.stop(edit self) {
   if @is_running() { @stage = :stopped_early }
 }
 
-// Notes that some specks have just hit the poles, which were at this rhythm.
-pub fn Scan.record(edit self, hits: Size, rhythm: Rhythm) {
-  if @stage == :sweeping { @readings.grow_by(hits, reading_at(rhythm)) }
+// Notes that the specks with these ids have just hit the poles, which were at this rhythm.
+pub fn Scan.record(edit self, ids: [Size], rhythm: Rhythm) {
+  if @stage != :sweeping { return }
+  @readings.grow_by(ids.size, reading_at(rhythm))
+  @read_ids.extend(ids)
 }
 
 pub fn Scan.advance(edit self, is_trap_empty: Bool, are_poles_there: Bool) {

@@ -7,6 +7,7 @@ import ./samples { Unknown }
 import ./stockroom { Stockroom }
 import ./watching {
   accounts, color_at, counts, drag_to, kind_of, kinds_along, look, look_after, on_chart, open_bench,
+  scan_stage,
 }
 
 // It gives out these unknowns, from the last to the first.
@@ -107,6 +108,31 @@ test "two unknowns look alike until they're poured, and then differ in the table
   }
 
   expect sights[0] == sights[1]
+}
+
+test "the page has her gather and scan again, until a scan has read all of an unknown"
+    with test_tabs, Stockroom = FakeStockroom { unknowns: [[27, 0, 0, 0, 12]] } {
+  set_time_limit(600s)
+  gather = "Drag the ring on the chart to 335 beats and 1400 volts, and shake the poles for a scan."
+  tab = open_bench()
+  pick_unknown(tab)
+  tab.click("Pour")
+  wait(4s)
+  tune(tab, 72, 300)
+  wait(15s)
+  expect tab.is_visible(gather)
+  tab.click("Scan")
+  wait(75s)
+  expect counts(tab) == "0 0 0 0 12" and scan_stage(tab) == "finished" and tab.is_visible(gather)
+
+  tab.click("Chart")
+  tune(tab, 335, 1400)
+  tab.click("Shake the poles")
+  wait(10s)
+  expect tab.has_text(css(".advice"), "and then scan it")
+  tab.click("Scan")
+  wait(75s)
+  expect counts(tab) == "27 0 0 0 12" and tab.has_text(css(".advice"), "Match each peak")
 }
 
 fn legend_numbers(tab: BrowserTab) -> List<Text> { tab.texts(css(".legend .count")) }
