@@ -1,6 +1,6 @@
 // These tests sort unknowns on the page, and look for anything that would give one away.
 import shading { Vec2, vec2 }
-import test_tabs { BrowserTab, TestColor, css, role, wait }
+import test_tabs { BrowserTab, TestColor, becomes_true, css, role, wait }
 import ./kinds { Kind }
 import ./rhythm { Rhythm }
 import ./samples { Unknown }
@@ -133,6 +133,27 @@ test "the page has her gather and scan again, until a scan has read all of an un
   tab.click("Scan")
   wait(75s)
   expect counts(tab) == "27 0 0 0 12" and tab.has_text(css(".advice"), "Match each peak")
+}
+
+test "a scan of a falling unknown says how many fell before the sweep"
+    with test_tabs, Stockroom = two_of_65() {
+  set_time_limit(600s)
+  tab = open_bench()
+  pick_unknown(tab)
+  tab.click("Pour")
+  wait(4s)
+  tune(tab, 40, 1400)
+  (pause, is_any_read) = each((300ms, true), (600ms, false))
+  wait(pause)
+  tab.click("Scan")
+
+  // Amber and Orchid both have a charge of 2.
+  aloft = (accounts(tab).split(' ').list()[6].to_int() else panic("not a number")) / 2
+  expect becomes_true(80s, () => tab.is_disabled("Scan"))
+  readings = counts(tab).split(' ').list().sum(count => count.to_int() else panic("not a number"))
+  expect readings < aloft and (readings > 0) == is_any_read
+  expect scan_stage(tab) == "finished, but {aloft - readings} fell before the sweep"
+  expect tab.has_text(css(".advice"), "335 beats and 1400 volts, and shake")
 }
 
 fn legend_numbers(tab: BrowserTab) -> List<Text> { tab.texts(css(".legend .count")) }
