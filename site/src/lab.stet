@@ -35,7 +35,7 @@ const release_radius: F32 = 0.14
 // have reached. Specks that were shaken or tipped back before then have `beats_to_wait` until they
 // may arrive. `tilt` goes from 0 for an upright flask to 1 for one that pours. The two debts are
 // the parts of a speck and of a tick that earlier steps left over. `scan` is the latest one, which
-// may be over.
+// may be over, and `trapped_at_scan` is how many specks the trap had when it was started.
 pub type Lab {
   pub readonly sample: Sample,
   pub readonly rhythm: Rhythm,
@@ -52,6 +52,7 @@ pub type Lab {
   pour_debt: F32 = 0,
   pub readonly tick_debt: F32 = 0,
   pub readonly scan: Scan? = none,
+  trapped_at_scan: ProofOnly<Int> = proof_only(0),
 
   // Whether the ring has been moved since a speck was last aloft.
   pub readonly is_rhythm_untried: Bool = false,
@@ -83,6 +84,15 @@ pub type Lab {
   // Nothing joins the cloud during a scan.
   claim if @scan is some(latest) and latest.is_running() {
     not @is_pouring and every speck in @journeys { speck.to is not :trap(_) }
+  }
+
+  // Each of the specks that a scan began with has been read, fell before the sweep or is still to
+  // come. So when it runs to its end, the first two add up to what was in the trap.
+  claim if @scan is some(latest) and latest.stage != :stopped_early {
+    latest.readings.size
+        + latest.fell_early
+        + (if latest.is_running() { @ledger.count(:trap) } else { 0 })
+      == @trapped_at_scan
   }
 
 // How many of these specks have this id.
@@ -356,13 +366,15 @@ pub fn Lab.can_scan(self) -> Bool { @can_empty(:trap) and not @is_pouring }
 
 pub fn Lab.start_scan(edit self) {
   claim if (old self).can_scan() {
-    identical(self, Lab { ..old self, scan: Scan(), rhythm: scan.first_rhythm })
+    identical(self, Lab { ..old self, scan: Scan(), trapped_at_scan: @trapped_at_scan, rhythm: scan.first_rhythm })
+      and @trapped_at_scan == (old @ledger).count(:trap)
   } else {
     identical(self, old self)
   }
 
   if not @can_scan() { return }
   @scan = Scan()
+  @trapped_at_scan = proof_only(@ledger.count(:trap))
   @rhythm = scan.first_rhythm
 }
 

@@ -18,11 +18,13 @@ pub const marks = [12, 17, 24, 34, 48]
 
 pub type Stage = approaching | sweeping | whole | stopped_early
 
-// `read_ids` are the specks that the readings came from.
+// `read_ids` are the specks that the readings came from, and `fell_early` is how many others hit a
+// pole before the sweep began.
 pub type Scan {
   pub readonly stage: Stage = :approaching,
   pub readonly readings: List<F32> = [],
   pub readonly read_ids: List<Size> = [],
+  pub readonly fell_early: Size = 0,
 }
 
 pub fn Scan.new() -> Scan { Scan {} }

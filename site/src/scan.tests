@@ -1,8 +1,9 @@
 import shading { mix }
 import ./crowds { safe_band }
 import ./kinds { Kind }
-import ./lab { Lab, poured, run }
+import ./lab { Lab, poured, poured_sample, run }
 import ./mixtures { Mixture }
+import ./samples { Sample }
 
 pub fn latest(bench: Lab) -> Scan { bench.scan else panic("nothing has been scanned") }
 
@@ -142,6 +143,27 @@ test "specks that hit a pole before the sweep begins aren't read" {
   expect bench.ledger.count(:poles) > stuck and latest(bench).readings.is_empty()
   run(edit bench, 75)
   expect latest(bench).readings.size == aloft
+}
+
+test "however a cloud is spilling when Scan is pressed, each speck is read or said to have fallen" (
+  sample: Sample,
+  pace: u8,
+  strength: u8,
+  frames: u8,
+) {
+  set_time_limit(240s)
+  var bench = poured_sample(sample)
+  bench.tune(Rhythm(F32(pace) / 255, F32(strength) / 255))
+  for _ in 0..frames % 40 { bench.step(0.05) }
+  aloft = bench.trap.specks.size
+  if aloft == 0 { return }
+
+  bench.start_scan()
+  while latest(bench).stage == :approaching { bench.step(0.05) }
+  fallen = aloft - bench.trap.specks.size
+  while bench.is_scanning() { bench.step(0.1) }
+  expect latest(bench).stage == :whole and latest(bench).fell_early == fallen
+  expect latest(bench).counts().sum() + fallen == aloft
 }
 
 test "the wand doesn't stop a scan, and what it knocks out counts where it's read" {
