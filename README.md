@@ -70,6 +70,7 @@ The first rule has a limit, which was measured and has no test. At that very mar
 **A scan's spectrum comes from actual hits.** Scan, or the C key, takes the ring to 335 beats and 1400 volts, lets the poles get there, and then slows the beat until the trap is empty. That takes 75 seconds at most, or longer in "Slow", and leaves the ring where it ended. Scan is off while the trap is empty, or specks are on their way to it, as they are from the moment that Pour is pressed.
 
 - Each speck that hits a pole during the sweep adds one reading, a mass per charge. Specks leave late, so every reading is divided by the same measured figure. Each of the marks 12, 17, 24, 34 and 48 counts the readings that are nearest to it by ratio. A crowd's peak stands a little below its mark, and a lone speck's a little above.
+- A speck that hits between the press and the sweep adds no reading. A scan that runs to its end says how many did, as in "finished, but 13 fell before the sweep", and with none it says "finished".
 - Scan again, moving the ring, pouring, shaking, filling, tipping back or Show me stops it, and that move still happens. The spectrum then says "stopped early". The wand doesn't stop it, and nor does the key of a button that's off.
 - The spectrum stays until the next scan or mixture. It shares the chart's place, and a tab above them switches. A scan brings the spectrum to the front. A new mixture brings the chart back, as does Show me when there's no scan to stop.
 - Proved: the spectrum gains one reading for each speck that sticks to a pole during the sweep, and none at any other time. That reading depends on the poles' rhythm alone, and earlier ones don't change. The five counts add up to the number of readings. Left alone, a scan runs for as long as the trap has specks, and no longer. Tuning, pouring, shaking, filling and tipping back each stop it and keep its readings, and nothing is on its way to the trap while it runs.
@@ -77,7 +78,7 @@ The first rule has a limit, which was measured and has no test. At that very mar
 
 **If the cloud had been held for five seconds, and the wand isn't used, a whole scan counts each kind exactly.** This is only tested, on each mixture, on generated parts of them that were held at other rhythms, and on generated unknowns. What the wand knocks out counts where it's read.
 
-That rule has a limit, which was measured and has no test. A cloud that's still slowly leaking, or that fills a weak hold to the brim, can lose a few specks as the poles make for 335 beats. Those hit before the sweep, so they aren't counted. In 8,000 scans, many from rhythms that barely held the cloud, about one in 80 lost up to four specks that way. All of those began with a kind that was less than "held", or under 250 volts. No speck was read at the wrong mark.
+That rule has a limit, which was measured and has no test. A cloud that's still slowly leaking, or that fills a weak hold to the brim, can lose specks as the poles make for 335 beats. Those hit before the sweep, so they aren't read, and the spectrum says how many fell. In 8,000 scans, many from rhythms that barely held the cloud, about one in 80 lost up to four specks that way. All of those began with a kind that was less than "held", or under 250 volts. No speck was read at the wrong mark. Near an edge it can be far more: in another 10,000 scans, 21 lost more than four, and one lost a whole kind.
 
 **An unfinished unknown gives away its kinds only by how its specks move, the spectrum, the table and what's in the jars.** Each pick draws two to four of the five kinds, with 10 to 60 specks of each. All five jars are on the shelf, and all five regions on the chart.
 
@@ -100,7 +101,7 @@ That rule has a limit, which was measured and has no test. A cloud that's still 
 - An upright window under 900 pixels wide has the bench in a column. Any other that's under 960 wide or 600 high, such as a sideways phone's, has the trap beside the chart, and scrolls down to the jars. Wherever the window is wider than it's high, the poles and the whole chart or spectrum can be in view together.
 - A finger scrolls the page, except on the chart, where it moves the ring. Turning the phone loses nothing.
 - The legend lies over the chart's lower right corner. With five rows, its first names reach the faint edge of Ruby's region, and a dark halo keeps them readable.
-- This is only tested, in Chromium. The sizes and the room are measured in at least 80 windows, with five jars and the chart, and again with three jars and the spectrum. An unknown's stages, and the legend's widest numbers, are measured in seven. That the labels, the ring and the wand line up with the picture is tried in a few, and after a scroll.
+- This is only tested, in Chromium. The sizes and the room are measured in at least 80 windows, with five jars and the chart, and again with three jars and the spectrum, and for the words of a scan that lost specks. An unknown's stages, and the legend's widest numbers, are measured in seven. That the labels, the ring and the wand line up with the picture is tried in a few, and after a scroll.
 
 It's also tested that a held mixture of two kinds cools into shells. The page's tests look in the picture for the specks, poles, chart and glassware. Nothing is proved of the forces or the drawing. The questions before sorting is lost, and the keyboard and touch, are only tested. The choice of notes is tested, but no test hears them.
 

@@ -566,7 +566,7 @@ fn Lab.pay_tick_debt(edit self) {
   claim has_only_fallen(@ledger.entries, old @ledger.entries) and @flask == old @flask
   claim @has_read_hits(old self) and identical(@felt_rhythm, old @felt_rhythm)
   claim @scan?.stage == (old @scan)?.stage
-  claim if not (old self).is_sweeping() { identical(@scan, old @scan) }
+  claim if not (old self).is_scanning() { identical(@scan, old @scan) }
 
   while @tick_debt >= 1 {
     @tick_debt -= 1
@@ -580,7 +580,7 @@ fn Lab.tick(edit self) {
   claim has_only_fallen(@ledger.entries, old @ledger.entries)
   claim @has_read_hits(old self) and identical(@felt_rhythm, old @felt_rhythm)
   claim @scan?.stage == (old @scan)?.stage
-  claim if not (old self).is_sweeping() { identical(@scan, old @scan) }
+  claim if not (old self).is_scanning() { identical(@scan, old @scan) }
 
   lost = @trap.tick(@felt_rhythm, wand: @wand)
 

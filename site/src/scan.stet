@@ -37,9 +37,14 @@ pub fn Scan.stop(edit self) {
 
 // Notes that the specks with these ids have just hit the poles, which were at this rhythm.
 pub fn Scan.record(edit self, ids: [Size], rhythm: Rhythm) {
-  if @stage != :sweeping { return }
-  @readings.grow_by(ids.size, reading_at(rhythm))
-  @read_ids.extend(ids)
+  match @stage {
+    :approaching => @fell_early += ids.size
+    :sweeping => {
+      @readings.grow_by(ids.size, reading_at(rhythm))
+      @read_ids.extend(ids)
+    }
+    :whole | :stopped_early => {}
+  }
 }
 
 pub fn Scan.advance(edit self, is_trap_empty: Bool, are_poles_there: Bool) {

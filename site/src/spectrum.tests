@@ -74,6 +74,20 @@ test "each of her moves stops a scan, and the spectrum says so" {
   expect counts(tab) == "50 0 0 0 0" and scan_stage(tab) == "stopped early"
 }
 
+test "a scan that's stopped early says only that, though specks fell before its sweep" {
+  set_time_limit(240s)
+  tab = open_bench()
+  wait(3s)
+  drag_to(tab, 0.5, 1.0 / 3.0)
+  wait(1s)
+  before = accounts(tab)
+  tab.click("Scan")
+  wait(500ms)
+  expect scan_stage(tab).starts_with("going to") and accounts(tab) != before
+  tab.click("Scan")
+  expect scan_stage(tab) == "stopped early" and counts(tab) == "0 0 0 0 0"
+}
+
 test "the spectrum stays until the next scan or mixture" {
   set_time_limit(240s)
   tab = open_in_mid_scan()

@@ -5,7 +5,7 @@ import ./legend { numbers, pour_all, standing_out }
 import ./mixtures { Mixture }
 import ./stockroom { Stockroom }
 import ./unknowns { FakeStockroom, pick_unknown, tune }
-import ./watching { accounts, counts, drag_to, is_white, kind_of, look, open_bench }
+import ./watching { accounts, counts, drag_to, is_white, kind_of, look, open_bench, scan_stage }
 
 with test_tabs
 
@@ -146,6 +146,28 @@ test "in any window of at least 568 by 320, the spectrum has room too" {
       }
     }
   }
+}
+
+test "in any window of at least 568 by 320, a scan has room to say that hundreds fell" {
+  set_time_limit(600s)
+  tab = open_bench()
+  pour_all(tab, "The whole rainbow")
+  tune(tab, 40, 1400)
+  wait(400ms)
+  aloft = numbers(tab).sum()
+  tab.click("Scan")
+  wait(5s)
+  expect aloft >= 100 and scan_stage(tab) == "finished, but {aloft} fell before the sweep"
+  tab.set_frame_rate(1)
+  for width in widths {
+    for height in heights {
+      turn(tab, width, height)
+      check_apart(tab, on_spectrum)
+      expect is_inside(tab.bounding_box(css(".scan-stage")), tab.bounding_box(css(".spectrum")))
+    }
+  }
+
+  check_tight_windows(tab)
 }
 
 // These are the ticket's three windows, and the most cramped of each layout.

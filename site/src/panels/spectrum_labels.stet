@@ -4,11 +4,13 @@ import ../scan { Scan }
 import ../session
 
 live counts = (session.bench.scan else Scan()).counts()
+live fell_early = session.bench.scan?.fell_early else 0
 
 live progress = match session.bench.scan?.stage {
   none => "no scan yet"
   some(:approaching) => "going to {rhythm_in_words()}"
   some(:sweeping) => "sweeping at {rhythm_in_words()}"
+  some(:whole) if @fell_early > 0 => "finished, but {@fell_early} fell before the sweep"
   some(:whole) => "finished"
   some(:stopped_early) => "stopped early"
 }
