@@ -1,6 +1,7 @@
 import shading { direction, vec2 }
-import test_tabs { css, open_tab, wait }
+import test_tabs { BrowserTab, css, open_tab, wait }
 import ./kinds { Kind }
+import ./unknowns { tune }
 import ./watching {
   accounts, color_at, drag_to, is_white, kind_at, kinds_along, kinds_in_jar, look, look_after,
   on_chart, open_bench,
@@ -300,6 +301,38 @@ test "specks flash as they hit a pole" {
   expect before_poles.any(at => color_at(tab, at).g > 150)
   look_after(tab, 3s)
   expect before_poles.all(at => color_at(tab, at).g < 150)
+}
+
+// The mean brightness of a band along the face of each pole.
+fn pole_faces(tab: BrowserTab) -> List<Int> {
+  List.filled_by(4, pole => {
+    outward = direction(0.785 + F32(pole) * 1.571)
+    band = List.filled_by(60, k => {
+      toward_trap = outward.rotate(direction(F32(k / 3) * 0.08 - 0.76)) * -1
+      color_at(tab, outward * 1.58 + toward_trap * (0.5 + F32(k % 3) * 0.05))
+    })
+
+    band.sum(pixel => pixel.r + pixel.g + pixel.b) / (3 * band.size)
+  })
+}
+
+test "in the steady view a whole cloud sticks to the poles, and never lights them up" {
+  set_time_limit(600s)
+  tab = open_bench()
+  wait(5s)
+  tab.click("Steady")
+  tune(tab, 40, 1400)
+  look(tab)
+  frames = List.filled_by(12, _ => {
+    wait(100ms)
+    pole_faces(tab)
+  })
+
+  look_after(tab, 5s)
+  expect accounts(tab) == "Mass 0 9,480 0 9,480 Charge 0 280 0 280"
+  for pole, at_rest in pole_faces(tab) {
+    for frame in frames { expect frame[pole] <= at_rest + 10 }
+  }
 }
 
 test "each icon fits in its button, however the window is shaped" {
