@@ -1,5 +1,5 @@
-import shading { direction, vec2 }
-import test_tabs { BrowserTab, css, open_tab, wait }
+import shading { Vec2, direction, vec2 }
+import test_tabs { BrowserTab, TestColor, css, open_tab, wait }
 import ./kinds { Kind }
 import ./unknowns { tune }
 import ./watching {
@@ -333,6 +333,30 @@ test "in the steady view a whole cloud sticks to the poles, and never lights the
   for pole, at_rest in pole_faces(tab) {
     for frame in frames { expect frame[pole] <= at_rest + 10 }
   }
+}
+
+// A fine grid of pixels around a place.
+fn patch(tab: BrowserTab, middle: Vec2) -> List<TestColor> {
+  List.filled_by(100, k => color_at(tab, middle + vec2(F32(k % 10 - 5), F32(k / 10 - 5)) * 0.02))
+}
+
+test "in the steady view the trap's picture stands still from the moment that nothing is aloft" {
+  set_time_limit(600s)
+  is_steady = each(true, false)
+  tab = open_bench()
+  wait(3s)
+  if is_steady { tab.click("Steady") }
+  tune(tab, 60, 1400)
+  tab.point_at(css(".trap-window"), 192, 192)
+  tab.pointer_down()
+  while not accounts(tab).starts_with("Mass 0 ") { wait(100ms) }
+
+  // The wand is at the first of these, and specks have just hit the others.
+  places = [vec2(0, 0), vec2(0.72, 0.72), vec2(-0.72, 0.72)]
+  look(tab)
+  first = places.map(at => patch(tab, at))
+  look_after(tab, 1s)
+  expect List.filled_by(3, k => patch(tab, places[k]) == first[k]) == List.filled(3, is_steady)
 }
 
 test "each icon fits in its button, however the window is shaped" {

@@ -1,3 +1,4 @@
+import ../lab { Move, make }
 import ../layout { layout_for }
 import ../rhythm { Rhythm }
 import ../samples { Sample }
@@ -38,5 +39,28 @@ test "an unknown's specks have one gray and one size, wherever they are but at r
       bench.step(0.1)
       check_disguise(bench, is_steady)
     }
+  }
+}
+
+test "in the steady view a speck that has just stuck looks as it will from then on" (
+  sample: Sample,
+  moves: [(Move, u8); 8],
+) {
+  set_time_limit(120s)
+  var bench = Lab.with_sample(sample)
+  bench.set_pouring(true)
+  for (move, pause) in moves {
+    for _ in 0..pause % 16 {
+      bench.step(0.1)
+      specks = drawn(bench, true)
+      expect specks.flashes.is_empty()
+      for i, speck in bench.resting {
+        if speck.spot is :pole(at) {
+          expect specks.beads[bench.flask.size + i] == Bead(bench.guise(speck.kind), at, 0)
+        }
+      }
+    }
+
+    make(move, edit bench)
   }
 }
