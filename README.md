@@ -96,6 +96,8 @@ That rule has a limit, which was measured and has no test. A cloud that's still 
 - It goes speck by speck. One that the scan missed doesn't matter while it's in a jar, and does again if that's tipped back. A pour that's under way counts as done.
 - Only tested: that a student who follows the advice can finish, from the flask or from a generated muddle, and that the rhythm for gathering keeps all of the largest unknowns.
 
+**With Steady on, nothing in the trap flashes.** The poles keep one color, the wand's sparks stand still, and a speck sticks with no flash, ring or afterglow. Its note still plays. This is only tested, in pictures of a held cloud, a spill and the wand, and on what's drawn of each stuck speck after generated moves.
+
 **Everything can be read, reached and pressed in any window of at least 568 by 320.** No text is under 9 pixels, no button is under 24 by 24, and nothing overlaps or is cut off. The page may scroll down, but never sideways.
 
 - An upright window under 900 pixels wide has the bench in a column. Any other that's under 960 wide or 600 high, such as a sideways phone's, has the trap beside the chart, and scrolls down to the jars. Wherever the window is wider than it's high, the poles and the whole chart or spectrum can be in view together.

@@ -18,8 +18,7 @@ pub var shape = window_shape()
 pub var sheet = Sheet.chart
 pub var is_slow = false
 
-// A steady view hides the quick swing and the poles' flashing, and leaves the shells standing
-// still.
+// A steady view hides the quick swing and all that flashes, and leaves the shells standing still.
 pub var is_steady = Window.matches_media("(prefers-reduced-motion: reduce)")
 
 pub live is_demonstrating = @demonstration is not none

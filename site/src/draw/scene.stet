@@ -32,7 +32,8 @@ pub fn draw(canvas: HTMLCanvasElement, lab: Lab, layout: Layout, sheet: Sheet, i
     rosette.draw(edit pass, lab, pixel_size)
     Specks(lab, scenery, is_steady).draw(edit pass, pixel_size)
     if lab.wand is some(tip) {
-      wand.draw(edit pass, tip, F32(lab.trap.ticks % 4096) / F32(ticks_per_beat))
+      beats = if is_steady { 0 } else { F32(lab.trap.ticks % 4096) / F32(ticks_per_beat) }
+      wand.draw(edit pass, tip, beats)
     }
 
     Glassware(lab, scenery).draw(edit pass, pixel_size)

@@ -33,11 +33,14 @@ pub fn Specks.new(lab: Lab, scenery: Scenery, is_steady: Bool) -> Specks {
   }
 
   for speck in lab.resting {
-    specks.add_resting(
-      speck,
-      lab.guise(speck.kind, resting_at: speck.spot),
-      scenery.locate(speck.spot),
-    )
+    (guise, at) = (lab.guise(speck.kind, resting_at: speck.spot), scenery.locate(speck.spot))
+
+    // Even with no rings, the fading halos of a spill would add up to a flash.
+    if is_steady and speck.spot is :pole(_) {
+      specks.beads.push(Bead(guise, at, 0))
+    } else {
+      specks.add_resting(speck, guise, at)
+    }
   }
 
   for journey in lab.journeys {
