@@ -108,6 +108,27 @@ test "the spectrum stays until the next scan or mixture" {
   expect counts(tab) == "0 0 0 0 0"
 }
 
+fn mixture_title(tab: BrowserTab) -> Text { tab.texts(css("button.mixture")).join(" ") }
+
+fn is_chart_in_front(tab: BrowserTab) -> Bool {
+  tab.count(css(".chart, .legend")) == 2 and tab.count(css(".spectrum")) == 0
+}
+
+test "a scan that Show me cuts short is seen to stop, and its next mixture brings the chart back" {
+  set_time_limit(600s)
+  tab = open_bench()
+  wait(3s)
+  tab.click("Scan")
+  wait(2s)
+  tab.click("Show me")
+  while mixture_title(tab) == "Three gems" {
+    expect scan_stage(tab) == "stopped early"
+    wait(1s)
+  }
+
+  expect mixture_title(tab) == "The same weight" and is_chart_in_front(tab)
+}
+
 test "the scan's key does nothing while it's off, and otherwise takes over from the demonstrator" {
   set_time_limit(240s)
   tab = open_bench()
