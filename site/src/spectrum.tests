@@ -129,6 +129,25 @@ test "a scan that Show me cuts short is seen to stop, and its next mixture bring
   expect mixture_title(tab) == "The same weight" and is_chart_in_front(tab)
 }
 
+test "whoever starts a mixture, it brings the chart back, and the spectrum stays until then" {
+  set_time_limit(600s)
+  tab = open_bench()
+  for title in ["Three gems", "An unknown", "The same weight"] {
+    tab.click("Spectrum")
+    tab.click("Start a mixture")
+    tab.click(role(:menuitemradio, title))
+    expect mixture_title(tab) == title and is_chart_in_front(tab)
+  }
+
+  tab.click("Show me")
+  tab.click("Spectrum")
+  while not tab.is_visible("Next mixture") { wait(1s) }
+  expect scan_stage(tab) == "no scan yet"
+  is_by_hand = each(true, false)
+  if is_by_hand { tab.click("Next mixture") } else { wait(7s) }
+  expect mixture_title(tab) == "A pinch of amber" and is_chart_in_front(tab)
+}
+
 test "the scan's key does nothing while it's off, and otherwise takes over from the demonstrator" {
   set_time_limit(240s)
   tab = open_bench()
