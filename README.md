@@ -72,7 +72,7 @@ The first rule has a limit, which was measured and has no test. At that very mar
 - Each speck that hits a pole during the sweep adds one reading, a mass per charge. Specks leave late, so every reading is divided by the same measured figure. Each of the marks 12, 17, 24, 34 and 48 counts the readings that are nearest to it by ratio. A crowd's peak stands a little below its mark, and a lone speck's a little above.
 - A speck that hits between the press and the sweep adds no reading. A scan that runs to its end says how many did, as in "finished, but 13 fell before the sweep", and with none it says "finished".
 - Scan again, moving the ring, pouring, shaking, filling, tipping back or Show me stops it, and that move still happens. The spectrum then says "stopped early". The wand doesn't stop it, and nor does the key of a button that's off.
-- The spectrum stays until the next scan or mixture. It shares the chart's place, and a tab above them switches. A scan brings the spectrum to the front. A new mixture brings the chart back, as does Show me when there's no scan to stop.
+- The spectrum stays until the next scan or mixture. It shares the chart's place, and a tab above them switches. A scan brings the spectrum to the front. A new mixture brings the chart back, whoever starts it, and so does a press of Show me when there's no scan to stop.
 - Proved: the spectrum gains one reading for each speck that sticks to a pole during the sweep, and none at any other time. That reading depends on the poles' rhythm alone, and earlier ones don't change. The five counts add up to the number of readings. Left alone, a scan runs for as long as the trap has specks, and no longer. Tuning, pouring, shaking, filling and tipping back each stop it and keep its readings, and nothing is on its way to the trap while it runs.
 - Only tested: that the sweep begins and empties the trap in that time, that a reading is near the speck's true mass per charge, which mark is nearest, the peaks in the picture, and the page's button, key and words.
 

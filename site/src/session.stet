@@ -46,7 +46,11 @@ fn opening_lab() -> Lab {
 
 pub fn advance(real_seconds: F32) {
   seconds = if @is_slow { real_seconds * slow_motion } else { real_seconds }
+  sample = @bench.sample
   if edit @demonstration is some(running) { running.step(edit @bench, seconds) }
+
+  // The demonstrator has gone on to the next mixture.
+  if @bench.sample != sample { show(:chart) }
   @bench.step(seconds)
 }
 
