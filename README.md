@@ -55,12 +55,16 @@ The proofs are about the specks and the figures that are worked out from them. N
 **The forecast is for a lone speck, and a crowd follows it only away from the edges.** The chart is drawn for a lone speck too, with no shaded margins for crowds. How a crowd behaves is only tested. The tests have no wand. Those of the first two rules below start with a whole mixture at its first rhythm, and count the specks 40 seconds after the change.
 
 - A kind keeps every speck if it would still be "held" at beats 10% slower and 10% faster, whether you jump there, drag there over 3 seconds, or shake it in from the poles.
-- A kind loses every speck if no beat within 15% would hold it even loosely, whether you jump, drag or shake.
+- A kind loses every speck if no beat within 15% would hold it even loosely, whether you jump, drag or shake, except in the slivers that are described below.
 - Those two are tried at just those distances, for each kind of each mixture, at three or four strengths. The first is also tried on generated runs of jumps and quick drags that stay that far inside. Nothing is promised in between, and each of the following is tested too.
 - Even a drag spills a crowd where the hold is loose, which the chart shows by fading its stripes, or very near where it swings out.
 - A held kind can shelter the whole of another. In "Three gems" at 159 beats and 954 volts, Jade "swings out", and all 90 stay aloft.
 
 The first rule has a limit, which was measured and has no test. At that very margin and under about 400 volts, a crowd now and then spills a few specks, however long you wait before a shake. From 300 volts up, about one shake in a thousand did, and just under 300, a few in a hundred.
+
+The second rule has a limit too. Those further regions can hold a few of a crowd, as they can a lone speck. Each is a sliver under 1% of the beat wide, far to the left of its kind's color, and the chart doesn't show it. Shake "The same weight" at 57.7 beats and 1352 volts, and a few Cobalt may stay aloft for minutes. The legend says that they swing out, counts them and makes the number stand out.
+
+**To get such specks down, move the ring left or right.** Waiting or shaking again may not do it. One press of an arrow key is enough, and so is a drag to 70 beats in that example. That's tested in three slivers, where the trap is empty 10 seconds after the key. How often it happens was only measured: of 39,783 shakes at closely spaced beats and eight strengths, 43 left from one to eight specks, all of them at 600 volts or more.
 
 **There's no need to wait between a click and a shake.** A kind that's held with 10% of the beat to spare keeps every speck that's shaken in or tipped back straight after a click, in "Slow" too. This is only tested, on generated clicks at that margin, from 300 volts up.
 

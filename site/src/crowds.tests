@@ -244,3 +244,21 @@ test "a held kind can shelter the whole of one that would just swing out alone" 
   expect fate(:jade, rhythm) == :swings_out and fate(:orchid, rhythm) == :held
   expect survivors(brought_to(rhythm, poured(:three_gems), each(Approach.jump, :drag)), :jade) == 90
 }
+
+test "a shake in one of the further regions leaves a few aloft, and a small move brings them down" {
+  set_time_limit(240s)
+  (mixture, kind, rhythm) = each(
+    (Mixture.same_weight, Kind.cobalt, Rhythm.tuned(57.7, 1352)),
+    (Mixture.pinch_of_amber, Kind.cobalt, Rhythm.tuned(60.9, 1500)),
+    (Mixture.three_gems, Kind.jade, Rhythm.tuned(68.6, 1352)),
+  )
+
+  var bench = brought_to(rhythm, poured(mixture), :shake)
+  run(edit bench, 120)
+  expect fate(kind, rhythm) == :swings_out and 0 < bench.ledger.count_of(kind, :trap) < 10
+
+  // This is one press of the left or right arrow key.
+  bench.tune(Rhythm(rhythm.pace + F32(each(-0.01, 0.01)), rhythm.strength))
+  run(edit bench, 10)
+  expect bench.trap.specks.is_empty()
+}

@@ -88,6 +88,21 @@ test "a kind that's sheltered is counted against the forecast, and stands out" {
   }
 }
 
+test "specks that stay where the chart holds none stand out, and go when the ring is moved" {
+  set_time_limit(600s)
+  tab = open_bench()
+  pour_all(tab, "The same weight")
+  tune(tab, 57.7, 1352)
+  wait(10s)
+  tab.click("Shake the poles")
+  wait(40s)
+  left = numbers(tab)[0]
+  expect rows(tab) == ["Cobalt swings out {left} in the trap", "Amber swings out 0 in the trap"]
+  expect 0 < left < 10 and standing_out(tab) == [left]
+  tune(tab, 70, 1352)
+  expect becomes_true(20s, () => numbers(tab) == [0, 0])
+}
+
 test "the legend counts what a scan has left, while the scan goes on" {
   set_time_limit(240s)
   tab = open_bench()
