@@ -10,7 +10,7 @@ An ion trap in the browser, drawn by WebGPU. Four poles squeeze charged specks o
 - **Press on the trap** to stir it with a charged wand. With a keyboard, Tab to the chart or the trap and use the arrow keys.
 - **Show me** sorts one mixture after another while you watch. **Slow** shows each squeeze. **Steady** draws each speck at the middle of its swing and stops the flashing, and starts on if your device asks for less motion. There's sound too, and **?** lists the keys.
 
-The bench isn't saved. So while an unfinished mixture has specks in a jar, the page asks before it starts another, and has the browser ask before you leave. A phone that discards the tab loses the sorting without asking.
+The bench isn't saved. So while an unfinished mixture has specks in a jar, the page asks before it starts another, and has the browser ask before you leave. An unknown whose jars are empty is replaced without a question, even after a scan. A phone that discards the tab loses the sorting without asking.
 
 To run it:
 
@@ -60,7 +60,7 @@ The proofs are about the specks and the figures that are worked out from them. N
 - Even a drag spills a crowd where the hold is loose, which the chart shows by fading its stripes, or very near where it swings out.
 - A held kind can shelter the whole of another. In "Three gems" at 159 beats and 954 volts, Jade "swings out", and all 90 stay aloft.
 
-The first rule has a limit, which was measured and has no test. At that very margin and under about 400 volts, a crowd now and then spills a few specks, however long you wait before a shake. From 300 volts up, about one shake in a thousand did, and just under 300, a few in a hundred.
+The first rule has a limit, which was measured and has no test. At that very margin and under about 400 volts, a crowd now and then spills a few specks, however long you wait before a shake. From 300 volts up, about one shake in a thousand did, and just under 300, a few in a hundred. Where the hold is very loose, a shake can catch nothing, though the advice says that it will catch some.
 
 The second rule has a limit too. Those further regions can hold a few of a crowd, as they can a lone speck. Each is a sliver under 1% of the beat wide, far to the left of its kind's color, and the chart doesn't show it. Shake "The same weight" at 57.7 beats and 1352 volts, and a few Cobalt may stay aloft for minutes. The legend says that they swing out, counts them and makes the number stand out.
 
@@ -102,7 +102,7 @@ That rule has a limit, which was measured and has no test. A cloud that's still 
 
 **With Steady on, nothing in the trap flashes.** The poles keep one color, the wand's sparks stand still, and a speck sticks with no flash, ring or afterglow. Its note still plays. This is only tested, in pictures of a held cloud, a spill and the wand, and on what's drawn of each stuck speck after generated moves.
 
-**Everything can be read, reached and pressed in any window of at least 568 by 320.** No text is under 9 pixels, no button is under 24 by 24, and nothing overlaps or is cut off. The page may scroll down, but never sideways.
+**Everything can be read, reached and pressed in any window of at least 568 by 320.** No text is under 9 pixels, no button is under 24 by 24, and nothing overlaps or is cut off. The page may scroll down, but never sideways. Nothing is promised of narrower windows, or of high-contrast themes.
 
 - An upright window under 900 pixels wide has the bench in a column. Any other that's under 960 wide or 600 high, such as a sideways phone's, has the trap beside the chart, and scrolls down to the jars. Wherever the window is wider than it's high, the poles and the whole chart or spectrum can be in view together.
 - A finger scrolls the page, except on the chart, where it moves the ring. Turning the phone loses nothing.

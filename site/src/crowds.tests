@@ -125,6 +125,16 @@ test "a click well inside a kind's color keeps all of it" {
   expect survivors(brought_to(rhythm, poured(mixture), each(Approach.jump, :drag)), kind) == count
 }
 
+test "at 104 beats and 300 volts, a shake of Three gems keeps all of the Jade at any moment" {
+  set_time_limit(240s)
+  var bench = brought_to(Rhythm.tuned(104, 300), poured(:three_gems), :jump)
+  run(edit bench, 20)
+  for _ in 0..each(0..24) { bench.step(0.025) }
+  bench.shake_poles()
+  run(edit bench, 30)
+  expect bench.kinds_in(:trap) == [:jade] and bench.ledger.count(:trap) == 90
+}
+
 // ## A press soon after a click
 
 test "a shake straight after a click keeps all of the Orchid" {

@@ -47,7 +47,7 @@ test "the numbers follow a shake, a fill and a tip at once, and strays stand out
   set_time_limit(240s)
   tab = open_bench()
   pour_all(tab, "Three gems")
-  tune(tab, 104, 278)
+  tune(tab, 104, 300)
   wait(20s)
   expect rows(tab) == [
     "Orchid drifts out 0 in the trap",
