@@ -78,7 +78,8 @@ The second rule has a limit too. Those further regions can hold a few of a crowd
 - Scan again, moving the ring, pouring, shaking, filling, tipping back or Show me stops it, and that move still happens. The spectrum then says "stopped early". The wand doesn't stop it, and nor does the key of a button that's off.
 - The spectrum stays until the next scan or mixture. It shares the chart's place, and a tab above them switches. A scan brings the spectrum to the front. A new mixture brings the chart back, whoever starts it, and so does a press of Show me when there's no scan to stop.
 - Proved: the spectrum gains one reading for each speck that sticks to a pole during the sweep, and none at any other time. That reading depends on the poles' rhythm alone, and earlier ones don't change. The five counts add up to the number of readings. Left alone, a scan runs for as long as the trap has specks, and no longer. Tuning, pouring, shaking, filling and tipping back each stop it and keep its readings, and nothing is on its way to the trap while it runs.
-- Only tested: that the sweep begins and empties the trap in that time, that a reading is near the speck's true mass per charge, which mark is nearest, the peaks in the picture, and the page's button, key and words.
+- Proved: when a scan has run to its end, its readings and its count of the specks that fell add up to how many were in the trap when it was started.
+- Only tested: that the sweep begins and empties the trap in that time, that a reading is near the speck's true mass per charge, which mark is nearest, the peaks in the picture, and the page's button, key and words, including the number that fell.
 
 **If the cloud had been held for five seconds, and the wand isn't used, a whole scan counts each kind exactly.** This is only tested, on each mixture, on generated parts of them that were held at other rhythms, and on generated unknowns. What the wand knocks out counts where it's read.
 
@@ -98,7 +99,8 @@ That rule has a limit, which was measured and has no test. A cloud that's still 
 **The advice speaks of an unknown's peaks only when the latest scan ran to its end, and read every speck that's now outside the jars.** Otherwise it has her pour what's left, gather what's on the poles at 335 beats and 1400 volts, and only then scan. An impure jar comes first. She may also sort and finish without any scan.
 
 - It goes speck by speck. One that the scan missed doesn't matter while it's in a jar, and does again if that's tipped back. A pour that's under way counts as done.
-- Only tested: that a student who follows the advice can finish, from the flask or from a generated muddle, and that the rhythm for gathering keeps all of the largest unknowns.
+- Proved: a scan counts a speck as read exactly when it stuck to a pole during that sweep. The advice is of peaks only after a whole scan, with the flask empty and every speck in the trap or on the poles read, and then it's never to pour, gather or scan. It's to gather or scan only once the flask is empty or pouring, and then to gather exactly when the poles have specks.
+- Only tested: that one of those pieces of advice is always given, that an impure jar comes first, and the words. So is that a student who follows the advice can finish, from the flask or from a generated muddle, and that the rhythm for gathering keeps all of the largest unknowns.
 
 **With Steady on, nothing in the trap flashes.** The poles keep one color, the wand's sparks stand still, and a speck sticks with no flash, ring or afterglow. Its note still plays. This is only tested, in pictures of a held cloud, a spill and the wand, and on what's drawn of each stuck speck after generated moves.
 

@@ -366,8 +366,12 @@ pub fn Lab.can_scan(self) -> Bool { @can_empty(:trap) and not @is_pouring }
 
 pub fn Lab.start_scan(edit self) {
   claim if (old self).can_scan() {
-    identical(self, Lab { ..old self, scan: Scan(), trapped_at_scan: @trapped_at_scan, rhythm: scan.first_rhythm })
-      and @trapped_at_scan == (old @ledger).count(:trap)
+    identical(self, Lab {
+      ..old self,
+      scan: Scan(),
+      trapped_at_scan: @trapped_at_scan,
+      rhythm: scan.first_rhythm,
+    }) and @trapped_at_scan == (old @ledger).count(:trap)
   } else {
     identical(self, old self)
   }
@@ -437,6 +441,22 @@ spec fn Lab.has_read_hits(self, earlier: Lab) -> Bool {
     }
 }
 
+// Whether the specks that now count as read are those that already did, and if it was sweeping, the
+// ones that have stuck to the poles since.
+spec fn Lab.has_noted_hits(self, earlier: Lab) -> Bool {
+  every id: Int {
+    if earlier.is_stuck(id) {
+      @is_stuck(id) and @has_read(id) == earlier.has_read(id)
+    } else {
+      @has_read(id) == (earlier.has_read(id) or (earlier.is_sweeping() and @is_stuck(id)))
+    }
+  }
+}
+
+spec fn Lab.is_stuck(self, id: Int) -> Bool {
+  0 <= id < @ledger.entries.size and @ledger.entries[id].place == :poles
+}
+
 // ## What time does
 
 // Time only takes specks from the flask to the trap, and from there to the poles.
@@ -460,7 +480,7 @@ pub fn Lab.step(edit self, seconds: F32) {
   claim Trap.take_all never called
 
   // The spectrum comes from actual hits, and a scan runs until the trap is empty.
-  claim @has_read_hits(old self)
+  claim @has_read_hits(old self) and @has_noted_hits(old self)
   claim @is_scanning() == ((old self).is_scanning() and not @trap.specks.is_empty())
   claim if not (old self).is_scanning() { identical(@scan, old @scan) }
 
@@ -475,6 +495,7 @@ pub fn Lab.step(edit self, seconds: F32) {
   @tick_debt += seconds * @felt_rhythm.beats_a_minute() / 60 * F32(ticks_per_beat)
   @pay_tick_debt()
 
+  proof nothing_left_to_scan(self)
   are_poles_there = @felt_rhythm.distance_to(@rhythm) <= near_enough
   if edit @scan is some(latest) { latest.advance(@trap.specks.is_empty(), are_poles_there) }
 }
@@ -495,6 +516,7 @@ fn Lab.pour(edit self, seconds: F32) {
   claim has_only_fallen(@ledger.entries, old @ledger.entries)
   claim if not old @is_pouring { @flask == old @flask }
   claim identical(@scan, old @scan) and @ledger.count(:poles) == (old @ledger).count(:poles)
+  claim every id: Int { @is_stuck(id) == (old self).is_stuck(id) }
 
   // The flask stays tipped until the last speck is clear of its neck.
   is_tipped = @is_pouring or @journeys.any(journey => journey.from is :flask(_))
@@ -565,6 +587,7 @@ fn Lab.set_down_arrivals(edit self) {
 fn Lab.pay_tick_debt(edit self) {
   claim has_only_fallen(@ledger.entries, old @ledger.entries) and @flask == old @flask
   claim @has_read_hits(old self) and identical(@felt_rhythm, old @felt_rhythm)
+  claim @has_noted_hits(old self)
   claim @scan?.stage == (old @scan)?.stage
   claim if not (old self).is_scanning() { identical(@scan, old @scan) }
 
@@ -579,6 +602,7 @@ fn Lab.pay_tick_debt(edit self) {
 fn Lab.tick(edit self) {
   claim has_only_fallen(@ledger.entries, old @ledger.entries)
   claim @has_read_hits(old self) and identical(@felt_rhythm, old @felt_rhythm)
+  claim @has_noted_hits(old self)
   claim @scan?.stage == (old @scan)?.stage
   claim if not (old self).is_scanning() { identical(@scan, old @scan) }
 
@@ -609,6 +633,10 @@ fn Lab.tick(edit self) {
     invariant every other in @journeys { @ledger.records(other.id, other.kind, other.to.place()) }
     invariant every other in @resting { @ledger.records(other.id, other.kind, other.spot.place()) }
     invariant @ledger.count(:poles) == (old @ledger).count(:poles) + i
+    invariant @ledger.count(:trap) == (old @ledger).count(:trap) - i
+    invariant every id: Int {
+      @is_stuck(id) == ((old self).is_stuck(id) or any other in lost[..i] { other.id == id })
+    }
 
     // No other speck has this id, so the others still agree with the ledger once it has changed.
     prove copies(speck.id, @trap.specks, @journeys, @resting) == 0

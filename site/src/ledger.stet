@@ -55,7 +55,9 @@ pub fn Ledger.strand(edit self, id: Size) {
         == (if i == id and before.place == :trap { :poles } else { before.place })
   }
 
-  claim if (old @entries)[id].place == :trap { @count(:poles) == (old self).count(:poles) + 1 }
+  claim if (old @entries)[id].place == :trap {
+    @count(:poles) == (old self).count(:poles) + 1 and @count(:trap) == (old self).count(:trap) - 1
+  }
 
   if @entries[id].place == :trap { @entries[id].place = :poles }
 }

@@ -38,3 +38,12 @@ proof fn hits_add_up(first: Lab, second: Lab, third: Lab) {
   require identical(second.felt_rhythm, third.felt_rhythm)
   claim third.has_read_hits(first)
 }
+
+// Nothing is on its way to the trap during a scan, so once none is aloft the ledger has none there.
+proof fn nothing_left_to_scan(lab: Lab) {
+  claim if lab.is_scanning() and lab.trap.specks.is_empty() { lab.ledger.count(:trap) == 0 }
+
+  prove if lab.is_scanning() and lab.trap.specks.is_empty() {
+    every id in 0..lab.ledger.entries.size { lab.ledger.entries[id].place != :trap }
+  }
+}
