@@ -62,9 +62,9 @@ The proofs are about the specks and the figures that are worked out from them. N
 
 The first rule has a limit, which was measured and has no test. At that very margin and under about 400 volts, a crowd now and then spills a few specks, however long you wait before a shake. From 300 volts up, about one shake in a thousand did, and just under 300, a few in a hundred. Where the hold is very loose, a shake can catch nothing, though the advice says that it will catch some.
 
-The second rule has a limit too. Those further regions can hold a few of a crowd, as they can a lone speck. Each is a sliver under 1% of the beat wide, far to the left of its kind's color, and the chart doesn't show it. Shake "The same weight" at 57.7 beats and 1352 volts, and a few Cobalt may stay aloft for minutes. The legend says that they swing out, counts them and makes the number stand out.
+The second rule has a limit too. The further regions of stability that the forecast leaves out can hold a few of a crowd, as they can a lone speck. Each is a sliver under 1% of the beat wide, far to the left of its kind's color, and the chart doesn't show it. Shake "The same weight" at 57.7 beats and 1352 volts, and a few Cobalt may stay aloft for minutes. The legend says that they swing out, counts them and makes the number stand out.
 
-**To get such specks down, move the ring left or right.** Waiting or shaking again may not do it. One press of an arrow key is enough, and so is a drag to 70 beats in that example. That's tested in three slivers, where the trap is empty 10 seconds after the key. How often it happens was only measured: of 39,783 shakes at closely spaced beats and eight strengths, 43 left from one to eight specks, all of them at 600 volts or more.
+**To get such specks down, move the ring left or right.** Waiting or shaking again may not do it. One press of an arrow key is enough, and so is a drag to 70 beats in that example. That's tested at three such rhythms, where the trap is empty 10 seconds after the key. How often it happens was only measured: of 39,783 shakes at closely spaced beats and eight strengths, 43 left from one to eight specks, all of them at 600 volts or more.
 
 **There's no need to wait between a click and a shake.** A kind that's held with 10% of the beat to spare keeps every speck that's shaken in or tipped back straight after a click, in "Slow" too. This is only tested, on generated clicks at that margin, from 300 volts up.
 
@@ -99,10 +99,10 @@ That rule has a limit, which was measured and has no test. A cloud that's still 
 **The advice speaks of an unknown's peaks only when the latest scan ran to its end, and read every speck that's now outside the jars.** Otherwise it has her pour what's left, gather what's on the poles at 335 beats and 1400 volts, and only then scan. An impure jar comes first. She may also sort and finish without any scan.
 
 - It goes speck by speck. One that the scan missed doesn't matter while it's in a jar, and does again if that's tipped back. A pour that's under way counts as done.
-- Proved: a scan counts a speck as read exactly when it stuck to a pole during that sweep. The advice is of peaks only after a whole scan, with the flask empty and every speck in the trap or on the poles read, and then it's never to pour, gather or scan. It's to gather or scan only once the flask is empty or pouring, and then to gather exactly when the poles have specks.
-- Only tested: that one of those pieces of advice is always given, that an impure jar comes first, and the words. So is that a student who follows the advice can finish, from the flask or from a generated muddle, and that the rhythm for gathering keeps all of the largest unknowns.
+- Proved: a scan counts a speck as read exactly when it stuck to a pole during that sweep. The advice is of peaks only after a whole scan, with the flask empty and every speck in the trap or on the poles read, and in that state she's never told to pour, gather or scan. She's told to gather or scan only once the flask is empty or pouring, and of those two it's to gather exactly when the poles have specks.
+- Only tested: that one of those pieces of advice is always given, that an impure jar comes first, and the words. It's also only tested that a student who follows the advice can finish, from the flask or from a generated muddle, and that the rhythm for gathering keeps all of the largest unknowns.
 
-**With Steady on, nothing in the trap flashes.** The poles keep one color, the wand's sparks stand still, and a speck sticks with no flash, ring or afterglow. Its note still plays. This is only tested, in pictures of a held cloud, a spill and the wand, and on what's drawn of each stuck speck after generated moves.
+**With Steady on, nothing in the trap flashes.** The poles keep one color, the wand's sparks stand still, and a speck sticks with no flash, ring or afterglow. Steady doesn't change the sound, so its note still plays. The look is only tested, in pictures of a held cloud, a spill and the wand, and on what's drawn of each stuck speck after generated moves.
 
 **Everything can be read, reached and pressed in any window of at least 568 by 320.** No text is under 9 pixels, no button is under 24 by 24, and nothing overlaps or is cut off. The page may scroll down, but never sideways. Nothing is promised of narrower windows, or of high-contrast themes.
 
