@@ -1,10 +1,9 @@
-import shading { Vec2, direction, vec2 }
-import test_tabs { BrowserTab, TestColor, css, open_tab, wait }
+import shading { direction, vec2 }
+import test_tabs { BrowserTab, css, open_tab, wait }
 import ./kinds { Kind }
-import ./unknowns { tune }
 import ./watching {
-  accounts, color_at, drag_to, is_white, kind_at, kinds_along, kinds_in_jar, look, look_after,
-  on_chart, open_bench,
+  accounts, color_at, drawn_at, is_white, jars, kind_at, kinds_along, kinds_at_bottom_of_jar, look,
+  look_after, on_chart, open_bench, pick, pixels, ring, three_jars, tune,
 }
 
 with test_tabs
@@ -44,11 +43,11 @@ test "a drag on the chart sets the rhythm, and the kinds that it doesn't hold la
   set_time_limit(240s)
   tab = open_bench()
   expect tab.texts(css(".legend .forecast")) == ["Orchid held", "Jade held", "Ruby held"]
-  drag_to(tab, 0.5, 1.0 / 3.0)
+  tune(tab, 104, 278)
 
   // With the button up, the pointer changes nothing.
   tab.point_at(css(".chart"), 10, 10)
-  expect tab.texts(css(".reading b")) == ["104", "278"]
+  expect ring(tab) == ["104", "278"]
   expect tab.texts(css(".legend .forecast"))
     == ["Orchid drifts out", "Jade held", "Ruby swings out"]
 
@@ -65,10 +64,10 @@ test "a drag on the chart sets the rhythm, and the kinds that it doesn't hold la
 test "the arrow keys move the rhythm too" {
   set_time_limit(240s)
   tab = open_bench()
-  expect tab.texts(css(".reading b")) == ["290", "1150"]
+  expect ring(tab) == ["290", "1150"]
   tab.press_in(css(".chart"), "left")
   tab.press_in(css(".chart"), "up")
-  expect tab.texts(css(".reading b")) == ["283", "1179"]
+  expect ring(tab) == ["283", "1179"]
 }
 
 test "a kind that's alone in the trap goes down the pipe into its jar" {
@@ -77,16 +76,17 @@ test "a kind that's alone in the trap goes down the pipe into its jar" {
   wait(3s)
   expect accounts(tab) == "Mass 9,480 0 0 9,480 Charge 280 0 0 280"
   expect tab.is_disabled("Shake the poles") and tab.is_disabled("Pour")
-  drag_to(tab, 0.5, 1.0 / 3.0)
+  tune(tab, 104, 278)
   wait(6s)
   tab.click("Fill the Jade jar")
   expect accounts(tab) == "Mass 0 7,320 2,160 9,480 Charge 0 190 90 280"
-  expect tab.texts(css(".jar .contents")) == ["empty", "90/90 100% pure", "empty"]
+  expect jars(tab) == ["empty", "90/90 100% pure", "empty"]
 
   look_after(tab, 1s)
   expect kinds_along(tab, vec2(2.3, 0.3), vec2(2.9, 0.3)) == [:jade]
   look_after(tab, 3s)
-  expect kinds_in_jar(tab, 0) == [] and kinds_in_jar(tab, 1) == [:jade]
+  expect kinds_at_bottom_of_jar(tab, three_jars[0]) == []
+    and kinds_at_bottom_of_jar(tab, three_jars[1]) == [:jade]
 
   // A finished jar's glass glows, above its specks too.
   expect kind_at(tab, vec2(3.32, 0.62)) == :jade
@@ -103,9 +103,10 @@ test "a jar of the whole mixture shows its purity, and can be tipped back" {
     == ["mass 96 charge +2", "mass 24 charge +1", "mass 12 charge +1"]
   wait(3s)
   tab.click("Fill the Ruby jar")
-  expect tab.texts(css(".jar .contents")) == ["empty", "empty", "50/50 23% pure"]
+  expect jars(tab) == ["empty", "empty", "50/50 23% pure"]
   look_after(tab, 5s)
-  expect kinds_in_jar(tab, 2).has(:orchid) and kind_at(tab, vec2(4.32, 0.62)) is none
+  expect kinds_at_bottom_of_jar(tab, three_jars[2]).has(:orchid)
+    and kind_at(tab, vec2(4.32, 0.62)) is none
   tab.click("Tip the Ruby jar back")
   expect accounts(tab) == "Mass 9,480 0 0 9,480 Charge 280 0 0 280"
 }
@@ -113,8 +114,7 @@ test "a jar of the whole mixture shows its purity, and can be tipped back" {
 test "another mixture waits in the flask, and can be poured a little at a time" {
   set_time_limit(240s)
   tab = open_bench()
-  tab.click("Start a mixture")
-  tab.click("The same weight")
+  pick(tab, "The same weight")
   expect tab.texts(css(".jar .kind-name")) == ["Cobalt", "Amber"]
   expect accounts(tab) == "Mass 0 0 0 0 Charge 0 0 0 0"
   expect tab.is_visible("Pour in the mixture. Each kind belongs in its own jar.")
@@ -132,10 +132,10 @@ test "the demonstrator moves the ring until the student takes over" {
   tab = open_bench()
   tab.click("Show me")
   wait(4s)
-  expect tab.texts(css(".reading b")) != ["290", "1150"]
-  drag_to(tab, 0.5, 1.0 / 3.0)
+  expect ring(tab) != ["290", "1150"]
+  tune(tab, 104, 278)
   wait(1s)
-  expect tab.texts(css(".reading b")) == ["104", "278"]
+  expect ring(tab) == ["104", "278"]
   expect tab.attribute("Show me", "aria-pressed") == "false"
 }
 
@@ -188,7 +188,7 @@ test "the keys work the bench, and the help lists them" {
   tab.press("p")
   wait(1s)
   tab.press("1")
-  expect tab.texts(css(".jar .contents")).map(text => text == "empty") == [false, true, true]
+  expect jars(tab).map(text => text == "empty") == [false, true, true]
 
   tab.click("Help")
   expect tab.has_text(css("dialog"), "Fill the Orchid jar")
@@ -200,7 +200,7 @@ test "the bench runs on with the sound turned on" {
   set_time_limit(240s)
   tab = open_bench()
   tab.click("Sound")
-  drag_to(tab, 0.2, 0.9)
+  tune(tab, 49, 1165)
   wait(4s)
   expect tab.attribute("Sound", "aria-pressed") == "true"
   expect accounts(tab) == "Mass 0 9,480 0 9,480 Charge 0 280 0 280"
@@ -216,21 +216,19 @@ test "on a phone the bench stands in a column, and its picture still lines up wi
   look(tab)
   chart = tab.bounding_box(css(".chart"))
   expect chart.width > 280 and not tab.overflows_horizontally(css("html"))
-  top = tab.bounding_box(css("canvas")).y
-  expect is_white(tab.color_at(css("canvas"), chart.x + 60, chart.y + 100 - top))
+  expect is_white(drawn_at(tab, chart.x + 60, chart.y + 100))
 }
 
 test "a whole mixture is sorted by hand, which earns a rosette and the next mixture" {
   set_time_limit(240s)
   tab = open_bench()
-  tab.click("Start a mixture")
-  tab.click("The same weight")
-  drag_to(tab, 0.59, 0.6)
+  pick(tab, "The same weight")
+  tune(tab, 130, 546)
   tab.click("Pour")
   wait(8s)
   expect tab.is_visible("Only Cobalt is left dancing. Fill its jar.")
   tab.click("Fill the Cobalt jar")
-  drag_to(tab, 0.73, 0.6)
+  tune(tab, 184, 546)
   tab.click("Shake the poles")
   look_after(tab, 2s)
   expect kinds_along(tab, on_chart(0.05, 0.1), on_chart(0.6, 0.1), steps: 120) == [:amber]
@@ -238,7 +236,7 @@ test "a whole mixture is sorted by hand, which earns a rosette and the next mixt
   tab.click("Fill the Amber jar")
   expect not tab.is_visible("Next mixture")
   look_after(tab, 5s)
-  expect tab.texts(css(".jar .contents")) == ["140/140 100% pure", "70/70 100% pure"]
+  expect jars(tab) == ["140/140 100% pure", "70/70 100% pure"]
   expect kinds_along(tab, vec2(0.1, 0), vec2(0.9, 0), steps: 120) == [:amber, :cobalt]
   tab.click("Next mixture")
   expect tab.texts(css(".jar .kind-name")) == ["Cobalt", "Jade", "Amber"]
@@ -252,14 +250,14 @@ test "the work so far outlasts the loss of the GPU" {
   tab.lose_gpu(missing_for: 1s)
   look_after(tab, 6s)
   expect accounts(tab) == "Mass 0 0 9,480 9,480 Charge 0 0 280 280"
-  expect kinds_in_jar(tab, 1).has(:orchid)
+  expect kinds_at_bottom_of_jar(tab, three_jars[1]).has(:orchid)
 }
 
 test "the flask, the pipe, the jars and the shelf are drawn even while they're empty" {
   set_time_limit(240s)
   tab = open_bench()
   look(tab)
-  expect [2.12, 3.12, 4.12].map(x => kind_at(tab, vec2(F32(x), 0.43))) == [:orchid, :jade, :ruby]
+  expect three_jars.map(middle => kind_at(tab, vec2(middle, 0.43))) == [:orchid, :jade, :ruby]
   for brass in [color_at(tab, vec2(2.6, 0.94)), color_at(tab, vec2(-1.33, 0))] {
     expect brass.r > brass.g > brass.b + 25
   }
@@ -294,7 +292,7 @@ test "specks flash as they hit a pole" {
   set_time_limit(240s)
   tab = open_bench()
   wait(3s)
-  drag_to(tab, 0.2, 1)
+  tune(tab, 49, 1500)
   wait(500ms)
   look(tab)
   before_poles = [vec2(0.66, 0.66), vec2(-0.66, 0.66)]
@@ -335,11 +333,6 @@ test "in the steady view a whole cloud sticks to the poles, and never lights the
   }
 }
 
-// A fine grid of pixels around a place.
-fn patch(tab: BrowserTab, middle: Vec2) -> List<TestColor> {
-  List.filled_by(100, k => color_at(tab, middle + vec2(F32(k % 10 - 5), F32(k / 10 - 5)) * 0.02))
-}
-
 test "in the steady view the trap's picture stands still from the moment that nothing is aloft" {
   set_time_limit(600s)
   is_steady = each(true, false)
@@ -354,9 +347,10 @@ test "in the steady view the trap's picture stands still from the moment that no
   // The wand is at the first of these, and specks have just hit the others.
   places = [vec2(0, 0), vec2(0.72, 0.72), vec2(-0.72, 0.72)]
   look(tab)
-  first = places.map(at => patch(tab, at))
+  first = places.map(at => pixels(tab, at - 0.1, at + 0.1, 10))
   look_after(tab, 1s)
-  expect List.filled_by(3, k => patch(tab, places[k]) == first[k]) == List.filled(3, is_steady)
+  later = places.map(at => pixels(tab, at - 0.1, at + 0.1, 10))
+  expect List.filled_by(3, k => later[k] == first[k]) == List.filled(3, is_steady)
 }
 
 test "each icon fits in its button, however the window is shaped" {

@@ -1,12 +1,12 @@
 // These tests measure the chart in the picture, and compare it with the forecast and with the words
 // on the page.
 import shading { Vec3, srgb, vec3 }
-import test_tabs { BrowserTab, css, role, wait }
+import test_tabs { BrowserTab, css, wait }
 import ./forecast
 import ./kinds { Kind }
 import ./mixtures { Mixture }
 import ./rhythm { Rhythm }
-import ./watching { drag_to, look, open_bench }
+import ./watching { in_line_with, is_ring_near, look, open_bench, pick, press_chart, tune }
 
 with test_tabs
 
@@ -33,9 +33,8 @@ fn rhythm_at(column: Int, row: Int) -> Rhythm {
 // With the ring in a corner, its hairlines are out of the way and every kind is equally dim.
 fn open_chart(mixture: Mixture) -> BrowserTab {
   tab = open_bench()
-  tab.click("Start a mixture")
-  tab.click(role(:menuitemradio, mixture.title))
-  drag_to(tab, 0, 1)
+  pick(tab, mixture.title)
+  tune(tab, 30, 1500)
   look(tab)
   tab
 }
@@ -72,7 +71,7 @@ fn drawn_edges(amounts: [F32]) -> (Int, Int) {
 
 fn legend_at(tab: BrowserTab, kind: Kind, column: Int, row: Int) -> Text {
   rhythm = rhythm_at(column, row)
-  drag_to(tab, F64(rhythm.pace), F64(rhythm.strength))
+  tune(tab, F64(rhythm.beats_a_minute()), F64(rhythm.volts()))
   tab.texts(css(".legend .{kind.name} .forecast"))[0]
 }
 
@@ -135,15 +134,6 @@ test "the legend changes its word as the ring crosses an edge that's drawn" {
 
 // ## The axes
 
-// Presses a point of the window, and gives the beats and the volts that the chart then shows.
-fn reading_at(tab: BrowserTab, x: F64, y: F64) -> List<F64> {
-  chart = tab.bounding_box(css(".chart"))
-  tab.point_at(css(".chart"), x - chart.x, y - chart.y)
-  tab.pointer_down()
-  tab.pointer_up()
-  tab.texts(css(".reading b")).map(text => text.to_float() else panic("not a number"))
-}
-
 test "a press in line with a number on an axis sets that number, on a phone too" {
   set_time_limit(240s)
   tab = open_bench()
@@ -152,9 +142,8 @@ test "a press in line with a number on an axis sets that number, on a phone too"
   wait(100ms)
   expect tab.count(css(".beat-tick")) == 5 and tab.count(css(".volt-tick")) == 5
   for (beat, volts) in [(40, 1000), (60, 150), (90, 600), (130, 250), (200, 400)] {
-    below = tab.bounding_box(css(".beat-tick", text: "{beat}"))
-    beside = tab.bounding_box(css(".volt-tick", text: "{volts}"))
-    reading = reading_at(tab, below.x + below.width / 2, beside.y + beside.height / 2)
-    expect (reading[0] / F64(beat)).is_near(1, 0.01) and (reading[1] / F64(volts)).is_near(1, 0.01)
+    (x, y) = in_line_with(tab, beat, volts)
+    press_chart(tab, x, y)
+    expect is_ring_near(tab, beat, volts)
   }
 }

@@ -1,6 +1,6 @@
 // These tests work the bench as real hands do, which hold keys down and touch two places at once.
 import test_tabs { BrowserTab, becomes_true, css, wait }
-import ./watching { drag_to, is_white, look, open_bench }
+import ./watching { drawn_at, is_white, look, open_bench, ring, tune }
 
 with test_tabs
 
@@ -15,7 +15,7 @@ test "holding V leaves the steady view on" {
 test "each shortcut acts once, however long its key is held" {
   set_time_limit(240s)
   tab = open_bench()
-  drag_to(tab, 0.2, 1)
+  tune(tab, 49, 1500)
   expect becomes_true(1s, () => tab.is_enabled("Shake the poles"))
   for key in ["p", "d", "z", "v", "s"] {
     before = tab.screen()
@@ -32,14 +32,14 @@ test "a thumb that brushes the chart doesn't take the ring from the finger that'
   tab = open_bench()
   tab.finger_down(css(".chart"), 207, 162)
   tab.finger_down(css(".chart"), 30, 200, finger: 2)
-  expect tab.texts(css(".reading b")) == ["104", "278"]
+  expect ring(tab) == ["104", "278"]
 }
 
 // The ring and the wand are both white at their centers. `x` and `y` are pixels within the target.
 fn is_marked(tab: BrowserTab, target: Str, x: F64, y: F64) -> Bool {
   look(tab)
   box = tab.bounding_box(target)
-  is_white(tab.color_at(css("canvas"), box.x + x, box.y + y))
+  is_white(drawn_at(tab, box.x + x, box.y + y))
 }
 
 test "whatever can be dragged follows the finger that took it, whatever another does" {

@@ -1,13 +1,11 @@
 // These tests try each way in which a student could lose her sorting.
-import test_tabs { BrowserTab, css, role, wait }
+import test_tabs { BrowserTab, wait }
 import ./mixtures { Mixture }
-import ./watching { open_bench }
+import ./watching { jars, open_bench, pick }
 
 with test_tabs
 
 const one_jar_filled: List<Text> = ["empty", "90/90 42% pure", "empty"]
-
-fn jars(tab: BrowserTab) -> List<Text> { tab.texts(css(".jar .contents")) }
 
 fn open_with_a_jar_filled() -> BrowserTab {
   tab = open_bench()
@@ -17,15 +15,10 @@ fn open_with_a_jar_filled() -> BrowserTab {
   tab
 }
 
-fn choose(tab: BrowserTab, title: Str) {
-  tab.click("Start a mixture")
-  tab.click(role(:menuitemradio, title))
-}
-
 test "a click on the mixture that's already chosen doesn't empty the jars" {
   set_time_limit(240s)
   tab = open_with_a_jar_filled()
-  choose(tab, "Three gems")
+  pick(tab, "Three gems")
   expect jars(tab) == one_jar_filled
 }
 
@@ -33,12 +26,12 @@ test "no mixture takes the place of half-sorted jars until she agrees" {
   set_time_limit(240s)
   tab = open_with_a_jar_filled()
   for mixture in Mixture.all {
-    choose(tab, mixture.title)
+    pick(tab, mixture.title)
     tab.click("Keep sorting")
     expect jars(tab) == one_jar_filled
   }
 
-  choose(tab, "The same weight")
+  pick(tab, "The same weight")
   tab.click("Empty the jars")
   expect jars(tab) == ["empty", "empty"]
 }

@@ -1,45 +1,31 @@
 // These tests read the numbers in the chart's legend.
-import test_tabs { BrowserTab, becomes_true, css, role, wait }
+import test_tabs { BrowserTab, becomes_true, css, wait }
 import ./rhythm { Rhythm }
-import ./unknowns { tune }
-import ./watching { accounts, counts, open_bench }
+import ./watching {
+  accounts, counts, legend_numbers, open_bench, pick, pour_all, press_chart, ring, standing_out,
+  tune,
+}
 
 with test_tabs
-
-pub fn pour_all(tab: BrowserTab, title: Str) {
-  tab.click("Start a mixture")
-  tab.click(role(:menuitemradio, title))
-  tab.click("Pour")
-  wait(8s)
-}
 
 // Each row, as a screen reader gets it.
 fn rows(tab: BrowserTab) -> List<Text> { tab.texts(css(".legend li")) }
 
-fn numbers_in(tab: BrowserTab, selector: Str) -> List<Int> {
-  tab.texts(css(selector)).map(text => text.cut(' ').0.to_int() else panic("not a number"))
-}
-
-pub fn numbers(tab: BrowserTab) -> List<Int> { numbers_in(tab, ".legend .count") }
-
-pub fn standing_out(tab: BrowserTab) -> List<Int> { numbers_in(tab, ".legend .stray") }
-
 test "the legend leaves out the flask, and agrees with the table all through a pour" {
   set_time_limit(240s)
   tab = open_bench()
-  tab.click("Start a mixture")
-  tab.click(role(:menuitemradio, "The same weight"))
+  pick(tab, "The same weight")
   expect rows(tab) == ["Cobalt held 0 in the trap", "Amber held 0 in the trap"]
 
   tab.click("Pour")
   for _ in 0..10 {
     wait(500ms)
-    [cobalt, amber] = numbers(tab) else panic("the legend should have two rows")
+    [cobalt, amber] = legend_numbers(tab) else panic("the legend should have two rows")
     expect accounts(tab).starts_with("Mass {(34 * (cobalt + amber)).with_commas()} 0 0 ")
     expect accounts(tab).contains("Charge {cobalt + 2 * amber} 0 0 ")
   }
 
-  expect numbers(tab) == [140, 70] and standing_out(tab) == []
+  expect legend_numbers(tab) == [140, 70] and standing_out(tab) == []
   expect accounts(tab) == "Mass 7,140 0 0 7,140 Charge 280 0 0 280"
 }
 
@@ -57,15 +43,15 @@ test "the numbers follow a shake, a fill and a tip at once, and strays stand out
   expect standing_out(tab) == []
 
   tab.click("Shake the poles")
-  expect numbers(tab) == [70, 90, 50] and standing_out(tab) == [70, 50]
-  expect becomes_true(30s, () => numbers(tab) == [0, 90, 0])
+  expect legend_numbers(tab) == [70, 90, 50] and standing_out(tab) == [70, 50]
+  expect becomes_true(30s, () => legend_numbers(tab) == [0, 90, 0])
   expect standing_out(tab) == []
 
   tab.click("Fill the Jade jar")
-  expect numbers(tab) == [0, 0, 0]
+  expect legend_numbers(tab) == [0, 0, 0]
   wait(4s)
   tab.click("Tip the Jade jar back")
-  expect numbers(tab) == [0, 90, 0]
+  expect legend_numbers(tab) == [0, 90, 0]
 }
 
 test "a kind that's sheltered is counted against the forecast, and stands out" {
@@ -96,11 +82,11 @@ test "specks that stay where the chart holds none stand out, and go when the rin
   wait(10s)
   tab.click("Shake the poles")
   wait(40s)
-  left = numbers(tab)[0]
+  left = legend_numbers(tab)[0]
   expect rows(tab) == ["Cobalt swings out {left} in the trap", "Amber swings out 0 in the trap"]
   expect 0 < left < 10 and standing_out(tab) == [left]
   tune(tab, 70, 1352)
-  expect becomes_true(20s, () => numbers(tab) == [0, 0])
+  expect becomes_true(20s, () => legend_numbers(tab) == [0, 0])
 }
 
 test "the legend counts what a scan has left, while the scan goes on" {
@@ -110,7 +96,8 @@ test "the legend counts what a scan has left, while the scan goes on" {
   tab.click("Scan")
   expect becomes_true(75s, () => counts(tab) == "37 40 0 0 0")
   tab.click("Chart")
-  expect numbers(tab) == [60, 72, 66, 0, 0] and tab.attribute("Scan", "aria-pressed") == "true"
+  expect legend_numbers(tab) == [60, 72, 66, 0, 0]
+    and tab.attribute("Scan", "aria-pressed") == "true"
 }
 
 test "a screen reader can reach the numbers and isn't told of each change, and the help has them" {
@@ -127,11 +114,8 @@ test "a press on a number moves the ring" {
   set_time_limit(240s)
   tab = open_bench()
   (chart, number) = (tab.bounding_box(css(".chart")), tab.bounding_box(css(".ruby .count")))
-  (x, y) = ((number.x + 10).round() - chart.x, (number.y + 5).round() - chart.y)
-  tab.point_at(css(".chart"), x, y)
-  tab.pointer_down()
-  tab.pointer_up()
-  pressed = Rhythm(F32(x / chart.width), F32(1 - y / chart.height))
-  expect tab.texts(css(".reading b"))
-    == [pressed.beats_a_minute().to_fixed(0), pressed.volts().to_fixed(0)]
+  (x, y) = ((number.x + 10).round(), (number.y + 5).round())
+  press_chart(tab, x, y)
+  pressed = Rhythm(F32((x - chart.x) / chart.width), F32(1 - (y - chart.y) / chart.height))
+  expect ring(tab) == [pressed.beats_a_minute().to_fixed(0), pressed.volts().to_fixed(0)]
 }

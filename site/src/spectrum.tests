@@ -1,8 +1,9 @@
 // These tests scan on the page, and read the spectrum's words and its picture.
 import shading { vec2 }
-import test_tabs { BrowserTab, css, role, wait }
+import test_tabs { BrowserTab, css, wait }
 import ./watching {
-  accounts, color_at, counts, drag_to, kinds_along, look_after, on_chart, open_bench, scan_stage,
+  accounts, color_at, counts, kinds_along, look_after, mixture_title, on_chart, open_bench, pick,
+  ring, scan_stage, tune,
 }
 
 with test_tabs
@@ -23,8 +24,8 @@ fn peak_height(tab: BrowserTab, mark: Int) -> Int {
   var height = 0
   for row in 0..160 by 5 {
     y = -0.1 - F32(row) / 150
-    pixels = List.filled_by(36, column => color_at(tab, vec2(x + F32(column - 18) / 150, y)))
-    if pixels.any(pixel => pixel.g > 100) { height = row + 5 }
+    strip = List.filled_by(36, column => color_at(tab, vec2(x + F32(column - 18) / 150, y)))
+    if strip.any(pixel => pixel.g > 100) { height = row + 5 }
   }
 
   height
@@ -58,9 +59,9 @@ test "each of her moves stops a scan, and the spectrum says so" {
     "ring" => {
       tab.click("Chart")
       expect tab.attribute("Scan", "aria-pressed") == "true"
-      drag_to(tab, 0.5, 1.0 / 3.0)
+      tune(tab, 104, 278)
       wait(3s)
-      expect tab.texts(css(".reading b")) == ["104", "278"]
+      expect ring(tab) == ["104", "278"]
       tab.click("Spectrum")
     }
     else => tab.click(move)
@@ -78,7 +79,7 @@ test "a scan that's stopped early says only that, though specks fell before its 
   set_time_limit(240s)
   tab = open_bench()
   wait(3s)
-  drag_to(tab, 0.5, 1.0 / 3.0)
+  tune(tab, 104, 278)
   wait(1s)
   before = accounts(tab)
   tab.click("Scan")
@@ -98,8 +99,7 @@ test "the spectrum stays until the next scan or mixture" {
   if each(true, false) {
     tab.click("Scan")
   } else {
-    tab.click("Start a mixture")
-    tab.click(role(:menuitemradio, "The same weight"))
+    pick(tab, "The same weight")
     expect tab.count(css(".chart")) == 1
     tab.click("Spectrum")
     expect scan_stage(tab) == "no scan yet"
@@ -107,8 +107,6 @@ test "the spectrum stays until the next scan or mixture" {
 
   expect counts(tab) == "0 0 0 0 0"
 }
-
-fn mixture_title(tab: BrowserTab) -> Text { tab.texts(css("button.mixture")).join(" ") }
 
 fn is_chart_in_front(tab: BrowserTab) -> Bool {
   tab.count(css(".chart, .legend")) == 2 and tab.count(css(".spectrum")) == 0
@@ -134,8 +132,7 @@ test "whoever starts a mixture, it brings the chart back, and the spectrum stays
   tab = open_bench()
   for title in ["Three gems", "An unknown", "The same weight"] {
     tab.click("Spectrum")
-    tab.click("Start a mixture")
-    tab.click(role(:menuitemradio, title))
+    pick(tab, title)
     expect mixture_title(tab) == title and is_chart_in_front(tab)
   }
 

@@ -1,58 +1,22 @@
 // These tests sort unknowns on the page, and look for anything that would give one away.
-import shading { Vec2, vec2 }
+import shading { vec2 }
 import test_tabs { BrowserTab, TestColor, becomes_true, css, role, wait }
-import ./kinds { Kind }
-import ./rhythm { Rhythm }
-import ./samples { Unknown }
 import ./stockroom { Stockroom }
 import ./watching {
-  accounts, color_at, counts, drag_to, kind_of, kinds_along, look, look_after, on_chart, open_bench,
-  scan_stage,
-}
-
-// It gives out these unknowns, from the last to the first.
-pub data FakeStockroom { unknowns: List<Unknown> }
-
-pub FakeStockroom is Stockroom {
-  fn fetch(edit self) -> Unknown { @unknowns.pop() else panic("the stockroom is empty") }
+  FakeStockroom, accounts, color_at, counts, five_jars, jars, kind_of, kinds_along, kinds_in_jar,
+  look, look_after, on_chart, open_bench, pick, pixels, ring, scan_stage, tune,
 }
 
 fn two_of_65() -> FakeStockroom {
   FakeStockroom { unknowns: [[25, 0, 0, 40, 0], [0, 25, 0, 0, 40]] }
 }
 
-pub fn pick_unknown(tab: BrowserTab) {
-  tab.click("Start a mixture")
-  tab.click(role(:menuitemradio, "An unknown"))
-}
-
-pub fn tune(tab: BrowserTab, beats: F32, volts: F32) {
-  rhythm = Rhythm.tuned(beats, volts)
-  drag_to(tab, F64(rhythm.pace), F64(rhythm.strength))
-}
-
-fn jars(tab: BrowserTab) -> List<Text> { tab.texts(css(".jar .contents")) }
-
-// A grid of pixels over a part of the picture.
-fn pixels(tab: BrowserTab, from: Vec2, to: Vec2, side: Size) -> List<TestColor> {
-  List.filled_by(side * side, k => {
-    color_at(tab, from + (to - from) * vec2(F32(k % side), F32(k / side)) / F32(side))
-  })
-}
-
-fn jar_middle(position: Int) -> F32 { 1.92 + 0.6 * F32(position) }
-
 // Whether each jar's glass has a color, above where any specks lie.
 fn glows(tab: BrowserTab) -> List<Bool> {
-  List.filled_by(5, position => {
-    TestColor { r, g, b, .. } = color_at(tab, vec2(jar_middle(position) + 0.2, 0.62))
+  five_jars.map(middle => {
+    TestColor { r, g, b, .. } = color_at(tab, vec2(middle + 0.2, 0.62))
     max(r, max(g, b)) - min(r, min(g, b)) > 45
   })
-}
-
-fn kinds_in_jar(tab: BrowserTab, position: Int) -> List<Kind> {
-  middle = jar_middle(position)
-  pixels(tab, vec2(middle - 0.16, 0.7), vec2(middle + 0.16, 0.9), 12).filter_map(kind_of)
 }
 
 fn is_cloud_gray(tab: BrowserTab) -> Bool {
@@ -68,8 +32,8 @@ test "each pick of the menu's last item draws a fresh unknown" with test_tabs {
   tab.press("escape")
   var poured = Set<Text>()
   for _ in 0..3 {
-    pick_unknown(tab)
-    expect tab.texts(css(".reading b")) == ["335", "1400"] and accounts(tab).starts_with("Mass 0")
+    pick(tab, "An unknown")
+    expect ring(tab) == ["335", "1400"] and accounts(tab).starts_with("Mass 0")
     tab.click("Pour")
     wait(6s)
     poured.add(accounts(tab))
@@ -87,7 +51,7 @@ test "two unknowns look alike until they're poured, and then differ in the table
     ("Mass 4,690 0 0 4,690 Charge 130 0 0 130", "0 25 0 0 40"),
     ("Mass 1,660 0 0 1,660 Charge 65 0 0 65", "25 0 0 40 0"),
   ] {
-    pick_unknown(tab)
+    pick(tab, "An unknown")
 
     // This stops the poles' flashing.
     tab.click("Steady")
@@ -115,7 +79,7 @@ test "the page has her gather and scan again, until a scan has read all of an un
   set_time_limit(600s)
   gather = "Drag the ring on the chart to 335 beats and 1400 volts, and shake the poles for a scan."
   tab = open_bench()
-  pick_unknown(tab)
+  pick(tab, "An unknown")
   tab.click("Pour")
   wait(4s)
   tune(tab, 72, 300)
@@ -139,7 +103,7 @@ test "a scan of a falling unknown says how many fell before the sweep"
     with test_tabs, Stockroom = two_of_65() {
   set_time_limit(600s)
   tab = open_bench()
-  pick_unknown(tab)
+  pick(tab, "An unknown")
   tab.click("Pour")
   wait(4s)
   tune(tab, 40, 1400)
@@ -156,7 +120,8 @@ test "a scan of a falling unknown says how many fell before the sweep"
   expect tab.has_text(css(".advice"), "335 beats and 1400 volts, and shake")
 }
 
-fn legend_numbers(tab: BrowserTab) -> List<Text> { tab.texts(css(".legend .count")) }
+// Each of the legend's numbers, as a screen reader gets it.
+fn spoken_numbers(tab: BrowserTab) -> List<Text> { tab.texts(css(".legend .count")) }
 
 test "two unknowns have the same legend, with no counts while they're in the trap"
     with test_tabs, Stockroom = two_of_65() {
@@ -165,19 +130,19 @@ test "two unknowns have the same legend, with no counts while they're in the tra
   zeros = List<Text>.filled(5, "0 in the trap")
   hidden = List<Text>.filled(5, "? an unknown number in the trap")
   for _ in 0..2 {
-    pick_unknown(tab)
-    expect legend_numbers(tab) == zeros
+    pick(tab, "An unknown")
+    expect spoken_numbers(tab) == zeros
     tab.click("Pour")
     wait(3s)
-    expect legend_numbers(tab) == hidden
+    expect spoken_numbers(tab) == hidden
 
     // This rhythm holds no kind, so every speck is a stray.
     tune(tab, 40, 1000)
-    expect legend_numbers(tab) == hidden and tab.count(css(".stray")) == 0
+    expect spoken_numbers(tab) == hidden and tab.count(css(".stray")) == 0
     wait(5s)
-    expect legend_numbers(tab) == zeros
+    expect spoken_numbers(tab) == zeros
     tab.click("Shake the poles")
-    expect legend_numbers(tab) == hidden and tab.count(css(".stray")) == 0
+    expect spoken_numbers(tab) == hidden and tab.count(css(".stray")) == 0
   }
 }
 
@@ -185,18 +150,19 @@ test "an unknown's specks show their kinds in a jar, and are gray again once it'
     with test_tabs, Stockroom = two_of_65() {
   set_time_limit(240s)
   tab = open_bench()
-  pick_unknown(tab)
+  pick(tab, "An unknown")
   tab.click("Pour")
   wait(4s)
   tab.click("Fill the Ruby jar")
   look_after(tab, 4s)
   expect jars(tab) == ["empty", "empty", "empty", "empty", "65 specks 0% pure"]
-  expect kinds_in_jar(tab, 4).has(:amber) and kinds_in_jar(tab, 4).has(:orchid)
+  inside = kinds_in_jar(tab, five_jars[4])
+  expect inside.has(:amber) and inside.has(:orchid)
   expect tab.is_visible("The Ruby jar has strays in it. Tip it back, and sort it again.")
 
   tab.click("Tip the Ruby jar back")
   look(tab)
-  expect kinds_in_jar(tab, 4) == []
+  expect kinds_in_jar(tab, five_jars[4]) == []
   look_after(tab, 4s)
   expect is_cloud_gray(tab)
   tab.press("4")
@@ -207,7 +173,7 @@ test "nothing glows, fades or lights up until an unknown is finished, and then i
     with test_tabs, Stockroom = two_of_65() {
   set_time_limit(600s)
   tab = open_bench()
-  pick_unknown(tab)
+  pick(tab, "An unknown")
   tune(tab, 116, 270)
   look(tab)
   chart = pixels(tab, on_chart(0.02, 0.98), on_chart(0.98, 0.02), 20)
@@ -244,7 +210,7 @@ test "Show me is off for an unknown, and its key doesn't stop a scan" with test_
   set_time_limit(240s)
   tab = open_bench()
   tab.click("Show me")
-  pick_unknown(tab)
+  pick(tab, "An unknown")
   tab.click("Pour")
   wait(7s)
   tab.click("Scan")

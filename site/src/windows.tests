@@ -1,11 +1,12 @@
 // These tests open the bench in windows of many shapes.
-import test_tabs { BoundingBox, BrowserTab, TestColor, css, role, wait }
+import test_tabs { BoundingBox, BrowserTab, css, role, wait }
 import ./kinds { Kind }
-import ./legend { numbers, pour_all, standing_out }
 import ./mixtures { Mixture }
 import ./stockroom { Stockroom }
-import ./unknowns { FakeStockroom, pick_unknown, tune }
-import ./watching { accounts, counts, drag_to, is_white, kind_of, look, open_bench, scan_stage }
+import ./watching {
+  FakeStockroom, accounts, counts, drawn_at, in_line_with, is_ring_near, is_white, jars, kind_of,
+  legend_numbers, look, open_bench, pick, pour_all, ring, scan_stage, standing_out, tune,
+}
 
 with test_tabs
 
@@ -21,7 +22,8 @@ test "a finger can pick Fill on a phone that's held sideways" {
 
 // ## Room for everything
 
-// These include the ticket's phones, and both sides of each size at which the bench is rearranged.
+// These include the sizes of common phones held sideways, and both sides of each size at which the
+// bench is rearranged.
 const widths = [568, 640, 800, 844, 899, 900, 959, 960, 1280, 1920]
 const heights = [320, 360, 390, 400, 599, 600, 800, 1200, 2000]
 
@@ -32,11 +34,6 @@ fn turn(tab: BrowserTab, width: Int, height: Int) {
   tab.set_gpu_drawing(false)
   tab.resize(width, height)
   wait(100ms)
-}
-
-fn start_rainbow(tab: BrowserTab) {
-  tab.click("Start a mixture")
-  tab.click(role(:menuitemradio, "The whole rainbow"))
 }
 
 // Boxes that only touch can seem to overlap by a rounding error.
@@ -86,7 +83,7 @@ test "in any window of at least 568 by 320, five jars and all the rest have room
   tab = open_bench(has_touch_screen: each(true, false))
 
   // This gives a jar its figures, and brings out the longest advice and the longest fate.
-  start_rainbow(tab)
+  pick(tab, "The whole rainbow")
   tab.click("Pour")
   wait(1s)
   tab.click("Stop pouring")
@@ -94,7 +91,7 @@ test "in any window of at least 568 by 320, five jars and all the rest have room
   tab.click("Fill the Cobalt jar")
   tab.click("Slow")
   tab.click("Pour")
-  drag_to(tab, 1, 0.62)
+  tune(tab, 360, 574)
   expect tab.has_text(css(".advice"), "go wider") and tab.has_text(css(".legend"), "loosely held")
 
   // Frames are slow in a large window, and nothing here needs them.
@@ -127,8 +124,7 @@ fn check_spectrum(tab: BrowserTab) {
 test "in any window of at least 568 by 320, the spectrum has room too" {
   set_time_limit(600s)
   tab = open_bench()
-  tab.click("Start a mixture")
-  tab.click(role(:menuitemradio, "A pinch of amber"))
+  pick(tab, "A pinch of amber")
   tab.click("Pour")
   wait(7s)
   tab.click("Scan")
@@ -154,7 +150,7 @@ test "in any window of at least 568 by 320, a scan has room to say that hundreds
   pour_all(tab, "The whole rainbow")
   tune(tab, 40, 1400)
   wait(400ms)
-  aloft = numbers(tab).sum()
+  aloft = legend_numbers(tab).sum()
   tab.click("Scan")
   wait(5s)
   expect aloft >= 100 and scan_stage(tab) == "finished, but {aloft} fell before the sweep"
@@ -170,7 +166,8 @@ test "in any window of at least 568 by 320, a scan has room to say that hundreds
   check_tight_windows(tab)
 }
 
-// These are the ticket's three windows, and the most cramped of each layout.
+// These are the smallest window that's promised, an upright phone's and a laptop's, and then the
+// most cramped of each layout.
 const tight_windows = [
   (568, 320), (390, 800), (1280, 800), (960, 600), (959, 599), (1920, 320), (568, 600),
 ]
@@ -220,22 +217,20 @@ test "the legend has room for its widest numbers, and doesn't shift as they chan
   tune(tab, 185, 530)
   expect tab.texts(css(".legend .cobalt .forecast")) == ["Cobalt loosely held"]
   boxes = legend_in_tight_windows(tab)
-  expect numbers(tab) == full
+  expect legend_numbers(tab) == full
 
   tune(tab, 360, 120)
   expect legend_in_tight_windows(tab) == boxes and standing_out(tab) == full
 
   tab.click("Fill the Jade jar")
-  expect legend_in_tight_windows(tab) == boxes and numbers(tab) == full.map(_ => 0)
+  expect legend_in_tight_windows(tab) == boxes and legend_numbers(tab) == full.map(_ => 0)
 }
 
 test "an unknown has room at each stage, with the poles and its spectrum in view together"
     with Stockroom = FakeStockroom { unknowns: [[10, 0, 0, 0, 60]] } {
   set_time_limit(600s)
   tab = open_bench(has_touch_screen: true)
-  pick_unknown(tab)
-  tab.click("Pour")
-  wait(8s)
+  pour_all(tab, "An unknown")
   tab.click("Scan")
   wait(20s)
   expect counts(tab) == "10 0 0 0 0"
@@ -248,7 +243,7 @@ test "an unknown has room at each stage, with the poles and its spectrum in view
 
   tab.click("Chart")
   for (jar, beats) in [("Orchid", 93), ("Ruby", 186)] {
-    tune(tab, F32(beats), 600)
+    tune(tab, F64(beats), 600)
     tab.click("Shake the poles")
     wait(10s)
     tab.click("Fill the {jar} jar")
@@ -288,12 +283,6 @@ test "the menu, the help and the question about the jars fit the smallest window
 
 // ## Lining up with the picture
 
-// `x` and `y` are pixels from the window's top left corner.
-fn drawn_at(tab: BrowserTab, x: F64, y: F64) -> TestColor {
-  canvas = tab.bounding_box(css("canvas"))
-  tab.color_at(css("canvas"), x - canvas.x, y - canvas.y)
-}
-
 fn scrolled(tab: BrowserTab) -> F64 { -tab.bounding_box(css("canvas")).y }
 
 // Each jar's colored band is 0.57 of the trap's radius above its label.
@@ -315,13 +304,10 @@ fn check_pipe(tab: BrowserTab) {
 
 fn check_ring_and_wand(tab: BrowserTab) {
   (chart, trap) = (tab.bounding_box(css(".chart")), tab.bounding_box(css(".trap-window")))
-  below = tab.bounding_box(css(".beat-tick", text: "90"))
-  beside = tab.bounding_box(css(".volt-tick", text: "400"))
-  (x, y) = (below.x + below.width / 2, beside.y + beside.height / 2)
+  (x, y) = in_line_with(tab, 90, 400)
   tab.finger_down(css(".chart"), x - chart.x, y - chart.y)
   tab.finger_up()
-  reading = tab.texts(css(".reading b")).map(text => text.to_float() else panic("not a number"))
-  expect (reading[0] / 90).is_near(1, 0.01) and (reading[1] / 400).is_near(1, 0.01)
+  expect is_ring_near(tab, 90, 400)
 
   tab.finger_down(css(".trap-window"), trap.width * 0.2, trap.height * 0.6)
   look(tab)
@@ -333,7 +319,7 @@ fn check_ring_and_wand(tab: BrowserTab) {
 test "the labels, the ring and the wand line up with the picture, wherever it's scrolled to" {
   set_time_limit(240s)
   tab = open_bench(has_touch_screen: true)
-  start_rainbow(tab)
+  pick(tab, "The whole rainbow")
   (width, height) = each((800, 360), (568, 320), (1280, 400), (920, 1000), (600, 1700))
   turn(tab, width, height)
 
@@ -351,10 +337,10 @@ test "a finger scrolls a short window, except on the chart, where it moves the r
   tab = open_bench(has_touch_screen: true)
   turn(tab, 800, 360)
   tab.finger_down(css(".chart"), 100, 120)
-  pressed = tab.texts(css(".reading b"))
+  pressed = ring(tab)
   tab.finger_move(css(".chart"), 100, 20)
   tab.finger_up()
-  expect scrolled(tab) == 0 and tab.texts(css(".reading b"))[1] != pressed[1]
+  expect scrolled(tab) == 0 and ring(tab)[1] != pressed[1]
 
   target = css(each(".trap-window", ".advice"))
   tab.finger_down(target, 120, 20)
@@ -372,9 +358,9 @@ test "turning the phone and turning it back leaves the jar, the table and the rh
   tab.press_in(css(".chart"), "left")
   for (width, height) in [(390, 800), (800, 390), (390, 800)] {
     turn(tab, width, height)
-    expect tab.texts(css(".jar .contents")) == ["empty", "90/90 42% pure", "empty"]
+    expect jars(tab) == ["empty", "90/90 42% pure", "empty"]
     expect accounts(tab) == "Mass 0 0 9,480 9,480 Charge 0 0 280 280"
-    expect tab.texts(css(".reading b")) == ["283", "1150"]
+    expect ring(tab) == ["283", "1150"]
     expect kinds_over_labels(tab) == Mixture.three_gems.kinds().map(kind => some(kind))
   }
 }
