@@ -1,8 +1,37 @@
-// These tests work the bench as real hands do, which hold keys down and touch two places at once.
+// These tests work the bench with keys, a mouse and fingers. Real hands also hold keys down, and
+// touch two places at once.
+import shading { vec2 }
 import test_tabs { BrowserTab, becomes_true, css, wait }
-import ./watching { drawn_at, is_white, look, open_bench, ring, tune }
+import ./watching {
+  color_at, drawn_at, is_white, jars, kinds_along, look, look_after, open_bench, ring, tune,
+}
 
 with test_tabs
+
+// ## Keys
+
+test "the keys work the bench, and the help lists them" {
+  set_time_limit(240s)
+  tab = open_bench()
+  tab.press("p")
+  wait(1s)
+  tab.press("1")
+  expect jars(tab).map(text => text == "empty") == [false, true, true]
+
+  tab.click("Help")
+  expect tab.has_text(css("dialog"), "Fill the Orchid jar")
+  tab.click("Back to the bench")
+  expect tab.count(css("dialog")) == 0
+}
+
+test "the arrow keys move the rhythm too" {
+  set_time_limit(240s)
+  tab = open_bench()
+  expect ring(tab) == ["290", "1150"]
+  tab.press_in(css(".chart"), "left")
+  tab.press_in(css(".chart"), "up")
+  expect ring(tab) == ["283", "1179"]
+}
 
 test "holding V leaves the steady view on" {
   set_time_limit(240s)
@@ -25,6 +54,22 @@ test "each shortcut acts once, however long its key is held" {
     tab.key_up(key)
     expect pressed != before and tab.screen() == pressed
   }
+}
+
+// ## The ring and the wand
+
+test "pressing on the trap holds the wand there, which clears the specks from around it" {
+  set_time_limit(240s)
+  tab = open_bench()
+  wait(3s)
+  tab.point_at(css(".trap-window"), 192 - 0.55 * 150, 192)
+  tab.pointer_down()
+  look_after(tab, 2s)
+  expect is_white(color_at(tab, vec2(-0.55, 0)))
+  expect not kinds_along(tab, vec2(-0.42, 0), vec2(-0.7, 0.1)).has(:orchid)
+  tab.pointer_up()
+  look(tab)
+  expect not is_white(color_at(tab, vec2(-0.55, 0)))
 }
 
 test "a thumb that brushes the chart doesn't take the ring from the finger that's dragging it" {

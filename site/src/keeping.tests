@@ -1,7 +1,9 @@
 // These tests try each way in which a student could lose her sorting.
 import test_tabs { BrowserTab, wait }
 import ./mixtures { Mixture }
-import ./watching { jars, open_bench, pick }
+import ./watching {
+  accounts, jars, kinds_at_bottom_of_jar, look_after, open_bench, pick, three_jars,
+}
 
 with test_tabs
 
@@ -43,4 +45,15 @@ test "the browser asks before leaving, but only while there's sorting to lose" {
   expect tab.browser_messages() == ["Leave site?"]
   tab.reload()
   expect tab.browser_messages() == ["Leave site?"]
+}
+
+test "the work so far outlasts the loss of the GPU" {
+  set_time_limit(240s)
+  tab = open_bench()
+  wait(3s)
+  tab.click("Fill the Jade jar")
+  tab.lose_gpu(missing_for: 1s)
+  look_after(tab, 6s)
+  expect accounts(tab) == "Mass 0 0 9,480 9,480 Charge 0 0 280 280"
+  expect kinds_at_bottom_of_jar(tab, three_jars[1]).has(:orchid)
 }

@@ -3,8 +3,8 @@ import shading { vec2 }
 import test_tabs { BrowserTab, TestColor, becomes_true, css, role, wait }
 import ./stockroom { Stockroom }
 import ./watching {
-  FakeStockroom, accounts, color_at, counts, five_jars, jars, kind_of, kinds_along, kinds_in_jar,
-  look, look_after, on_chart, open_bench, pick, pixels, ring, scan_stage, tune,
+  FakeStockroom, accounts, color_at, counts, five_jars, jars, kinds_along, kinds_in_jar, look,
+  look_after, on_chart, open_bench, pick, pixels, ring, scan_stage, tune,
 }
 
 fn two_of_65() -> FakeStockroom {

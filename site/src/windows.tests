@@ -20,6 +20,19 @@ test "a finger can pick Fill on a phone that's held sideways" {
   expect tip.x - (fill.x + fill.width) >= 8
 }
 
+test "each icon fits in its button, however the window is shaped" {
+  set_time_limit(240s)
+  tab = open_bench()
+  for (width, height) in [(800, 360), (320, 560), (1920, 1080)] {
+    tab.resize(width, height)
+    wait(100ms)
+    icons = tab.bounding_boxes(css("button.icon svg"))
+    for i, button in tab.bounding_boxes(css("button.icon:has(svg)")) {
+      expect 0.4 < icons[i].width / button.width < 0.7
+    }
+  }
+}
+
 // ## Room for everything
 
 // These include the sizes of common phones held sideways, and both sides of each size at which the
@@ -282,6 +295,19 @@ test "the menu, the help and the question about the jars fit the smallest window
 }
 
 // ## Lining up with the picture
+
+test "on a phone the bench stands in a column, and its picture still lines up with its controls" {
+  set_time_limit(240s)
+  tab = open_bench()
+  tab.resize(390, 800)
+  wait(100ms)
+  tab.point_at(css(".chart"), 60, 100)
+  tab.pointer_down()
+  look(tab)
+  chart = tab.bounding_box(css(".chart"))
+  expect chart.width > 280 and not tab.overflows_horizontally(css("html"))
+  expect is_white(drawn_at(tab, chart.x + 60, chart.y + 100))
+}
 
 fn scrolled(tab: BrowserTab) -> F64 { -tab.bounding_box(css("canvas")).y }
 
