@@ -3,7 +3,7 @@ import shading { vec2 }
 import test_tabs { css, open_tab, wait }
 import ./watching {
   accounts, color_at, is_white, jars, kind_at, kinds_along, kinds_at_bottom_of_jar, look_after,
-  on_chart, open_bench, pick, ring, three_jars, tune,
+  mixture_title, on_chart, open_bench, pick, ring, three_jars, tune,
 }
 
 with test_tabs
@@ -124,6 +124,28 @@ test "the bench runs on with the sound turned on" {
   expect accounts(tab) == "Mass 0 9,480 0 9,480 Charge 0 280 0 280"
 }
 
+// README.md walks a newcomer through these steps, so keep the two alike.
+test "the first mixture is sorted at 600 volts, from its heaviest kind to its lightest" {
+  set_time_limit(600s)
+  tab = open_bench()
+  wait(8s)
+  for (jar, beats, masses) in [
+    ("Orchid", 93, "0 2,760 6,720"),
+    ("Jade", 132, "0 600 8,880"),
+    ("Ruby", 186, "0 0 9,480"),
+  ] {
+    tune(tab, F64(beats), 600)
+    if jar != "Orchid" { tab.click("Shake the poles") }
+    wait(20s)
+    tab.click("Fill the {jar} jar")
+    expect accounts(tab).starts_with("Mass {masses} 9,480 ")
+  }
+
+  expect jars(tab) == ["70/70 100% pure", "90/90 100% pure", "50/50 100% pure"]
+  wait(5s)
+  expect tab.is_visible("Every kind is in its own jar, and not a speck was lost.")
+}
+
 test "a whole mixture is sorted by hand, which earns a rosette and the next mixture" {
   set_time_limit(240s)
   tab = open_bench()
@@ -145,4 +167,20 @@ test "a whole mixture is sorted by hand, which earns a rosette and the next mixt
   expect kinds_along(tab, vec2(0.1, 0), vec2(0.9, 0), steps: 120) == [:amber, :cobalt]
   tab.click("Next mixture")
   expect tab.texts(css(".jar .kind-name")) == ["Cobalt", "Jade", "Amber"]
+}
+
+test "the mixture after the rainbow is the first again, and it starts with no question" {
+  set_time_limit(600s)
+  tab = open_bench()
+  pick(tab, "The whole rainbow")
+  tab.click("Show me")
+  while not tab.is_visible("Next mixture") { wait(1s) }
+  tab.click("Show me")
+  expect mixture_title(tab) == "The whole rainbow"
+
+  tab.click("Next mixture")
+  wait(1s)
+  expect tab.count(css("dialog")) == 0 and mixture_title(tab) == "Three gems"
+  expect accounts(tab) == "Mass 0 0 0 0 Charge 0 0 0 0" and tab.is_enabled("Pour")
+  expect ring(tab) == ["290", "1150"]
 }

@@ -3,7 +3,8 @@
 import shading { vec2 }
 import test_tabs { BrowserTab, becomes_true, css, wait }
 import ./watching {
-  color_at, drawn_at, is_white, jars, kinds_along, look, look_after, open_bench, ring, tune,
+  color_at, drag_to, drawn_at, is_white, jars, kinds_along, look, look_after, open_bench, pick,
+  ring, tune,
 }
 
 with test_tabs
@@ -22,6 +23,33 @@ test "the keys work the bench, and the help lists them" {
   expect tab.has_text(css("dialog"), "Fill the Orchid jar")
   tab.click("Back to the bench")
   expect tab.count(css("dialog")) == 0
+}
+
+// Each key that the help lists, with what it does.
+fn keys_in_help(tab: BrowserTab) -> List<Text> {
+  tab.click("Help")
+  (keys, labels) = (tab.texts(css("dialog dd")), tab.texts(css("dialog dt")))
+  tab.click("Back to the bench")
+  List.filled_by(keys.size, i => "{keys[i]}: {labels[i]}")
+}
+
+test "the help has a key for each jar on the shelf, and none for Show me with an unknown" {
+  set_time_limit(240s)
+  tab = open_bench()
+  for_moves: List<Text> = ["P: Pour, or stop", "S: Shake the poles", "C: Scan, or stop"]
+  for_viewing: List<Text> = ["Z: Slow motion", "V: Steady view", "?: This page"]
+  for_three: List<Text> = ["1: Fill the Orchid jar", "2: Fill the Jade jar", "3: Fill the Ruby jar"]
+  expect keys_in_help(tab) == for_three + for_moves + ["D: Show me"] + for_viewing
+
+  pick(tab, "An unknown")
+  for_five: List<Text> = [
+    "1: Fill the Orchid jar",
+    "2: Fill the Cobalt jar",
+    "3: Fill the Jade jar",
+    "4: Fill the Amber jar",
+    "5: Fill the Ruby jar",
+  ]
+  expect keys_in_help(tab) == for_five + for_moves + for_viewing
 }
 
 test "the arrow keys move the rhythm too" {
@@ -70,6 +98,17 @@ test "pressing on the trap holds the wand there, which clears the specks from ar
   tab.pointer_up()
   look(tab)
   expect not is_white(color_at(tab, vec2(-0.55, 0)))
+}
+
+test "the ring stops at the chart's corner, and one step back moves it from there" {
+  set_time_limit(240s)
+  tab = open_bench()
+  drag_to(tab, 414 + 15, -30)
+  expect ring(tab) == ["360", "1500"]
+  for key in ["right", "up"] { tab.press_in(css(".chart"), key) }
+  expect ring(tab) == ["360", "1500"]
+  for key in ["left", "down"] { tab.press_in(css(".chart"), key) }
+  expect ring(tab) == ["351", "1463"]
 }
 
 test "a thumb that brushes the chart doesn't take the ring from the finger that's dragging it" {

@@ -2,8 +2,8 @@
 import shading { vec2 }
 import test_tabs { BrowserTab, css, wait }
 import ./watching {
-  accounts, color_at, counts, kinds_along, look_after, mixture_title, on_chart, open_bench, pick,
-  ring, scan_stage, tune,
+  accounts, color_at, counts, jars, kinds_along, look_after, mixture_title, on_chart, open_bench,
+  pick, ring, scan_stage, tune,
 }
 
 with test_tabs
@@ -73,6 +73,20 @@ test "each of her moves stops a scan, and the spectrum says so" {
   expect (tab.attribute("Show me", "aria-pressed") == "true") == (move == "Show me")
   wait(3s)
   expect counts(tab) == "50 0 0 0 0" and scan_stage(tab) == "stopped early"
+}
+
+test "the keys of jars that aren't on the shelf don't stop a scan" {
+  set_time_limit(600s)
+  tab = open_bench()
+  wait(8s)
+  tab.click("Scan")
+  wait(3s)
+  tab.press("4")
+  tab.press("5")
+  expect tab.attribute("Scan", "aria-pressed") == "true"
+  wait(72s)
+  expect counts(tab) == "50 0 90 0 70" and scan_stage(tab) == "finished"
+  expect jars(tab) == ["empty", "empty", "empty"]
 }
 
 test "a scan that's stopped early says only that, though specks fell before its sweep" {

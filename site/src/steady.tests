@@ -5,6 +5,15 @@ import ./watching { accounts, color_at, kinds_along, look, look_after, open_benc
 
 with test_tabs
 
+test "Steady starts on just if the device asks for less motion, and a press changes it" {
+  set_time_limit(240s)
+  asks_for_less_motion = each(true, false)
+  tab = open_bench(asks_for_less_motion: asks_for_less_motion)
+  expect tab.attribute("Steady", "aria-pressed") == "{asks_for_less_motion}"
+  tab.click("Steady")
+  expect tab.attribute("Steady", "aria-pressed") == "{not asks_for_less_motion}"
+}
+
 test "in the steady view the shells stand still, and the poles don't flash" {
   set_time_limit(600s)
   tab = open_bench()

@@ -13,10 +13,14 @@ const window_width = 960
 const window_height = 600
 
 // The GPU here is slow, so it only draws when a test looks.
-pub fn open_bench(has_touch_screen: Bool = false) -> BrowserTab {
+pub fn open_bench(
+  has_touch_screen: Bool = false,
+  asks_for_less_motion: Bool = false,
+) -> BrowserTab {
   tab = open_blank_tab()
   tab.add_gpu()
   if has_touch_screen { tab.add_touch_screen() }
+  if asks_for_less_motion { tab.set_reduced_motion(true) }
   tab.resize(window_width, window_height)
   tab.set_frame_rate(10)
   tab.visit("/")
