@@ -1,7 +1,8 @@
-import ./lab { poured_sample, run }
+import ./benchwork {
+  amber_and_orchid, bottle, latest, poured_sample, ruby_and_cobalt, run, scan_all,
+}
 import ./rhythm { Rhythm }
-import ./samples { Count, Sample, amber_and_orchid, ruby_and_cobalt }
-import ./scan { latest, scan_all }
+import ./samples { Count, Sample }
 
 test "the advice follows a student through a mixture, and through a mistake" {
   var bench = Lab(:same_weight)
@@ -267,7 +268,9 @@ fn Onlooker.follow(edit self, step: Step) {
     :gather => gather(edit @bench)
     :bottle_heaviest => {
       loose = @bench.kinds_in(:trap) + @bench.kinds_in(:poles)
-      if Kind.all.last_where(kind => loose.has(kind)) is some(kind) { bottle(edit @bench, kind) }
+      if Kind.all.last_where(kind => loose.has(kind)) is some(kind) {
+        bottle(edit @bench, kind, rhythm_for(kind))
+      }
     }
     :fill(jar) => @bench.fill_jar(jar)
     :tip_back => for jar in Kind.all { @bench.tip_back(jar) }
@@ -281,13 +284,6 @@ fn Onlooker.follow(edit self, step: Step) {
   @watch(2)
 }
 
-fn bottle(edit bench: Lab, kind: Kind) {
-  bench.tune(rhythm_for(kind))
-  bench.shake_poles()
-  run(edit bench, 20)
-  bench.fill_jar(kind)
-}
-
 // When she's told of peaks, she tries each one that the spectrum has, from the heaviest down.
 fn find_way_out(edit bench: Lab) {
   for _ in 0..300 {
@@ -295,7 +291,7 @@ fn find_way_out(edit bench: Lab) {
       :identified(_) => return
       :gather => gather(edit bench)
       :choose_peak | :shake_for_peak | :fill_peak => for kind in Kind.all.reversed() {
-        if latest(bench).counts()[Int(kind)] > 0 { bottle(edit bench, kind) }
+        if latest(bench).counts()[Int(kind)] > 0 { bottle(edit bench, kind, rhythm_for(kind)) }
       }
       advice => obey(advice, edit bench)
     }

@@ -1,9 +1,10 @@
 // The forecast is for a lone speck. These tests hold whole mixtures to what README.md says of a
 // crowd.
 import shading { mix }
+import ./benchwork { band, fraction, poured, run, safe_band }
 import ./forecast { Fate, fate, holds }
 import ./kinds { Kind }
-import ./lab { Lab, poured, run }
+import ./lab { Lab }
 import ./mixtures { Mixture }
 import ./rhythm { Rhythm }
 
@@ -44,20 +45,6 @@ fn survivors(take bench: Lab, kind: Kind) -> Size {
   }
 
   bench.ledger.count_of(kind, :trap)
-}
-
-// The slowest and fastest beats that pass a test at one strength.
-fn band(volts: F32, passes: fn(Rhythm) -> Bool) -> (F32, F32)? {
-  beats =
-    List.filled_by(3301, k => 30 + F32(k) / 10).filter(beat => passes(Rhythm.tuned(beat, volts)))
-  (try beats.first(), try beats.last())
-}
-
-// The beats at which a kind would still be held if they were 10% slower or faster.
-pub fn safe_band(kind: Kind, volts: F32) -> (F32, F32) {
-  (slowest, fastest) = band(volts, rhythm => fate(kind, rhythm) == :held) else panic("never held")
-  expect slowest / 0.9 < fastest / 1.1
-  (slowest / 0.9, fastest / 1.1)
 }
 
 // A crowd strays most from the forecast near an edge, so these tests go as near as README.md
@@ -104,9 +91,9 @@ test "however fast the ring hops about inside a kind's color, none of that kind 
   portion = mixture.portions()[jar % mixture.portions().size]
   var bench = poured(mixture)
   for hop in hops {
-    volts = mix(300, 1500, F32(hop.up) / 255)
+    volts = mix(300, 1500, fraction(hop.up))
     (slowest, fastest) = safe_band(portion.kind, volts)
-    beat = mix(slowest, fastest, F32(hop.across) / 255)
+    beat = mix(slowest, fastest, fraction(hop.across))
     drag(edit bench, Rhythm.tuned(beat, volts), 1 + hop.frames % 20)
     for _ in 0..hop.pause % 40 { bench.step(0.05) }
   }
@@ -171,10 +158,10 @@ test "a shake straight after a click also saves the specks that were still spill
 data Perch { jar: u8, across: u8, up: u8 }
 
 fn Perch.rhythm(self, mixture: Mixture) -> Rhythm {
-  (kinds, volts) = (mixture.kinds(), Rhythm(0, F32(@up) / 255).volts())
+  (kinds, volts) = (mixture.kinds(), Rhythm(0, fraction(@up)).volts())
   (slowest, fastest) =
     band(volts, rhythm => holds(kinds[@jar % kinds.size], rhythm)) else panic("never held")
-  Rhythm.tuned(mix(slowest, fastest, F32(@across) / 255), volts)
+  Rhythm.tuned(mix(slowest, fastest, fraction(@across)), volts)
 }
 
 // A click at one end of a kind's safe band, and the pause before the next press.
@@ -182,7 +169,7 @@ data Click { is_fast: Bool, up: u8, frames: u8, is_slow_motion: Bool }
 
 // Low strengths hold a crowd least well, so they come up most.
 fn Click.make(self, edit bench: Lab, kind: Kind) {
-  volts = mix(300, 1500, (F32(@up) / 255).powi(4))
+  volts = mix(300, 1500, fraction(@up).powi(4))
   (slowest, fastest) = safe_band(kind, volts)
   bench.tune(Rhythm.tuned(if @is_fast { fastest } else { slowest }, volts))
   for _ in 0..@frames % 20 {

@@ -1,6 +1,5 @@
-import ./lab { poured }
+import ./benchwork { amber_and_orchid, poured, run }
 import ./mixtures { Mixture }
-import ./samples { amber_and_orchid }
 
 fn finishes(edit lab: Lab, seconds: Size) -> Bool {
   var demonstrator = Demonstrator()
@@ -26,7 +25,7 @@ test "every mixture can be sorted to the last speck" {
 test "a muddle can be sorted too" {
   var bench = poured(:rainbow)
   bench.tune(Rhythm(0.6, 0.6))
-  lab.run(edit bench, 2)
+  run(edit bench, 2)
   bench.fill_jar(:amber)
   expect bench.impure_jar() == :amber and bench.ledger.count(:poles) > 0
   expect finishes(edit bench, 120)

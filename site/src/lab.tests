@@ -1,17 +1,4 @@
-import shading { vec2 }
-
-pub fn run(edit lab: Lab, seconds: Size) {
-  for _ in 0..seconds * 20 { lab.step(0.05) }
-}
-
-pub fn poured(mixture: Mixture) -> Lab { poured_sample(:known(mixture)) }
-
-pub fn poured_sample(sample: Sample) -> Lab {
-  var lab = Lab.with_sample(sample)
-  lab.set_pouring(true)
-  run(edit lab, 9)
-  lab
-}
+import ./benchwork { Move, make, poured, run }
 
 test "a mixture's first rhythm holds all of it" {
   mixture = each(Mixture.all)
@@ -28,13 +15,13 @@ test "nothing is sorted before it has been poured" {
 
 test "two kinds are sorted by holding one, bottling it and shaking the other loose" {
   var lab = poured(:same_weight)
-  lab.rhythm = Rhythm.tuned(140, 300)
+  lab.tune(Rhythm.tuned(140, 300))
   run(edit lab, 15)
   expect lab.ledger.count_of(:cobalt, :poles) == 140
   lab.fill_jar(:amber)
   expect lab.is_sorted(:amber) and not lab.is_finished()
 
-  lab.rhythm = Mixture.same_weight.first_rhythm()
+  lab.tune(Mixture.same_weight.first_rhythm())
   lab.shake_poles()
   run(edit lab, 4)
   lab.fill_jar(:cobalt)
@@ -45,10 +32,10 @@ test "two kinds are sorted by holding one, bottling it and shaking the other loo
 
 test "a mixture isn't finished while its kinds are in each other's jars" {
   var lab = poured(:same_weight)
-  lab.rhythm = Rhythm.tuned(140, 300)
+  lab.tune(Rhythm.tuned(140, 300))
   run(edit lab, 15)
   lab.fill_jar(:cobalt)
-  lab.rhythm = Mixture.same_weight.first_rhythm()
+  lab.tune(Mixture.same_weight.first_rhythm())
   lab.shake_poles()
   run(edit lab, 4)
   lab.fill_jar(:amber)
@@ -67,39 +54,12 @@ test "a jar that was filled too soon is impure, and can be tipped back" {
   expect lab.ledger.purity(:amber) is none and lab.trap.specks.size == 210
 }
 
-pub type Move =
-  | pour(Bool)
-  | tune(u8, u8)
-  | stir(u8, u8)
-  | lift_wand
-  | shake
-  | fill(Kind)
-  | tip_back(Kind)
-  | scan
-
 // A ledger's entries, made afresh from the specks that would be drawn.
 fn census(lab: Lab) -> List<(Size, Kind, Place?)> {
   aloft = lab.trap.specks.map(speck => (speck.id, speck.kind, some(Place.trap)))
   carried = lab.journeys.map(speck => (speck.id, speck.kind, speck.to.place()))
   resting = lab.resting.map(speck => (speck.id, speck.kind, speck.spot.place()))
   (aloft + carried + resting).sorted_by(speck => speck.0)
-}
-
-// How far across its range a generated number is.
-fn fraction(number: u8) -> F32 { F32(number) / 255 }
-
-pub fn make(move: Move, edit lab: Lab) {
-  match move {
-    :pour(is_pouring) => lab.set_pouring(is_pouring)
-    :tune(pace, strength) => lab.tune(Rhythm(fraction(pace), fraction(strength)))
-    :stir(x, y) =>
-      lab.wand = poles.within_wall((vec2(fraction(x), fraction(y)) * 2 - 1) * poles.chamber_radius)
-    :lift_wand => lab.wand = none
-    :shake => lab.shake_poles()
-    :fill(jar) => lab.fill_jar(jar)
-    :tip_back(jar) => lab.tip_back(jar)
-    :scan => if lab.is_scanning() { lab.stop_scan() } else { lab.start_scan() }
-  }
 }
 
 // The proofs say nothing of positions, so they'd still count a speck that was out of sight.
@@ -158,7 +118,7 @@ test "whatever is done and however hastily, the specks on the bench are those in
 
 test "a jar that's filled twice in quick succession still fills from the bottom" {
   var lab = poured(:pinch_of_amber)
-  lab.rhythm = Rhythm.tuned(81, 233)
+  lab.tune(Rhythm.tuned(81, 233))
   while lab.ledger.count(:poles) == 0 { lab.step(0.05) }
   lab.fill_jar(:cobalt)
   lab.shake_poles()
@@ -173,7 +133,7 @@ test "a jar that's filled twice in quick succession still fills from the bottom"
 test "specks that the wand sweeps onto a pole are counted there" {
   // The wand only knocks specks out of a loose hold, where the cloud reaches nearly to the poles.
   var lab = poured(:rainbow)
-  lab.rhythm = Rhythm.tuned(335, 1150)
+  lab.tune(Rhythm.tuned(335, 1150))
   run(edit lab, 10)
   var unstirred = copy lab
   run(edit unstirred, 10)
@@ -192,7 +152,8 @@ test "specks that the wand sweeps onto a pole are counted there" {
 test "the poles reach a new rhythm within ten beats, and at once if nothing is aloft" {
   rhythm = Rhythm.tuned(130, 400)
   var full = poured(:three_gems), empty = Lab(:three_gems)
-  (full.rhythm, empty.rhythm) = (rhythm, rhythm)
+  full.tune(rhythm)
+  empty.tune(rhythm)
   empty.step(0.01)
   expect empty.felt_rhythm == rhythm
 
@@ -206,7 +167,7 @@ test "the poles reach a new rhythm within ten beats, and at once if nothing is a
 // Ruby is aloft and the rest of "Three gems" is on the poles.
 fn with_only_ruby_aloft() -> Lab {
   var lab = poured(:three_gems)
-  lab.rhythm = Rhythm.tuned(78, 130)
+  lab.tune(Rhythm.tuned(78, 130))
   run(edit lab, 12)
   expect lab.kinds_in(:trap) == [:ruby]
   lab
@@ -215,7 +176,7 @@ fn with_only_ruby_aloft() -> Lab {
 test "specks that are shaken early set off at once, and arrive as the poles reach the ring" {
   var lab = with_only_ruby_aloft()
   (aloft, frame_seconds) = (lab.trap.specks.size, F32(each(0.1, 0.0025)))
-  lab.rhythm = Rhythm.tuned(180, 500)
+  lab.tune(Rhythm.tuned(180, 500))
   lab.shake_poles()
   lab.step(frame_seconds)
   expect lab.journeys[0].progress > 0
@@ -225,10 +186,10 @@ test "specks that are shaken early set off at once, and arrive as the poles reac
 
 test "specks that are shaken early arrive even if the ring never rests" {
   var lab = with_only_ruby_aloft()
-  lab.rhythm = Rhythm.tuned(180, 500)
+  lab.tune(Rhythm.tuned(180, 500))
   lab.shake_poles()
   for frame in 0..8 * 20 {
-    lab.rhythm = if frame % 2 == 0 { Rhythm.tuned(150, 400) } else { Rhythm.tuned(210, 600) }
+    lab.tune(if frame % 2 == 0 { Rhythm.tuned(150, 400) } else { Rhythm.tuned(210, 600) })
     lab.step(0.05)
   }
 
@@ -239,7 +200,7 @@ test "a shake has no wait once the poles have reached the ring, or if nothing is
   var lab = with_only_ruby_aloft()
   if each(true, false) {
     lab.fill_jar(:ruby)
-    lab.rhythm = Mixture.three_gems.first_rhythm()
+    lab.tune(Mixture.three_gems.first_rhythm())
   }
 
   // The first of the 160 takes 0.9 seconds, and the last 1.43 more.
@@ -250,7 +211,7 @@ test "a shake has no wait once the poles have reached the ring, or if nothing is
 
 test "a kind that isn't held still ends on the poles after an early shake" {
   var lab = with_only_ruby_aloft()
-  lab.rhythm = Rhythm.tuned(72, 300)
+  lab.tune(Rhythm.tuned(72, 300))
   lab.shake_poles()
   run(edit lab, 15)
   expect lab.kinds_in(:trap) == [:orchid] and lab.ledger.count(:poles) == 140

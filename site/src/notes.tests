@@ -1,6 +1,5 @@
-import ./lab { poured, poured_sample }
+import ./benchwork { amber_and_orchid, poured, poured_sample, ruby_and_cobalt }
 import ./rhythm { Rhythm }
-import ./samples { amber_and_orchid, ruby_and_cobalt }
 
 fn pitches_heard(edit bench: Lab) -> List<F64> {
   var heard = List<F64>()

@@ -1,18 +1,7 @@
-import ./lab { Lab, poured, poured_sample, run }
-import ./scan { scan_all }
-
-pub const amber_and_orchid = Sample.unknown([0, 25, 0, 0, 40])
-pub const ruby_and_cobalt = Sample.unknown([25, 0, 0, 40, 0])
-
-// Takes a kind from the trap or the poles to its jar.
-fn bottle(edit bench: Lab, kind: Kind, rhythm: Rhythm) {
-  bench.tune(rhythm)
-  run(edit bench, 2)
-  bench.shake_poles()
-  run(edit bench, 25)
-  bench.fill_jar(kind)
-  run(edit bench, 3)
+import ./benchwork {
+  amber_and_orchid, bottle, poured, poured_sample, ruby_and_cobalt, run, scan_all,
 }
+import ./lab { Lab }
 
 test "the unknowns that are drawn have every set of two to four kinds, and every count allowed" {
   drawn = List.filled_by(1000, seed => draw_unknown(seed))
@@ -63,9 +52,11 @@ test "a jar that an unknown has none of is impure once it's filled" {
 test "an unknown is finished once every speck rests in its own jar" {
   var bench = poured_sample(amber_and_orchid)
   bottle(edit bench, :amber, Rhythm.tuned(116, 270))
+  run(edit bench, 3)
   expect bench.ledger.count(:jar(:amber)) == 25 and not bench.is_finished()
   expect not Kind.all.any(kind => bench.looks_sorted(kind))
   bottle(edit bench, :orchid, Rhythm.tuned(72, 300))
+  run(edit bench, 3)
   expect bench.is_finished() and bench.looks_sorted(:amber) and bench.looks_sorted(:orchid)
 }
 

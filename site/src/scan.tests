@@ -1,23 +1,9 @@
 import shading { mix }
-import ./crowds { safe_band }
+import ./benchwork { fraction, latest, poured, poured_sample, run, safe_band, scan_all }
 import ./kinds { Kind }
-import ./lab { Lab, poured, poured_sample, run }
+import ./lab { Lab }
 import ./mixtures { Mixture }
 import ./samples { Sample }
-
-pub fn latest(bench: Lab) -> Scan { bench.scan else panic("nothing has been scanned") }
-
-// Holds the cloud for five seconds, scans it, and gives the counts.
-pub fn scan_all(edit bench: Lab, frame_seconds: F32 = 0.05) -> List<Size> {
-  run(edit bench, 5)
-  bench.start_scan()
-  for _ in 0..(75 / frame_seconds).to_int_clamped(0, 100_000) {
-    if bench.is_scanning() { bench.step(frame_seconds) }
-  }
-
-  expect latest(bench).stage == :whole and bench.trap.specks.is_empty()
-  latest(bench).counts()
-}
 
 fn on_poles(bench: Lab) -> (Int, Int) {
   (bench.ledger.balance(:mass).poles, bench.ledger.balance(:charge).poles)
@@ -96,9 +82,9 @@ test "any part of a mixture is counted exactly, from wherever it was held with r
   bench.set_pouring(false)
   run(edit bench, 2)
 
-  (kind, volts) = (bench.trap.specks[0].kind, mix(400, 1500, F32(up) / 255))
+  (kind, volts) = (bench.trap.specks[0].kind, mix(400, 1500, fraction(up)))
   (slowest, fastest) = safe_band(kind, volts)
-  bench.tune(Rhythm.tuned(mix(slowest, fastest, F32(across) / 255), volts))
+  bench.tune(Rhythm.tuned(mix(slowest, fastest, fraction(across)), volts))
   run(edit bench, 10)
   bench.start_scan()
   while not bench.is_sweeping() { bench.step(0.05) }
@@ -153,7 +139,7 @@ test "however a cloud is spilling when Scan is pressed, each speck is read or sa
 ) {
   set_time_limit(240s)
   var bench = poured_sample(sample)
-  bench.tune(Rhythm(F32(pace) / 255, F32(strength) / 255))
+  bench.tune(Rhythm(fraction(pace), fraction(strength)))
   for _ in 0..frames % 40 { bench.step(0.05) }
   aloft = bench.trap.specks.size
   if aloft == 0 { return }

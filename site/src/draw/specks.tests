@@ -1,4 +1,4 @@
-import ../lab { Move, make }
+import ../benchwork { Move, make }
 import ../layout { layout_for }
 import ../rhythm { Rhythm }
 import ../samples { Sample }
