@@ -51,13 +51,9 @@ pub type Lab {
   // Pouring stops by itself, so it never keeps a sorted mixture from being finished.
   claim not (@is_pouring and @flask.is_empty())
 
-  // Each speck in the ledger is on the bench just once, whether aloft, carried or resting.
-  claim every id in 0..@ledger.entries.size { copies(id, @trap.specks, @journeys, @resting) == 1 }
+  claim agrees_with(@ledger, @trap.specks, @journeys, @resting)
 
-  // Each speck on the bench is in the ledger, with the same kind and place.
-  claim every speck in @trap.specks { @ledger.records(speck.id, speck.kind, Place.trap) }
-  claim every speck in @journeys { @ledger.records(speck.id, speck.kind, speck.to.place()) }
-  claim every speck in @resting { @ledger.records(speck.id, speck.kind, speck.spot.place()) }
+  // A speck rests only on a pole or in a jar, and from there goes only to the trap.
   claim every speck in @resting { speck.spot is :pole(_) | :jar(_, _) }
   claim every speck in @journeys { not speck.is_homeward() or speck.to is :trap(_) }
 
@@ -79,6 +75,20 @@ pub type Lab {
         + (if latest.is_running() { @ledger.count(:trap) } else { 0 })
       == @trapped_at_scan
   }
+
+// The bench agrees with the ledger if each speck in the ledger is on the bench just once, whether
+// aloft, carried or resting, and each speck on the bench is in the ledger with its kind and place.
+spec fn agrees_with(
+  ledger: Ledger,
+  aloft: [Speck],
+  carried: [Journey],
+  resting: [Resting],
+) -> Bool {
+  (every id in 0..ledger.entries.size { copies(id, aloft, carried, resting) == 1 })
+    and (every speck in aloft { ledger.records(speck.id, speck.kind, Place.trap) })
+    and (every speck in carried { ledger.records(speck.id, speck.kind, speck.to.place()) })
+    and (every speck in resting { ledger.records(speck.id, speck.kind, speck.spot.place()) })
+}
 
 // How many of these specks have this id.
 spec fn copies(id: Int, aloft: [Speck], carried: [Journey], resting: [Resting]) -> Int {

@@ -86,6 +86,10 @@ pub spec fn Ledger.records(self, id: Size, kind: Kind, place: Place?) -> Bool {
   id < @entries.size and @entries[id].kind == kind and place == @entries[id].place
 }
 
+pub spec fn Ledger.is_stuck(self, id: Int) -> Bool {
+  0 <= id < @entries.size and @entries[id].place == :poles
+}
+
 pub fn Ledger.balance(self, measure: Measure) -> Balance {
   claim result.trap + result.poles + result.jars == result.poured
   claim result.trap == @entries.filter(e => e.place == :trap).sum(e => measured(e.kind, measure))

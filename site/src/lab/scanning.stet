@@ -89,14 +89,10 @@ spec fn Lab.has_read_hits(self, earlier: Lab) -> Bool {
 // ones that have stuck to the poles since.
 spec fn Lab.has_noted_hits(self, earlier: Lab) -> Bool {
   every id: Int {
-    if earlier.is_stuck(id) {
-      @is_stuck(id) and @has_read(id) == earlier.has_read(id)
+    if earlier.ledger.is_stuck(id) {
+      @ledger.is_stuck(id) and @has_read(id) == earlier.has_read(id)
     } else {
-      @has_read(id) == (earlier.has_read(id) or (earlier.is_sweeping() and @is_stuck(id)))
+      @has_read(id) == (earlier.has_read(id) or (earlier.is_sweeping() and @ledger.is_stuck(id)))
     }
   }
-}
-
-spec fn Lab.is_stuck(self, id: Int) -> Bool {
-  0 <= id < @ledger.entries.size and @ledger.entries[id].place == :poles
 }

@@ -68,7 +68,7 @@ fn Lab.pour(edit self, seconds: F32) {
   claim has_only_fallen(@ledger.entries, old @ledger.entries)
   claim if not old @is_pouring { @flask == old @flask }
   claim identical(@scan, old @scan) and @ledger.count(:poles) == (old @ledger).count(:poles)
-  claim every id: Int { @is_stuck(id) == (old self).is_stuck(id) }
+  claim every id: Int { @ledger.is_stuck(id) == (old @ledger).is_stuck(id) }
 
   // The flask stays tipped until the last speck is clear of its neck.
   is_tipped = @is_pouring or @journeys.any(journey => journey.from is :flask(_))
@@ -76,14 +76,7 @@ fn Lab.pour(edit self, seconds: F32) {
   if not @is_pouring or @tilt < 1 { return }
   @pour_debt += seconds * specks_poured_a_second
   while @pour_debt >= 1 {
-    // The bench is in step with the ledger after each speck.
-    invariant every id in 0..@ledger.entries.size {
-      copies(id, @trap.specks, @journeys, @resting) == 1
-    }
-
-    invariant every other in @trap.specks { @ledger.records(other.id, other.kind, Place.trap) }
-    invariant every other in @journeys { @ledger.records(other.id, other.kind, other.to.place()) }
-    invariant every other in @resting { @ledger.records(other.id, other.kind, other.spot.place()) }
+    invariant agrees_with(@ledger, @trap.specks, @journeys, @resting)
 
     @pour_debt -= 1
     kind = @flask.pop() else break
@@ -120,46 +113,28 @@ fn Lab.tick(edit self) {
   claim @scan?.stage == (old @scan)?.stage
   claim if not (old self).is_scanning() { identical(@scan, old @scan) }
 
-  lost = @trap.tick(@felt_rhythm, wand: @wand)
+  hits = @trap.tick(@felt_rhythm, wand: @wand)
 
   // An early shake lasts through its wait, so that it takes in all that a later one would.
   shaken = @journeys.count(journey => journey.from is :pole(_))
-  if @beats_to_wait > 0 and shaken > 0 {
-    for i, speck in lost {
-      invariant every id in 0..@ledger.entries.size {
-        copies(id, @trap.specks, @journeys, @resting) + lost[i..].count(other => other.id == id)
-          == 1
-      }
+  is_shaking = @beats_to_wait > 0 and shaken > 0
+  for i, speck in hits {
+    invariant agrees_with(@ledger, @trap.specks + hits[i..], @journeys, @resting)
+    invariant has_stranded(@ledger, old @ledger, if is_shaking { [] } else { hits[..i] })
 
+    if is_shaking {
       @journeys.push(homecoming(landing(speck), shaken + i, is_early: true))
+    } else {
+      proof can_stick(@ledger, @trap.specks, hits[i..], @journeys, @resting)
+      @ledger.strand(speck.id)
+      @resting.push(landing(speck))
     }
-
-    return
   }
 
-  for i, speck in lost {
-    invariant every id in 0..@ledger.entries.size {
-      copies(id, @trap.specks, @journeys, @resting) + lost[i..].count(other => other.id == id) == 1
-    }
-
-    invariant every other in lost[i..] { @ledger.records(other.id, other.kind, Place.trap) }
-    invariant every other in @trap.specks { @ledger.records(other.id, other.kind, Place.trap) }
-    invariant every other in @journeys { @ledger.records(other.id, other.kind, other.to.place()) }
-    invariant every other in @resting { @ledger.records(other.id, other.kind, other.spot.place()) }
-    invariant @ledger.count(:poles) == (old @ledger).count(:poles) + i
-    invariant @ledger.count(:trap) == (old @ledger).count(:trap) - i
-    invariant every id: Int {
-      @is_stuck(id) == ((old self).is_stuck(id) or any other in lost[..i] { other.id == id })
-    }
-
-    // No other speck has this id, so the others still agree with the ledger once it has changed.
-    prove copies(speck.id, @trap.specks, @journeys, @resting) == 0
-      and lost[i + 1..].count(other => other.id == speck.id) == 0
-    @ledger.strand(speck.id)
-    @resting.push(landing(speck))
-  }
-
-  if edit @scan is some(latest) { latest.record(lost.map(speck => speck.id), @felt_rhythm) }
+  // A scan only heeds hits while it runs, and none runs while shaken specks are on their way to the
+  // trap. So every hit that it counts has stuck.
+  prove not (is_shaking and (old self).is_scanning())
+  if edit @scan is some(latest) { latest.record(hits.map(speck => speck.id), @felt_rhythm) }
 }
 
 // Specks stick at different depths, so that a crust of them can be seen.

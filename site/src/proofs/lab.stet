@@ -47,3 +47,30 @@ proof fn nothing_left_to_scan(lab: Lab) {
     every id in 0..lab.ledger.entries.size { lab.ledger.entries[id].place != :trap }
   }
 }
+
+// Whether these specks, and no others, have gone from the trap to the poles.
+spec fn has_stranded(now: Ledger, earlier: Ledger, hits: [Speck]) -> Bool {
+  now.count(:poles) == earlier.count(:poles) + hits.size
+    and now.count(:trap) == earlier.count(:trap) - hits.size
+    and every id: Int {
+      now.is_stuck(id) == (earlier.is_stuck(id) or any speck in hits { speck.id == id })
+    }
+}
+
+// No other speck has the id of the first of the hits, so the others will still agree with the
+// ledger once that one's entry has changed.
+proof fn can_stick(
+  ledger: Ledger,
+  aloft: [Speck],
+  hits: [Speck],
+  carried: [Journey],
+  resting: [Resting],
+) {
+  require hits.size > 0 and agrees_with(ledger, aloft + hits, carried, resting)
+  claim ledger.records(hits[0].id, hits[0].kind, Place.trap)
+  claim every other in aloft + hits[1..] { other.id != hits[0].id }
+  claim every other in carried { other.id != hits[0].id }
+  claim every other in resting { other.id != hits[0].id }
+
+  prove copies(hits[0].id, aloft + hits[1..], carried, resting) == 0
+}
