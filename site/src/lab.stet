@@ -39,7 +39,8 @@ pub type Lab {
   pub readonly scan: Scan? = none,
   trapped_at_scan: ProofOnly<Int> = proof_only(0),
 
-  // Whether the ring has been moved since a speck was last aloft.
+  // Whether the ring has been moved since a speck was last aloft. This is only for the advice,
+  // which won't suggest a shake at a rhythm that has already lost what's on the poles.
   pub readonly is_rhythm_untried: Bool = false,
 }
   // Whatever the ledger hasn't got of the sample is still in the flask.

@@ -31,12 +31,21 @@ pub fn Scan.new() -> Scan { Scan {} }
 
 pub fn Scan.is_running(self) -> Bool { @stage is :approaching | :sweeping }
 
+pub spec fn Scan.has_read(self, id: Int) -> Bool {
+  any other in @read_ids { other == id }
+}
+
 pub fn Scan.stop(edit self) {
   if @is_running() { @stage = :stopped_early }
 }
 
 // Notes that the specks with these ids have just hit the poles, which were at this rhythm.
 pub fn Scan.record(edit self, ids: [Size], rhythm: Rhythm) {
+  claim every id: Int {
+    @has_read(id)
+      == ((old self).has_read(id) or (@stage == :sweeping and any hit in ids { hit == id }))
+  }
+
   match @stage {
     :approaching => @fell_early += ids.size
     :sweeping => {

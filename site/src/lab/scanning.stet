@@ -63,13 +63,21 @@ pub spec fn Lab.has_unread_speck(self) -> Bool {
     or any id, entry in @ledger.entries { entry.place is :trap | :poles and not @has_read(id) }
 }
 
-pub spec fn Lab.has_read(self, id: Int) -> Bool {
-  @scan is some(latest) and any other in latest.read_ids { other == id }
+pub spec fn Lab.has_read(self, id: Int) -> Bool { @scan is some(latest) and latest.has_read(id) }
+
+// ## What a scan makes of hits
+
+// Whether the scan has kept up with the specks that have stuck to the poles. One that wasn't
+// running is just as it was.
+spec fn Lab.has_scanned_hits(self, earlier: Lab) -> Bool {
+  @has_added_a_reading_per_hit(earlier)
+    and @has_marked_hit_specks_as_read(earlier)
+    and (earlier.is_scanning() or identical(@scan, earlier.scan))
 }
 
 // Whether the spectrum has gained one reading of the poles' rhythm for each speck that has stuck to
 // them, if it was sweeping, and otherwise none.
-spec fn Lab.has_read_hits(self, earlier: Lab) -> Bool {
+spec fn Lab.has_added_a_reading_per_hit(self, earlier: Lab) -> Bool {
   hits = @ledger.count(:poles) - earlier.ledger.count(:poles)
   hits >= 0
     and @readings().size == earlier.readings().size + (if earlier.is_sweeping() { hits } else { 0 })
@@ -87,7 +95,7 @@ spec fn Lab.has_read_hits(self, earlier: Lab) -> Bool {
 
 // Whether the specks that now count as read are those that already did, and if it was sweeping, the
 // ones that have stuck to the poles since.
-spec fn Lab.has_noted_hits(self, earlier: Lab) -> Bool {
+spec fn Lab.has_marked_hit_specks_as_read(self, earlier: Lab) -> Bool {
   every id: Int {
     if earlier.ledger.is_stuck(id) {
       @ledger.is_stuck(id) and @has_read(id) == earlier.has_read(id)

@@ -32,9 +32,8 @@ pub fn Lab.step(edit self, seconds: F32) {
   claim Trap.take_all never called
 
   // The spectrum comes from actual hits, and a scan runs until the trap is empty.
-  claim @has_read_hits(old self) and @has_noted_hits(old self)
+  claim @has_scanned_hits(old self)
   claim @is_scanning() == ((old self).is_scanning() and not @trap.specks.is_empty())
-  claim if not (old self).is_scanning() { identical(@scan, old @scan) }
 
   for edit speck in @resting { speck.age += seconds }
   if not @trap.specks.is_empty() { @is_rhythm_untried = false }
@@ -91,12 +90,18 @@ fn Lab.pour(edit self, seconds: F32) {
   if @flask.is_empty() { @is_pouring = false }
 }
 
+// Ticks only take specks to the poles, and tell the scan of that. They leave the flask, the poles'
+// rhythm and the scan's stage to the rest of the step.
+spec fn Lab.has_only_ticked(self, earlier: Lab) -> Bool {
+  has_only_fallen(@ledger.entries, earlier.ledger.entries)
+    and @has_scanned_hits(earlier)
+    and @flask == earlier.flask
+    and identical(@felt_rhythm, earlier.felt_rhythm)
+    and @scan?.stage == earlier.scan?.stage
+}
+
 fn Lab.pay_tick_debt(edit self) {
-  claim has_only_fallen(@ledger.entries, old @ledger.entries) and @flask == old @flask
-  claim @has_read_hits(old self) and identical(@felt_rhythm, old @felt_rhythm)
-  claim @has_noted_hits(old self)
-  claim @scan?.stage == (old @scan)?.stage
-  claim if not (old self).is_scanning() { identical(@scan, old @scan) }
+  claim @has_only_ticked(old self)
 
   while @tick_debt >= 1 {
     @tick_debt -= 1
@@ -107,11 +112,7 @@ fn Lab.pay_tick_debt(edit self) {
 }
 
 fn Lab.tick(edit self) {
-  claim has_only_fallen(@ledger.entries, old @ledger.entries)
-  claim @has_read_hits(old self) and identical(@felt_rhythm, old @felt_rhythm)
-  claim @has_noted_hits(old self)
-  claim @scan?.stage == (old @scan)?.stage
-  claim if not (old self).is_scanning() { identical(@scan, old @scan) }
+  claim @has_only_ticked(old self)
 
   hits = @trap.tick(@felt_rhythm, wand: @wand)
 

@@ -1,4 +1,4 @@
-// Lemmas for the claims about a finished mixture, and about a scan.
+// Lemmas for the claims about a finished mixture, a scan, and specks that stick to the poles.
 part of lab
 
 // Once every kind is sorted, the flask is empty and the ledger has each speck in its own jar.
@@ -33,10 +33,10 @@ proof fn all_jarred_on_bench(lab: Lab) {
 
 // Two stretches of a sweep at one rhythm read the same hits as one stretch.
 proof fn hits_add_up(first: Lab, second: Lab, third: Lab) {
-  require second.has_read_hits(first) and third.has_read_hits(second)
+  require second.has_added_a_reading_per_hit(first) and third.has_added_a_reading_per_hit(second)
   require second.is_sweeping() == first.is_sweeping()
   require identical(second.felt_rhythm, third.felt_rhythm)
-  claim third.has_read_hits(first)
+  claim third.has_added_a_reading_per_hit(first)
 }
 
 // Nothing is on its way to the trap during a scan, so once none is aloft the ledger has none there.
