@@ -4,6 +4,7 @@ import ./kinds { Kind }
 import ./lab { Lab }
 import ./ledger { Place }
 import ./mixtures { Portion }
+import ./rhythm { holding_every_kind }
 
 pub type Advice =
   | pour
@@ -113,8 +114,11 @@ pub fn Advice.sentence(self) -> Text {
     :pour_unknown =>
       "These specks hide their kinds. Pour them all in, and a scan will tell you what they are."
     :scan => "Let the cloud settle for five seconds, and then scan it to find out what's in it."
-    :gather =>
-      "Drag the ring on the chart to 335 beats and 1400 volts, and shake the poles for a scan."
+    :gather => {
+      beats = holding_every_kind.beats_a_minute().to_fixed(0)
+      volts = holding_every_kind.volts().to_fixed(0)
+      "Drag the ring on the chart to {beats} beats and {volts} volts, and shake the poles for a scan."
+    }
     :choose_peak => "Match each peak to a jar's mass ÷ charge. Drag the ring on the chart to where only one of those colors is held."
     :shake_for_peak =>
       "Once the ring holds just one of the peaks that you have left to sort, shake the poles."

@@ -8,7 +8,7 @@ import ./kinds { Kind }
 import ./ledger { Entry, Ledger, Place }
 import ./mixtures { Mixture }
 import ./poles
-import ./rhythm { Rhythm }
+import ./rhythm { Rhythm, holding_every_kind }
 import ./samples { Sample }
 import ./scan { Scan }
 import ./spots { Journey, Resting, Spot }

@@ -21,7 +21,7 @@ test "two kinds are sorted by holding one, bottling it and shaking the other loo
   lab.fill_jar(:amber)
   expect lab.is_sorted(:amber) and not lab.is_finished()
 
-  lab.tune(Mixture.same_weight.first_rhythm())
+  lab.tune(Mixture.same_weight.first_rhythm)
   lab.shake_poles()
   run(edit lab, 4)
   lab.fill_jar(:cobalt)
@@ -35,7 +35,7 @@ test "a mixture isn't finished while its kinds are in each other's jars" {
   lab.tune(Rhythm.tuned(140, 300))
   run(edit lab, 15)
   lab.fill_jar(:cobalt)
-  lab.tune(Mixture.same_weight.first_rhythm())
+  lab.tune(Mixture.same_weight.first_rhythm)
   lab.shake_poles()
   run(edit lab, 4)
   lab.fill_jar(:amber)
@@ -200,7 +200,7 @@ test "a shake has no wait once the poles have reached the ring, or if nothing is
   var lab = with_only_ruby_aloft()
   if each(true, false) {
     lab.fill_jar(:ruby)
-    lab.tune(Mixture.three_gems.first_rhythm())
+    lab.tune(Mixture.three_gems.first_rhythm)
   }
 
   // The first of the 160 takes 0.9 seconds, and the last 1.43 more.

@@ -1,14 +1,14 @@
 // The mixtures that there are to sort, from the easiest to the hardest.
 import ./kinds { Kind }
-import ./rhythm { Rhythm }
+import ./rhythm { Rhythm, holding_every_kind }
 
-// Each mixture's beat and volts make a rhythm that holds all of it at once.
-pub table Mixture | title: Str          | beat: F32 | volts: F32 {
-  three_gems      | "Three gems"        | 290       | 1150
-  same_weight     | "The same weight"   | 170       | 540
-  pinch_of_amber  | "A pinch of amber"  | 165       | 530
-  close_neighbors | "Close neighbors"   | 145       | 560
-  rainbow         | "The whole rainbow" | 335       | 1400
+// Each mixture's first rhythm holds all of it at once.
+pub table Mixture | title: Str          | first_rhythm: Rhythm {
+  three_gems      | "Three gems"        | Rhythm.tuned(290, 1150)
+  same_weight     | "The same weight"   | Rhythm.tuned(170, 540)
+  pinch_of_amber  | "A pinch of amber"  | Rhythm.tuned(165, 530)
+  close_neighbors | "Close neighbors"   | Rhythm.tuned(145, 560)
+  rainbow         | "The whole rainbow" | holding_every_kind
 }
 
 pub data Portion { kind: Kind, count: Size }
@@ -42,7 +42,5 @@ pub fn Mixture.kinds(self) -> List<Kind> {
 pub spec fn total(portions: [Portion], kind: Kind) -> Int {
   portions.sum(portion => if portion.kind == kind { portion.count } else { 0 })
 }
-
-pub fn Mixture.first_rhythm(self) -> Rhythm { Rhythm.tuned(@beat, @volts) }
 
 pub fn Mixture.next(self) -> Mixture { Mixture.all[(Int(self) + 1) % Mixture.all.size] }

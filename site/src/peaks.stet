@@ -1,4 +1,5 @@
 // How a scan's readings are laid out as a spectrum. The picture and its labels both go by this.
+import ./rhythm { holding_every_kind }
 import ./scan
 
 // These take in every reading of a sweep, and the scale between them is logarithmic.
@@ -26,7 +27,7 @@ pub fn outline(readings: [F32], strips: Size) -> List<F32> {
 }
 
 expect outline([], 2) == [0, 0, 0]
-expect 0.03 < position(scan.reading_at(scan.first_rhythm)) and position(60) < 0.97
+expect 0.03 < position(scan.reading_at(holding_every_kind)) and position(60) < 0.97
 
 test "a peak is as tall as its readings are many" {
   heights = outline(List.filled(120, F32(12)) + List.filled(30, F32(48)), 7)

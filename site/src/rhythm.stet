@@ -9,6 +9,11 @@ const most_volts: F32 = 1500.0
 // A place on the chart. Both numbers run from 0 to 1, and both scales are logarithmic.
 pub type Rhythm { pub readonly pace: F32, pub readonly strength: F32 }
 
+// This holds a crowd of all five kinds at once, so it's the rhythm for any cloud that may have any
+// of them. The rainbow and the unknowns are poured at it, the advice has her gather an unknown at
+// it, and a scan sets out from it.
+pub const holding_every_kind = Rhythm.tuned(335, 1400)
+
 // A drag can leave the chart, and then the rhythm stays at its edge.
 pub fn Rhythm.new(pace: F32, strength: F32) -> Rhythm {
   Rhythm { pace: pace.clamp(0.0, 1.0), strength: strength.clamp(0.0, 1.0) }

@@ -2,7 +2,7 @@
 import random
 import ./kinds { Kind }
 import ./mixtures { Mixture, Portion, total }
-import ./rhythm { Rhythm }
+import ./rhythm { Rhythm, holding_every_kind }
 
 const fewest_of_a_kind = 10
 const most_of_a_kind = 60
@@ -34,7 +34,7 @@ pub fn Sample.title(self) -> Str {
 }
 
 pub fn Sample.first_rhythm(self) -> Rhythm {
-  if self is :known(mixture) { mixture.first_rhythm() } else { Rhythm.tuned(335, 1400) }
+  if self is :known(mixture) { mixture.first_rhythm } else { holding_every_kind }
 }
 
 // The kinds that have a jar on the shelf and a region on the chart, which for an unknown is all

@@ -3,9 +3,6 @@
 import ./forecast { Drive }
 import ./rhythm { Rhythm }
 
-// This holds a crowd of any of the kinds.
-pub const first_rhythm = Rhythm.tuned(335, 1400)
-
 // How much of the chart the ring crosses in a beat, which slows it by about half a percent. Going
 // by beats, and not by seconds, makes every kind equally late.
 const sweep_per_beat: F32 = 0.0019

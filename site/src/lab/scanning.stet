@@ -14,7 +14,7 @@ pub fn Lab.start_scan(edit self) {
       ..old self,
       scan: Scan(),
       trapped_at_scan: @trapped_at_scan,
-      rhythm: scan.first_rhythm,
+      rhythm: holding_every_kind,
     }) and @trapped_at_scan == (old @ledger).count(:trap)
   } else {
     identical(self, old self)
@@ -23,7 +23,7 @@ pub fn Lab.start_scan(edit self) {
   if not @can_scan() { return }
   @scan = Scan()
   @trapped_at_scan = proof_only(@ledger.count(:trap))
-  @rhythm = scan.first_rhythm
+  @rhythm = holding_every_kind
 }
 
 pub fn Lab.stop_scan(edit self) {
