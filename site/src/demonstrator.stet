@@ -3,6 +3,7 @@ import shading { vec2 }
 import ./forecast { Drive }
 import ./kinds { Kind }
 import ./lab { Lab }
+import ./mixtures { Mixture }
 import ./rhythm { Rhythm }
 
 // How much of the chart the ring crosses in a second.
@@ -16,21 +17,19 @@ pub type Demonstrator { plan: Plan? = none, pause: F32 = 0 }
 
 pub fn Demonstrator.new() -> Demonstrator { Demonstrator {} }
 
-pub fn Demonstrator.step(edit self, edit lab: Lab, seconds: F32) {
-  // It never clears the bench of a mixture that the student hasn't finished.
-  claim if not (old lab).is_finished() { lab.ledger.entries.size == (old lab).ledger.entries.size }
+// Makes any move that's due. Once a mixture is finished, it returns the one to start next.
+pub fn Demonstrator.step(edit self, edit lab: Lab, seconds: F32) -> Mixture? {
+  // It never clears the bench, or asks to while the student has a mixture unfinished.
+  claim lab.sample == (old lab).sample and lab.ledger.entries.size == (old lab).ledger.entries.size
+  claim if result is not none { (old lab).is_finished() }
 
-  // It leaves an unknown to her, and never starts one.
-  claim if (old lab).sample.is_unknown() {
-    identical(lab, old lab)
-  } else {
-    not lab.sample.is_unknown()
-  }
+  // It leaves an unknown to her. It can't start one either, since a Mixture is always known.
+  claim if (old lab).sample.is_unknown() { identical(lab, old lab) and result is none }
 
-  :known(mixture) = lab.sample else return
-  if lab.is_busy() { return }
+  :known(mixture) = lab.sample else return none
+  if lab.is_busy() { return none }
   @pause = max(@pause - seconds, 0)
-  if @pause > 0 { return }
+  if @pause > 0 { return none }
 
   if not lab.flask.is_empty() {
     lab.set_pouring(true)
@@ -38,13 +37,15 @@ pub fn Demonstrator.step(edit self, edit lab: Lab, seconds: F32) {
   } else if lab.impure_jar() is some(jar) {
     lab.tip_back(jar)
   } else if lab.is_finished() {
-    lab = Lab(mixture.next())
     @pause = 1
+    return mixture.next()
   } else if @plan is some(plan) {
     @follow(plan, edit lab, seconds)
   } else {
     @plan = choose_plan(lab.kinds_in(:trap) + lab.kinds_in(:poles))
   }
+
+  none
 }
 
 fn Demonstrator.follow(edit self, plan: Plan, edit lab: Lab, seconds: F32) {

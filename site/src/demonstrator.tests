@@ -4,7 +4,7 @@ import ./mixtures { Mixture }
 fn finishes(edit lab: Lab, seconds: Size) -> Bool {
   var demonstrator = Demonstrator()
   for _ in 0..seconds * 10 {
-    demonstrator.step(edit lab, 0.1)
+    expect demonstrator.step(edit lab, 0.1) is none
     lab.step(0.1)
     if lab.is_finished() { return true }
   }
@@ -20,6 +20,13 @@ test "every mixture can be sorted to the last speck" {
     expect bench.ledger.purity(portion.kind) == 100
     expect bench.ledger.count(:jar(portion.kind)) == portion.count
   }
+}
+
+test "the demonstrator asks for the next mixture, and leaves the finished one on the bench" {
+  var bench = Lab(:same_weight)
+  expect finishes(edit bench, 120)
+  var demonstrator = Demonstrator()
+  expect demonstrator.step(edit bench, 0.1) == :pinch_of_amber and bench.is_finished()
 }
 
 test "a muddle can be sorted too" {

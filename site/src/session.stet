@@ -46,11 +46,10 @@ fn opening_lab() -> Lab {
 
 pub fn advance(real_seconds: F32) {
   seconds = if @is_slow { real_seconds * slow_motion } else { real_seconds }
-  sample = @bench.sample
-  if edit @demonstration is some(running) { running.step(edit @bench, seconds) }
+  if edit @demonstration is some(running) {
+    if running.step(edit @bench, seconds) is some(next) { set_out(:known(next)) }
+  }
 
-  // The demonstrator has gone on to the next mixture.
-  if @bench.sample != sample { show(:chart) }
   @bench.step(seconds)
 }
 
@@ -87,6 +86,11 @@ pub action start(sample: Sample) {
   }
 
   @demonstration = none
+  set_out(sample)
+}
+
+// Every new mixture starts here, whether the student chose it or the demonstrator did.
+fn set_out(sample: Sample) {
   @bench = Lab.with_sample(sample)
   show(:chart)
 }
