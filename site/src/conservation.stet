@@ -4,7 +4,7 @@ import ./kinds { Kind }
 import ./lab { Lab }
 import ./ledger { Entry, Ledger, Measure, Place, measured }
 
-// ## The rule
+// ## The table
 
 pub proof fn is_conserved(lab: Lab, measure: Measure) {
   spec balance = lab.ledger.balance(measure)
@@ -18,9 +18,9 @@ pub proof fn is_conserved(lab: Lab, measure: Measure) {
       + total(specks, :jars, measure)
     == gone_from_flask(lab, measure)
 
-  column_agrees(lab, :trap, measure)
-  column_agrees(lab, :poles, measure)
-  column_agrees(lab, :jars, measure)
+  bench_agrees(lab, (kind, place) => share(kind, place, :trap, measure))
+  bench_agrees(lab, (kind, place) => share(kind, place, :poles, measure))
+  bench_agrees(lab, (kind, place) => share(kind, place, :jars, measure))
   adds_up_by_kind(lab.ledger.entries, measure)
 }
 
@@ -64,57 +64,6 @@ spec fn gone_from_flask(lab: Lab, measure: Measure) -> Int {
   )
 }
 
-// ## Its proof
-
-proof fn column_agrees(lab: Lab, column: Column, measure: Measure) {
-  claim total(census(lab), column, measure)
-    == lab.ledger.entries.sum(entry => share(entry.kind, entry.place, column, measure))
-
-  first_specks_agree(census(lab), lab.ledger, column, measure, lab.ledger.entries.size)
-}
-
-// The first `count` specks to be poured add up to the same on the bench as in the ledger.
-proof fn first_specks_agree(
-  specks: [Sighting],
-  record: Ledger,
-  column: Column,
-  measure: Measure,
-  count: Size,
-) {
-  require count <= record.entries.size
-  require every id in 0..record.entries.size { specks.count(speck => speck.id == id) == 1 }
-  require every speck in specks { record.records(speck.id, speck.kind, speck.place) }
-  claim total(specks.filter(speck => speck.id < count), column, measure)
-    == record.entries[..count].sum(entry => share(entry.kind, entry.place, column, measure))
-
-  if count > 0 {
-    first_specks_agree(specks, record, column, measure, count - 1)
-    next_id_adds(specks, count - 1, record.entries[count - 1], column, measure)
-  }
-}
-
-// Taking in one more id adds its entry's share, if a speck has that id.
-proof fn next_id_adds(specks: [Sighting], id: Int, entry: Entry, column: Column, measure: Measure) {
-  require every speck in specks {
-    speck.id != id or (speck.kind == entry.kind and speck.place == entry.place)
-  }
-
-  claim total(specks.filter(speck => speck.id < id + 1), column, measure)
-    == total(specks.filter(speck => speck.id < id), column, measure)
-      + specks.count(speck => speck.id == id) * share(entry.kind, entry.place, column, measure)
-
-  if specks.size > 0 {
-    next_id_adds(specks[..specks.size - 1], id, entry, column, measure)
-  }
-}
-
-proof fn adds_up_by_kind(entries: [Entry], measure: Measure) {
-  claim entries.sum(entry => measured(entry.kind, measure))
-    == Kind.all.sum(kind => entries.count(entry => entry.kind == kind) * measured(kind, measure))
-
-  if entries.size > 0 { adds_up_by_kind(entries[..entries.size - 1], measure) }
-}
-
 // ## The legend
 
 // A number in the legend counts the specks of its kind that are aloft or on their way to the trap.
@@ -123,10 +72,11 @@ pub proof fn legend_counts_specks(lab: Lab, kind: Kind) {
   spec coming = lab.journeys.count(speck => speck.kind == kind and speck.to.place() == Place.trap)
   claim if lab.shown_count(kind) is some(count) { count == aloft + coming }
 
-  first_specks_count_alike(census(lab), lab.ledger, kind, lab.ledger.entries.size)
-  prove trapped(census(lab), kind) == lab.ledger.count_of(kind, :trap)
+  bench_agrees(lab, (other, place) => if place == Place.trap and other == kind { 1 } else { 0 })
+  spec trapped = census(lab).count(speck => speck.place == Place.trap and speck.kind == kind)
+  prove trapped == lab.ledger.count_of(kind, :trap)
   prove lab.resting.count(speck => speck.spot.place() == Place.trap and speck.kind == kind) == 0
-  prove trapped(census(lab), kind) == aloft + coming
+  prove trapped == aloft + coming
 }
 
 // Unless they're hidden, the numbers on the shelf's rows make up the table's figure for the trap.
@@ -136,14 +86,11 @@ pub proof fn legend_agrees_with_table(lab: Lab, measure: Measure) {
     == Kind.all.sum(kind => (lab.shown_count(kind) else 0) * measured(kind, measure))
   claim every kind: Kind { lab.sample.shelf().has(kind) or lab.shown_count(kind) == 0 }
 
-  trap_adds_up_by_kind(lab.ledger.entries, measure)
-  prove lab.ledger.balance(measure).trap
-    == lab.ledger.entries
-      .filter(entry => entry.place == :trap)
-      .sum(entry => measured(entry.kind, measure))
+  spec trapped = lab.ledger.entries.filter(entry => entry.place == :trap)
+  adds_up_by_kind(trapped, measure)
+  prove lab.ledger.balance(measure).trap == trapped.sum(entry => measured(entry.kind, measure))
   prove every kind: Kind {
-    lab.ledger.count_of(kind, :trap)
-      == lab.ledger.entries.count(entry => entry.place == :trap and entry.kind == kind)
+    lab.ledger.count_of(kind, :trap) == trapped.count(entry => entry.kind == kind)
   }
 
   prove lab.ledger.balance(measure).trap
@@ -151,43 +98,52 @@ pub proof fn legend_agrees_with_table(lab: Lab, measure: Measure) {
   prove every kind: Kind { lab.shown_count(kind) == lab.ledger.count_of(kind, :trap) }
 }
 
-spec fn trapped(specks: [Sighting], kind: Kind) -> Int {
-  specks.count(speck => speck.place == Place.trap and speck.kind == kind)
+// ## The argument for both
+
+// Whatever each speck counts for, going by its kind and place, the specks on the bench add up to
+// the same as the ledger's entries.
+proof fn bench_agrees(lab: Lab, worth: fn(Kind, Place?) -> Int) {
+  claim census(lab).sum(speck => worth(speck.kind, speck.place))
+    == lab.ledger.entries.sum(entry => worth(entry.kind, entry.place))
+
+  first_specks_agree(census(lab), lab.ledger, lab.ledger.entries.size, worth)
 }
 
-// Of the first `count` specks to be poured, the bench and the ledger have as many in the trap.
-proof fn first_specks_count_alike(specks: [Sighting], record: Ledger, kind: Kind, count: Size) {
+// The first `count` specks to be poured add up to the same on the bench as in the ledger.
+proof fn first_specks_agree(
+  specks: [Sighting],
+  record: Ledger,
+  count: Size,
+  worth: fn(Kind, Place?) -> Int,
+) {
   require count <= record.entries.size
   require every id in 0..record.entries.size { specks.count(speck => speck.id == id) == 1 }
   require every speck in specks { record.records(speck.id, speck.kind, speck.place) }
-  claim trapped(specks.filter(speck => speck.id < count), kind)
-    == record.entries[..count].count(entry => entry.place == :trap and entry.kind == kind)
+  claim specks.filter(speck => speck.id < count).sum(speck => worth(speck.kind, speck.place))
+    == record.entries[..count].sum(entry => worth(entry.kind, entry.place))
 
   if count > 0 {
-    first_specks_count_alike(specks, record, kind, count - 1)
-    next_id_counts(specks, count - 1, record.entries[count - 1], kind)
+    first_specks_agree(specks, record, count - 1, worth)
+    next_id_adds(specks, count - 1, record.entries[count - 1], worth)
   }
 }
 
-proof fn next_id_counts(specks: [Sighting], id: Int, entry: Entry, kind: Kind) {
+// Taking in one more id adds its entry's worth, if a speck has that id.
+proof fn next_id_adds(specks: [Sighting], id: Int, entry: Entry, worth: fn(Kind, Place?) -> Int) {
   require every speck in specks {
     speck.id != id or (speck.kind == entry.kind and speck.place == entry.place)
   }
 
-  spec is_counted = entry.place == :trap and entry.kind == kind
-  claim trapped(specks.filter(speck => speck.id < id + 1), kind)
-    == trapped(specks.filter(speck => speck.id < id), kind)
-      + (if is_counted { specks.count(speck => speck.id == id) } else { 0 })
+  claim specks.filter(speck => speck.id < id + 1).sum(speck => worth(speck.kind, speck.place))
+    == specks.filter(speck => speck.id < id).sum(speck => worth(speck.kind, speck.place))
+      + specks.count(speck => speck.id == id) * worth(entry.kind, entry.place)
 
-  if specks.size > 0 { next_id_counts(specks[..specks.size - 1], id, entry, kind) }
+  if specks.size > 0 { next_id_adds(specks[..specks.size - 1], id, entry, worth) }
 }
 
-proof fn trap_adds_up_by_kind(entries: [Entry], measure: Measure) {
-  claim entries.filter(entry => entry.place == :trap).sum(entry => measured(entry.kind, measure))
-    == Kind.all.sum(
-      kind => entries.count(entry => entry.place == :trap and entry.kind == kind)
-        * measured(kind, measure)
-    )
+proof fn adds_up_by_kind(entries: [Entry], measure: Measure) {
+  claim entries.sum(entry => measured(entry.kind, measure))
+    == Kind.all.sum(kind => entries.count(entry => entry.kind == kind) * measured(kind, measure))
 
-  if entries.size > 0 { trap_adds_up_by_kind(entries[..entries.size - 1], measure) }
+  if entries.size > 0 { adds_up_by_kind(entries[..entries.size - 1], measure) }
 }
