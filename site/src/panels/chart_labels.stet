@@ -3,6 +3,7 @@ import ../forecast
 import ../kinds { Kind }
 import ../rhythm { Rhythm }
 import ../session
+import ./drag_area { DragArea }
 
 const key_step: F32 = 0.01
 
@@ -20,21 +21,15 @@ fn nudge(right: F32, up: F32) {
 }
 
 pub view Chart() {
-  // The pointer that has the ring. Any other is ignored until it lets go.
   var holder: Int? = none
 
-  <div
+  <DragArea
     class="chart"
     role="application"
     aria-label="Chart of rhythms. Left and right set the beat, and up and down the strength."
     tabindex="0"
-    on.pointerdown={
-      if @holder is none and event.button == 0 { @holder = event.id }
-      if @holder == event.id { drag(event) }
-    }
-    on.pointermove={if @holder == event.id { drag(event) }}
-    on.pointerup={if @holder == event.id { @holder = none }}
-    on.pointercancel={if @holder == event.id { @holder = none }}
+    holder={edit @holder}
+    on.drag={drag(value)}
     on.keydown.left.prevent={nudge(-1, 0)}
     on.keydown.right.prevent={nudge(1, 0)}
     on.keydown.up.prevent={nudge(0, 1)}
@@ -45,7 +40,7 @@ pub view Chart() {
       <b>{@current.volts().to_fixed(0)}</b> <small>" volts"</small>
     </p>
     <Axes/>
-  </div>
+  </DragArea>
 
   // Some screen readers can't reach text that's inside an application, so this only lies over it.
   <Legend/>

@@ -3,6 +3,7 @@ import shading { Vec2, vec2 }
 import ../layout { area }
 import ../poles { chamber_radius }
 import ../session
+import ./drag_area { DragArea }
 import ./stage { Placed }
 
 const key_step: F32 = 0.08
@@ -19,7 +20,6 @@ fn nudge(right: F32, down: F32) {
 }
 
 pub view TrapWindow() {
-  // The pointer that has the wand. Any other is ignored until it lets go.
   var holder: Int? = none
 
   fn let_go() {
@@ -28,26 +28,22 @@ pub view TrapWindow() {
   }
 
   <Placed area={area(-chamber_radius, -chamber_radius, 2 * chamber_radius, 2 * chamber_radius)}>
-    <div
+    <DragArea
       class="trap-window"
       role="application"
       aria-label="The trap. The arrow keys stir it with a charged wand, and Escape lifts that out."
       tabindex="0"
       // The window goes when the GPU does, and may have missed the end of a press.
       on.mount={let_go()}
-      on.pointerdown={
-        if @holder is none and event.button == 0 { @holder = event.id }
-        if @holder == event.id { hold(event) }
-      }
-      on.pointermove={if @holder == event.id { hold(event) }}
-      on.pointerup={if @holder == event.id { let_go() }}
-      on.pointercancel={if @holder == event.id { let_go() }}
+      holder={edit @holder}
+      on.drag={hold(value)}
+      on.let_go={let_go()}
       on.keydown.left.prevent={nudge(-1, 0)}
       on.keydown.right.prevent={nudge(1, 0)}
       on.keydown.up.prevent={nudge(0, -1)}
       on.keydown.down.prevent={nudge(0, 1)}
       on.keydown.escape={let_go()}
       on.blur={let_go()}
-    ></div>
+    />
   </Placed>
 }
