@@ -34,13 +34,7 @@ pub fn Specks.new(lab: Lab, scenery: Scenery, is_steady: Bool) -> Specks {
 
   for speck in lab.resting {
     (guise, at) = (lab.guise(speck.kind, resting_at: speck.spot), scenery.locate(speck.spot))
-
-    // Even with no rings, the fading halos of a spill would add up to a flash.
-    if is_steady and speck.spot is :pole(_) {
-      specks.beads.push(Bead(guise, at, 0))
-    } else {
-      specks.add_resting(speck, guise, at)
-    }
+    specks.add_resting(speck, guise, at, is_steady)
   }
 
   for journey in lab.journeys {
@@ -67,9 +61,12 @@ fn Bead.new(guise: Kind?, at: Vec2, shine: F32) -> Bead {
   Bead { at, radius: 0.0074 * F32(mass).pow(0.22), color: color_of(guise), shine }
 }
 
-fn Specks.add_resting(edit self, speck: Resting, guise: Kind?, at: Vec2) {
-  @beads.push(Bead(guise, at, (-speck.age).exp()))
-  if speck.spot is :pole(_) and speck.age < flash_seconds {
+// A speck that has just landed glows for a while, and on a pole it flashes too. The steady view has
+// neither on a pole, since even with no rings, the fading halos of a spill would add up to a flash.
+fn Specks.add_resting(edit self, speck: Resting, guise: Kind?, at: Vec2, is_steady: Bool) {
+  is_stuck = speck.spot is :pole(_)
+  @beads.push(Bead(guise, at, if is_stuck and is_steady { 0 } else { (-speck.age).exp() }))
+  if is_stuck and not is_steady and speck.age < flash_seconds {
     @flashes.push(Flash { at, color: color_of(guise), age: speck.age / flash_seconds })
   }
 }
