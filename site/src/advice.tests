@@ -1,6 +1,4 @@
-import ./benchwork {
-  amber_and_orchid, bottle, latest, poured_sample, ruby_and_cobalt, run, scan_all,
-}
+import ./benchwork { amber_and_orchid, bottle, latest, mark_counts, poured_sample, ruby_and_cobalt, run, scan_all }
 import ./rhythm { Rhythm }
 import ./samples { Count, Sample }
 
@@ -46,7 +44,7 @@ table rhythm_for(kind: Kind) -> Rhythm {
 }
 
 fn heaviest_unsorted_peak(bench: Lab) -> Kind {
-  counts = latest(bench).counts()
+  counts = mark_counts(bench)
   Kind.all.last_where(kind => bench.ledger.count(:jar(kind)) < counts[Int(kind)])
     else panic("every peak is in its jar")
 }
@@ -291,7 +289,7 @@ fn find_way_out(edit bench: Lab) {
       :identified(_) => return
       :gather => gather(edit bench)
       :choose_peak | :shake_for_peak | :fill_peak => for kind in Kind.all.reversed() {
-        if latest(bench).counts()[Int(kind)] > 0 { bottle(edit bench, kind, rhythm_for(kind)) }
+        if mark_counts(bench)[Int(kind)] > 0 { bottle(edit bench, kind, rhythm_for(kind)) }
       }
       advice => obey(advice, edit bench)
     }

@@ -7,7 +7,7 @@ import ./mixtures { Mixture }
 import ./poles
 import ./rhythm { Rhythm }
 import ./samples { Sample }
-import ./scan { Scan }
+import ./scan { Scan, count_by_mark }
 
 // ## Samples
 
@@ -41,6 +41,8 @@ pub fn bottle(edit bench: Lab, kind: Kind, rhythm: Rhythm) {
 
 pub fn latest(bench: Lab) -> Scan { bench.scan else panic("nothing has been scanned") }
 
+pub fn mark_counts(bench: Lab) -> List<Size> { count_by_mark(latest(bench).readings) }
+
 // Holds the cloud for five seconds, scans it, and gives the counts.
 pub fn scan_all(edit bench: Lab, frame_seconds: F32 = 0.05) -> List<Size> {
   run(edit bench, 5)
@@ -50,7 +52,7 @@ pub fn scan_all(edit bench: Lab, frame_seconds: F32 = 0.05) -> List<Size> {
   }
 
   expect latest(bench).stage == :whole and bench.trap.specks.is_empty()
-  latest(bench).counts()
+  mark_counts(bench)
 }
 
 // ## Choosing a rhythm

@@ -67,14 +67,14 @@ pub fn swept(ring: Rhythm, beats: F32) -> Rhythm {
 pub fn reading_at(rhythm: Rhythm) -> F32 { Drive(rhythm, 1).squeeze / squeeze_at_hit }
 
 // For each mark, how many readings are nearest to it by ratio.
-pub fn Scan.counts(self) -> List<Size> {
-  claim result.size == marks.size and result.sum() == @readings.size
+pub fn count_by_mark(readings: [F32]) -> List<Size> {
+  claim result.size == marks.size and result.sum() == readings.size
   claim every i, count in result {
-    count == @readings.count(reading => nearest_mark(reading) == i)
+    count == readings.count(reading => nearest_mark(reading) == i)
   }
 
   var counts = List.filled(marks.size, Size(0))
-  for reading in @readings { counts[nearest_mark(reading)] += 1 }
+  for reading in readings { counts[nearest_mark(reading)] += 1 }
   counts
 }
 

@@ -1,5 +1,7 @@
 import shading { mix }
-import ./benchwork { fraction, latest, poured, poured_sample, run, safe_band, scan_all }
+import ./benchwork {
+  fraction, latest, mark_counts, poured, poured_sample, run, safe_band, scan_all,
+}
 import ./kinds { Kind }
 import ./lab { Lab }
 import ./mixtures { Mixture }
@@ -16,7 +18,7 @@ expect Kind.all.map(kind => kind.mass / kind.charge) == marks
 test "a reading counts for the mark that's nearest by ratio, and not by difference" {
   readings: List<F32> = [1, 14.2, 14.4, 20.1, 20.3, 28.5, 28.7, 40.3, 40.5, 900]
   expect readings.map(nearest_mark) == [0, 0, 1, 1, 2, 2, 3, 3, 4, 4]
-  expect Scan().counts() == [0, 0, 0, 0, 0]
+  expect count_by_mark([]) == [0, 0, 0, 0, 0]
 }
 
 // ## Whole scans
@@ -49,7 +51,7 @@ test "the rainbow scans the same when it's shaken back in" {
   bench.tune(Rhythm.tuned(335, 1400))
   bench.shake_poles()
   run(edit bench, 4)
-  expect latest(bench).counts() == [37, 40, 66, 72, 60]
+  expect mark_counts(bench) == [37, 40, 66, 72, 60]
   expect scan_all(edit bench) == [37, 40, 66, 72, 60]
 }
 
@@ -93,7 +95,7 @@ test "any part of a mixture is counted exactly, from wherever it was held with r
   aloft = Kind.all.map(other => bench.ledger.count_of(other, :trap))
   expect bench.ledger.count_of(kind, :poles) == 0
   run(edit bench, 72)
-  expect latest(bench).stage == :whole and latest(bench).counts() == aloft
+  expect latest(bench).stage == :whole and mark_counts(bench) == aloft
 }
 
 test "a scan waits for the poles at 335 beats and 1400 volts, and then only slows the beat" {
@@ -114,7 +116,7 @@ test "a scan waits for the poles at 335 beats and 1400 volts, and then only slow
     expect bench.rhythm.pace < before.pace and bench.rhythm.strength == before.strength
   }
 
-  expect latest(bench).counts() == [0, 0, 0, 0, 70]
+  expect mark_counts(bench) == [0, 0, 0, 0, 70]
 }
 
 test "specks that hit a pole before the sweep begins aren't read" {
@@ -149,7 +151,7 @@ test "however a cloud is spilling when Scan is pressed, each speck is read or sa
   fallen = aloft - bench.trap.specks.size
   while bench.is_scanning() { bench.step(0.1) }
   expect latest(bench).stage == :whole and latest(bench).fell_early == fallen
-  expect latest(bench).counts().sum() + fallen == aloft
+  expect mark_counts(bench).sum() + fallen == aloft
 }
 
 test "the wand doesn't stop a scan, and what it knocks out counts where it's read" {
@@ -163,7 +165,7 @@ test "the wand doesn't stop a scan, and what it knocks out counts where it's rea
     expect latest(bench).readings.size == bench.ledger.count(:poles)
   }
 
-  counts = latest(bench).counts()
+  counts = mark_counts(bench)
   expect latest(bench).stage == :whole and counts.sum() == 275 and counts[4] < 60
 }
 
@@ -189,14 +191,14 @@ test "a scan that's stopped by the ring reads none of the specks that then fall"
   set_time_limit(240s)
   var bench = poured(:rainbow)
   bench.start_scan()
-  while latest(bench).counts()[1] < 40 { bench.step(0.05) }
+  while mark_counts(bench)[1] < 40 { bench.step(0.05) }
 
   // She needn't be quick.
   run(edit bench, each(0, 5))
   bench.tune(Rhythm.tuned(90, 1400))
   expect latest(bench).stage == :stopped_early and bench.trap.specks.size == 198
   run(edit bench, 10)
-  expect bench.ledger.count(:poles) == 275 and latest(bench).counts() == [37, 40, 0, 0, 0]
+  expect bench.ledger.count(:poles) == 275 and mark_counts(bench) == [37, 40, 0, 0, 0]
   expect bench.rhythm == Rhythm.tuned(90, 1400)
 }
 
@@ -221,7 +223,7 @@ fn in_mid_scan() -> Lab {
 
 test "any other move stops a scan, and still happens" {
   var bench = in_mid_scan()
-  counts = latest(bench).counts()
+  counts = mark_counts(bench)
   match each(Interruption.all) {
     :pour => {
       bench.set_pouring(true)
@@ -243,7 +245,7 @@ test "any other move stops a scan, and still happens" {
 
   ring = bench.rhythm
   run(edit bench, 5)
-  expect latest(bench).stage == :stopped_early and latest(bench).counts() == counts
+  expect latest(bench).stage == :stopped_early and mark_counts(bench) == counts
   expect bench.rhythm == ring
 }
 

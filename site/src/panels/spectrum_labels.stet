@@ -1,9 +1,9 @@
 // The words on the spectrum. The GPU draws its peaks.
 import ../peaks
-import ../scan { Scan }
+import ../scan
 import ../session
 
-live counts = (session.bench.scan else Scan()).counts()
+live counts = scan.count_by_mark(session.bench.readings())
 live fell_early = session.bench.scan?.fell_early else 0
 
 live progress = match session.bench.scan?.stage {
