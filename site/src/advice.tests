@@ -1,4 +1,6 @@
-import ./benchwork { amber_and_orchid, bottle, latest, mark_counts, poured_sample, ruby_and_cobalt, run, scan_all }
+import ./benchwork {
+  amber_and_orchid, bottle, latest, mark_counts, poured_sample, ruby_and_cobalt, run, scan_all,
+}
 import ./rhythm { Rhythm }
 import ./samples { Count, Sample }
 
